@@ -1,0 +1,13 @@
+# Notes
+
+## Open questions
+- **Must the region be one piece of memory?** We took it to be one range of addresses with one capacity, and each stretch's bytes are a block of their own. Stet doesn't let two threads write to one list, so the alternative is to copy each full stretch into such a list under the lock. In a trial on four cores, that took over twice as long.
+- **Is a thread's last remainder "abandoned"?** We took it not to be. It's the space that SPEC.md calls stranded at the end, so it may be above the waste limit, and the figures count it separately.
+
+## Rules that must always hold
+1. A remainder is abandoned only when it's below that thread's current waste limit.
+2. Once the threads have stopped, a walk from the start visits every record exactly once, with the bytes that it was given.
+3. Allocation within a private stretch never takes the shared lock.
+4. No part of the region is given out twice, and no more is given out than the region has.
+5. A record is refused only if it fits neither in its thread's stretch nor in the unclaimed part of the region, and a refusal loses nothing.
+6. A batch's figures account for every byte of the region.
