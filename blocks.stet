@@ -1,0 +1,86 @@
+// The layout of the region's bytes.
+//
+// A block is a piece of the region that one thread claimed, for a stretch or for a single record.
+// It's a row of entries, each an 8-byte header and then a payload that's padded to a multiple of 8.
+// A header is a little-endian word:
+//
+//     bits 0 to 15    the record's tag
+//     bit 16          set if the entry is a filler, which covers space that no record uses
+//     bits 17 to 63   the size of the payload, without its padding
+
+// Every entry starts at a multiple of this, so any gap has room for a filler's header.
+pub const alignment = 8
+pub const header_size = 8
+
+// The largest region whose entries' sizes all fit in a header.
+pub const max_capacity = 1 << 47
+
+const filler_bit: u64 = 1 << 16
+const size_shift = 17
+
+// A distance in bytes from the start of the region.
+pub type Address = Int where 0 <= it <= max_capacity
+
+// A record as it lies in the region. What its tag means is up to the program that added it.
+pub data Record { address: Address, tag: u16, payload: [u8] }
+
+pub data Block { start: Address, bytes: List<u8> }
+
+// Returns the space that an entry takes in the region, with its header and its padding.
+pub fn footprint(payload_size: Size) -> Int {
+  header_size + ((payload_size + alignment - 1) & ~(alignment - 1))
+}
+
+pub fn record_header(tag: u16, payload_size: Size) -> u64 {
+  require payload_size < max_capacity
+
+  (u64(payload_size) << size_shift) | u64(tag)
+}
+
+pub fn payload_size_in(header: u64) -> Size { Int(header >> size_shift) }
+
+pub fn tag_in(header: u64) -> u16 { u16.wrap(header) }
+
+pub fn is_filler(header: u64) -> Bool { (header & filler_bit) != 0 }
+
+// Returns a block of zeros.
+pub fn Block.new(start: Address, size: Size) -> Block {
+  Block { start, bytes: List.filled(size, u8(0)) }
+}
+
+// Covers all that follows the first `used` bytes with one filler, so that a walk can step over it.
+pub fn Block.fill_rest(edit self, used: Size) {
+  if used == @bytes.size { return }
+  @bytes.store_le64(used, record_header(0, @bytes.size - used - header_size) | filler_bit)
+}
+
+// Goes through the records in a row of blocks, by stepping from each header to the next.
+pub type Walk { later_blocks: [Block], unread: [u8], address: Address }
+
+internal fn Walk.new(blocks: [Block]) -> Walk {
+  Walk { later_blocks: blocks, unread: [], address: 0 }
+}
+
+pub Walk is Iterator {
+  fn next(edit self) -> Record? {
+    loop {
+      if @unread.is_empty() {
+        block = try @later_blocks.first()
+        @unread = block.bytes
+        @address = block.start
+        @later_blocks = @later_blocks[1..]
+        continue
+      }
+
+      entry = @unread
+      address = @address
+      header = entry.load_le64(0)
+      size = payload_size_in(header)
+      @unread = entry[footprint(size)..]
+      @address += footprint(size)
+      if not is_filler(header) {
+        return Record { address, tag: tag_in(header), payload: entry[header_size..][..size] }
+      }
+    }
+  }
+}
