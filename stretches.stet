@@ -1,9 +1,109 @@
 // A shared arena that gives each thread a private stretch, sized from its recent appetite.
+//
+// Provide an Arena as the Region around the call that starts your threads, and have each call
+// `work`. Once they've stopped, `Arena.end_batch` returns all of their records.
 
 pub module
 
-import ./blocks
+part buffer
+
+import ./blocks { Block, alignment, footprint, header_size }
+import ./sizing { Overflow }
 
 pub type Address = blocks.Address
 pub type Record = blocks.Record
 pub type Walk = blocks.Walk
+pub type ByteCount = sizing.ByteCount
+pub type Tuning = sizing.Tuning
+
+// The region has no room for a record with a payload of this size. A smaller one may still fit.
+pub data Full { size: Size }
+
+pub Full is Shown {
+  fn text(self) -> Text { "the arena has no room for a record of {@size} bytes" }
+}
+
+pub type BadThread = no_such_thread(Int) | already_working(Int)
+
+pub BadThread is Shown {
+  fn text(self) -> Text {
+    match self {
+      :no_such_thread(thread) => "the arena has no thread {thread}"
+      :already_working(thread) => "thread {thread} is already working in the arena"
+    }
+  }
+}
+
+// How threads reach their Arena. Each call takes the shared lock.
+pub port Region {
+  internal check_out(thread: Int) -> Buffer fails BadThread
+  internal check_in(take buffer: Buffer)
+  internal reserve(needed: Int, room: Size) -> Span?
+}
+
+data Span { start: Address, size: Size }
+
+// Everything below `top` has been claimed. A thread's buffer is none while that thread has it.
+pub locked type Arena { capacity: ByteCount, top: Address, buffers: List<Buffer?> }
+  where top <= capacity
+
+// Returns an empty arena of `capacity` bytes, for threads that are numbered from 0.
+pub fn Arena.new(capacity: ByteCount, threads: Size, tuning: Tuning = Tuning {}) -> Arena {
+  buffers = List.filled_by(threads, thread => some(Buffer { thread, tuning }))
+  Arena { capacity, top: 0, buffers }
+}
+
+pub Arena is Region {
+  fn check_out(edit self, thread: Int) -> Buffer fails BadThread {
+    edit slot = @buffers.get(thread) else fail :no_such_thread(thread)
+    slot.take() else fail :already_working(thread)
+  }
+
+  fn check_in(edit self, take buffer: Buffer) {
+    thread = buffer.thread
+    @buffers[thread] = buffer
+  }
+
+  fn reserve(edit self, needed: Int, room: Size) -> Span? {
+    free = @capacity - @top
+    if needed > free { return none }
+    span = Span { start: @top, size: needed + sizing.granted_room(room, free - needed) }
+    @top += span.size
+    span
+  }
+}
+
+// Lends `body` this thread's buffer. A thread may call this several times in a batch, and goes on
+// in the same stretch. If `body` fails, the records that it had added are kept.
+pub fn work<R: Owned, E>(thread: Int, body: fn(edit Buffer) -> R fails E) -> ignorable R
+    fails BadThread | E uses Region {
+  var buffer = Region.check_out(thread)
+  outcome = body(edit buffer) catch failure {
+    Region.check_in(buffer)
+    fail failure
+  }
+
+  Region.check_in(buffer)
+  outcome
+}
+
+// Returns all of the batch's records, and leaves the arena empty for the next batch. An arena can't
+// be named while it's provided as the Region, so no thread can still be running.
+pub fn Arena.end_batch(edit self) -> Batch {
+  var claimed = List<Block>()
+  for edit slot in @buffers {
+    edit buffer = slot else panic("`work` always returns its buffer")
+    claimed.append(buffer.end_batch())
+  }
+
+  claimed.sort_by(block => block.start)
+  @top = 0
+  Batch { claimed }
+}
+
+// The records of a batch that has ended. Any number of threads can read it without a lock, and
+// dropping it discards them all.
+pub type Batch { claimed: List<Block> }
+
+// Returns each record once, in order of address.
+pub fn Batch.walk(self) -> Walk { Walk.new(@claimed) }

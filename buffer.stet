@@ -1,0 +1,100 @@
+// One thread's side of the arena. Only `overflow` and what it calls go to the shared lock.
+
+part of stretches
+
+import hint
+
+// What a thread adds its records to. It owns the blocks that it has claimed until the batch ends,
+// so it can write to them without a lock.
+pub unique type Buffer {
+  stretch: Block = Block.new(0, 0),
+  used: Size = 0,
+  pub readonly waste_limit: Size = alignment,
+  // Both of these are in order of address.
+  retired: List<Block> = [],
+  separate: List<Block> = [],
+  thread: Size,
+  tuning: Tuning,
+}
+
+// Returns how many bytes are left in this thread's stretch.
+pub fn Buffer.remainder(self) -> Size { @stretch.bytes.size - @used }
+
+// Adds a record that holds a copy of `payload`.
+pub inline fn Buffer.add(edit self, tag: u16, payload: [u8]) -> ignorable Address fails Full
+    uses Region {
+  @build(tag, payload.size, (edit bytes) => bytes.copy_from(payload))
+}
+
+// Adds a record of `size` bytes, which start as zeros, and has `fill` write them in place.
+pub inline fn Buffer.build(
+  edit self,
+  tag: u16,
+  size: Size,
+  fill: fn(edit [u8]),
+) -> ignorable Address fails Full uses Region {
+  needed = footprint(size)
+  if needed > @remainder() {
+    hint.cold_path()
+    if @overflow(size) is :place_separately {
+      edit block = @separate[@separate.size - 1]
+      write_record(edit block.bytes, tag, size, fill)
+      return block.start
+    }
+  }
+
+  at = @used
+  @used += needed
+  write_record(edit @stretch.bytes[at..at + needed], tag, size, fill)
+  @stretch.start + at
+}
+
+inline fn write_record(edit entry: [u8], tag: u16, size: Size, fill: fn(edit [u8])) {
+  entry.store_le64(0, blocks.record_header(tag, size))
+  fill(edit entry[header_size..header_size + size])
+}
+
+// Makes room for a record that doesn't fit, either in a new stretch or in a new last block of
+// `separate`, and says which. Nothing changes if the region has no room.
+fn Buffer.overflow(edit self, size: Size) -> Overflow fails Full {
+  hint.no_inline()
+  choice = sizing.on_overflow(@remainder(), @waste_limit)
+  match choice {
+    :abandon_remainder => {
+      block = @claim_block(size, @tuning.min_stretch)
+      @retire_stretch()
+      @waste_limit = @tuning.first_waste_limit(block.bytes.size)
+      @stretch = block
+    }
+    :place_separately => {
+      @separate.push(@claim_block(size, 0))
+      @waste_limit += @tuning.waste_step
+    }
+  }
+
+  choice
+}
+
+// Claims a block for a record of `size` bytes, with up to `room` bytes after it. The lock is held
+// only to pick the addresses, and the memory is allocated and cleared afterward.
+fn Buffer.claim_block(self, size: Size, room: Size) -> Block fails Full {
+  span = Region.reserve(footprint(size), room) else fail Full { size }
+  Block.new(span.start, span.size)
+}
+
+// Closes the stretch with a filler, and leaves the thread without one.
+fn Buffer.retire_stretch(edit self) {
+  if @stretch.bytes.is_empty() { return }
+  @stretch.fill_rest(@used)
+  @retired.push(replace(edit @stretch, Block.new(0, 0)))
+  @used = 0
+}
+
+// Gives up all of this batch's blocks, and gets ready for the next batch.
+fn Buffer.end_batch(edit self) -> List<Block> {
+  @retire_stretch()
+  @waste_limit = alignment
+  var claimed = @retired.take()
+  claimed.append(@separate.take())
+  claimed
+}

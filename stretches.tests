@@ -1,0 +1,154 @@
+// A stretch has 64 bytes after its first record, and a quarter of it may be wasted.
+const small = Tuning { min_stretch: 64, waste_divisor: 4, waste_step: 8 }
+
+// Adds a record that takes `bytes` of the region, including its header.
+fn Buffer.occupy(edit self, bytes: Size) -> ignorable Address {
+  @build(0, bytes - header_size, (edit payload) => payload.fill(0xff))
+}
+
+fn Batch.addresses(self) -> List<Address> { @walk().map(record => record.address) }
+
+test "a walk returns each record's tag and bytes" {
+  var arena = Arena.new(1 << 20, 1)
+  with Region = edit arena {
+    work(0, (edit buffer) => {
+      buffer.add(7, "heron")
+      buffer.add(8, "")
+      buffer.build(9, 3, (edit payload) => payload[1] = 5)
+    })
+  }
+
+  expect arena.end_batch().walk().list() == [
+    Record { address: 0, tag: 7, payload: "heron" },
+    Record { address: 16, tag: 8, payload: "" },
+    Record { address: 24, tag: 9, payload: [0, 5, 0] },
+  ]
+}
+
+test "each thread bumps through its own stretch, and takes it up where it left off" {
+  var arena = Arena.new(1 << 20, 2, small)
+  with Region = edit arena {
+    addresses = [0, 1, 0, 1].map(thread => work(thread, (edit buffer) => buffer.occupy(16)))
+    expect addresses == [0, 80, 16, 96]
+  }
+
+  expect arena.end_batch().addresses() == [0, 16, 80, 96]
+}
+
+test "records that fit in the stretch don't go to the lock" {
+  var arena = Arena.new(1 << 20, 1, small)
+  with Region = edit arena {
+    work(0, (edit buffer) => {
+      for _ in 0..5 { buffer.occupy(16) }
+      expect buffer.remainder() == 0 and Region.reserve.calls.size == 1
+      buffer.occupy(16)
+      expect Region.reserve.calls.size == 2
+    })
+  }
+}
+
+test "a remainder below the waste limit is abandoned" {
+  var arena = Arena.new(1 << 20, 1, small)
+  with Region = edit arena {
+    work(0, (edit buffer) => {
+      buffer.occupy(32)
+      buffer.occupy(48)
+      expect buffer.remainder() == 16 and buffer.waste_limit == 24
+      expect buffer.occupy(32) == 96
+      expect buffer.occupy(8) == 128
+    })
+  }
+
+  expect arena.end_batch().addresses() == [0, 32, 96, 128]
+}
+
+test "a remainder at the waste limit is kept for smaller records" {
+  var arena = Arena.new(1 << 20, 1, small)
+  with Region = edit arena {
+    work(0, (edit buffer) => {
+      buffer.occupy(32)
+      buffer.occupy(40)
+      expect buffer.remainder() == 24 and buffer.waste_limit == 24
+      expect buffer.occupy(32) == 96
+      expect buffer.occupy(8) == 72
+    })
+  }
+
+  expect arena.end_batch().addresses() == [0, 32, 72, 96]
+}
+
+test "the waste limit rises until a useless remainder goes, and then starts again" {
+  var arena = Arena.new(1 << 20, 1, small)
+  with Region = edit arena {
+    work(0, (edit buffer) => {
+      buffer.occupy(32)
+      buffer.occupy(32)
+      limits = List.filled_by(3, _ => {
+        buffer.occupy(48)
+        buffer.waste_limit
+      })
+
+      expect limits == [32, 40, 28]
+    })
+  }
+}
+
+test "a refusal keeps the remainder for a record that fits" {
+  var arena = Arena.new(100, 1, small)
+  with Region = edit arena {
+    work(0, (edit buffer) => {
+      buffer.occupy(32)
+      buffer.occupy(48)
+      expect buffer.occupy(24) fails Full { size: 16 }
+      expect buffer.occupy(16) == 80
+      expect buffer.occupy(8) fails Full { size: 0 }
+    })
+  }
+
+  expect arena.end_batch().addresses() == [0, 32, 80]
+}
+
+test "a record can take the whole region, and no more" {
+  var arena = Arena.new(4096, 1)
+  with Region = edit arena {
+    work(0, (edit buffer) => {
+      too_large = each(4089, 1 << 47, 1 << 56)
+      expect buffer.build(0, too_large, (edit _) => {}) fails Full { size: too_large }
+      expect buffer.occupy(4096) == 0
+    })
+  }
+}
+
+test "a failure of the body keeps its records, and frees its thread" {
+  var arena = Arena.new(16, 1)
+  with Region = edit arena {
+    expect work(0, (edit buffer) => {
+      for _ in 0..3 { buffer.occupy(8) }
+    }) fails Full { .. }
+
+    expect work(0, (edit buffer) => buffer.remainder()) == 0
+  }
+
+  expect arena.end_batch().addresses() == [0, 8]
+}
+
+test "a thread's number has to exist, and can't be in use twice" {
+  var arena = Arena.new(1024, 2)
+  with Region = edit arena {
+    expect work(2, (edit _) => {}) fails :no_such_thread(2)
+    expect work(-1, (edit _) => {}) fails :no_such_thread(-1)
+    expect work(1, (edit _) => work(1, (edit _) => {})) fails :already_working(1)
+  }
+}
+
+test "the next batch starts empty, and leaves the last one's records alone" {
+  var arena = Arena.new(32, 1)
+  with Region = edit arena { work(0, (edit buffer) => buffer.add(1, "first")) }
+  first = arena.end_batch()
+  with Region = edit arena {
+    work(0, (edit buffer) => buffer.build(2, 2, (edit _) => {}))
+  }
+
+  expect arena.end_batch().walk().list() == [Record { address: 0, tag: 2, payload: [0, 0] }]
+  expect first.walk().list() == [Record { address: 0, tag: 1, payload: "first" }]
+}
