@@ -13,6 +13,8 @@ pub unique type Buffer {
   // Both of these are in order of address.
   retired: List<Block> = [],
   separate: List<Block> = [],
+  // The bytes of the current stretch's records aren't counted here until it's retired.
+  usage: Usage = Usage {},
   thread: Size,
   tuning: Tuning,
 }
@@ -38,6 +40,7 @@ pub inline fn Buffer.build(
     hint.cold_path()
     if @overflow(size) is :place_separately {
       edit block = @separate[@separate.size - 1]
+      @usage.records += 1
       write_record(edit block.bytes, tag, size, fill)
       return block.start
     }
@@ -45,6 +48,7 @@ pub inline fn Buffer.build(
 
   at = @used
   @used += needed
+  @usage.records += 1
   write_record(edit @stretch.bytes[at..at + needed], tag, size, fill)
   @stretch.start + at
 }
@@ -62,12 +66,16 @@ fn Buffer.overflow(edit self, size: Size) -> Overflow fails Full {
   match choice {
     :abandon_remainder => {
       block = @claim_block(size, @tuning.min_stretch)
+      @usage.refills += 1
+      @usage.abandoned_bytes += @remainder()
       @retire_stretch()
       @waste_limit = @tuning.first_waste_limit(block.bytes.size)
       @stretch = block
     }
     :place_separately => {
       @separate.push(@claim_block(size, 0))
+      @usage.placed_separately += 1
+      @usage.record_bytes += footprint(size)
       @waste_limit += @tuning.waste_step
     }
   }
@@ -85,16 +93,18 @@ fn Buffer.claim_block(self, size: Size, room: Size) -> Block fails Full {
 // Closes the stretch with a filler, and leaves the thread without one.
 fn Buffer.retire_stretch(edit self) {
   if @stretch.bytes.is_empty() { return }
+  @usage.record_bytes += @used
   @stretch.fill_rest(@used)
   @retired.push(replace(edit @stretch, Block.new(0, 0)))
   @used = 0
 }
 
-// Gives up all of this batch's blocks, and gets ready for the next batch.
-fn Buffer.end_batch(edit self) -> List<Block> {
+// Moves this batch's blocks to `claimed`, returns its figures, and gets ready for the next batch.
+fn Buffer.end_batch(edit self, edit claimed: List<Block>) -> Usage {
+  @usage.stranded_bytes = @remainder()
   @retire_stretch()
   @waste_limit = alignment
-  var claimed = @retired.take()
+  claimed.append(@retired.take())
   claimed.append(@separate.take())
-  claimed
+  replace(edit @usage, Usage {})
 }

@@ -8,11 +8,14 @@ pub module
 part buffer
 
 import ./blocks { Block, alignment, footprint, header_size }
+import ./figures
 import ./sizing { Overflow }
 
 pub type Address = blocks.Address
 pub type Record = blocks.Record
 pub type Walk = blocks.Walk
+pub type Figures = figures.Figures
+pub type Usage = figures.Usage
 pub type ByteCount = sizing.ByteCount
 pub type Tuning = sizing.Tuning
 
@@ -87,23 +90,24 @@ pub fn work<R: Owned, E>(thread: Int, body: fn(edit Buffer) -> R fails E) -> ign
   outcome
 }
 
-// Returns all of the batch's records, and leaves the arena empty for the next batch. An arena can't
-// be named while it's provided as the Region, so no thread can still be running.
+// Returns the batch's records and figures, and leaves the arena empty for the next batch. An arena
+// can't be named while it's provided as the Region, so no thread can still be running.
 pub fn Arena.end_batch(edit self) -> Batch {
-  var claimed = List<Block>()
+  var claimed = List<Block>(), threads = List<Usage>()
   for edit slot in @buffers {
     edit buffer = slot else panic("`work` always returns its buffer")
-    claimed.append(buffer.end_batch())
+    threads.push(buffer.end_batch(edit claimed))
   }
 
   claimed.sort_by(block => block.start)
+  unclaimed_bytes = @capacity - @top
   @top = 0
-  Batch { claimed }
+  Batch { claimed, figures: Figures { threads, unclaimed_bytes } }
 }
 
 // The records of a batch that has ended. Any number of threads can read it without a lock, and
 // dropping it discards them all.
-pub type Batch { claimed: List<Block> }
+pub type Batch { claimed: List<Block>, pub readonly figures: Figures }
 
 // Returns each record once, in order of address.
 pub fn Batch.walk(self) -> Walk { Walk.new(@claimed) }

@@ -152,3 +152,37 @@ test "the next batch starts empty, and leaves the last one's records alone" {
   expect arena.end_batch().walk().list() == [Record { address: 0, tag: 2, payload: [0, 0] }]
   expect first.walk().list() == [Record { address: 0, tag: 1, payload: "first" }]
 }
+
+test "a batch ends with figures for each thread, and the next one starts from zero" {
+  var arena = Arena.new(1000, 3, small)
+  with Region = edit arena {
+    // These leave 24 bytes, go separately, leave 8 bytes, and start a second stretch.
+    work(0, (edit buffer) => {
+      for bytes in [32, 40, 32, 16, 16] { buffer.occupy(bytes) }
+    })
+
+    work(2, (edit buffer) => buffer.occupy(8))
+  }
+
+  report = arena.end_batch().figures
+  expect report.threads == [
+    Usage {
+      records: 5,
+      record_bytes: 136,
+      refills: 2,
+      placed_separately: 1,
+      abandoned_bytes: 8,
+      stranded_bytes: 64,
+    },
+    Usage {},
+    Usage { records: 1, record_bytes: 8, refills: 1, stranded_bytes: 64 },
+  ]
+
+  expect report.total().claimed_bytes() == 280 and report.unclaimed_bytes == 720
+  expect "{report.total()}"
+    == "6 records, 3 refills, 1 placed separately, 48.57% wasted (8 bytes abandoned, 128 stranded)"
+
+  next = arena.end_batch().figures
+  expect next.total() == Usage {} and next.unclaimed_bytes == 1000
+  expect "{next.total()}".contains("0.00% wasted")
+}

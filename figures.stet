@@ -1,0 +1,48 @@
+// What a batch cost in trips to the lock and in wasted space.
+
+// The figures for one thread, or their totals. Each byte that was claimed from the region is in
+// just one of `record_bytes`, `abandoned_bytes` and `stranded_bytes`.
+pub data Usage {
+  records: Size = 0,
+  // This includes headers and padding.
+  record_bytes: Size = 0,
+  // The stretches that were claimed, including the first.
+  refills: Size = 0,
+  placed_separately: Size = 0,
+  // The remainders that were given up for a new stretch.
+  abandoned_bytes: Size = 0,
+  // What was left of the last stretch when the batch ended.
+  stranded_bytes: Size = 0,
+}
+
+pub fn Usage.wasted_bytes(self) -> Size { @abandoned_bytes + @stranded_bytes }
+
+pub fn Usage.claimed_bytes(self) -> Size { @record_bytes + @wasted_bytes() }
+
+pub Usage is Shown {
+  fn text(self) -> Text {
+    percent = if @claimed_bytes() == 0 {
+      0.0
+    } else {
+      100.0 * F64(@wasted_bytes()) / F64(@claimed_bytes())
+    }
+
+    "{@records.with_noun("record", "records")}, {@refills.with_noun("refill", "refills")}, "
+      + "{@placed_separately} placed separately, {percent.to_fixed(2)}% wasted "
+      + "({@abandoned_bytes} bytes abandoned, {@stranded_bytes} stranded)"
+  }
+}
+
+// `threads` has each thread's figures, by its number.
+pub data Figures { threads: List<Usage>, unclaimed_bytes: Size }
+
+pub fn Figures.total(self) -> Usage {
+  Usage {
+    records: @threads.sum(usage => usage.records),
+    record_bytes: @threads.sum(usage => usage.record_bytes),
+    refills: @threads.sum(usage => usage.refills),
+    placed_separately: @threads.sum(usage => usage.placed_separately),
+    abandoned_bytes: @threads.sum(usage => usage.abandoned_bytes),
+    stranded_bytes: @threads.sum(usage => usage.stranded_bytes),
+  }
+}
