@@ -15,6 +15,8 @@ pub unique type Buffer {
   separate: List<Block> = [],
   // The bytes of the current stretch's records aren't counted here until it's retired.
   usage: Usage = Usage {},
+  // The bytes that this thread uses in a batch, smoothed over the batches that have ended.
+  demand: Size? = none,
   thread: Size,
   tuning: Tuning,
 }
@@ -65,7 +67,8 @@ fn Buffer.overflow(edit self, size: Size) -> Overflow fails Full {
   choice = sizing.on_overflow(@remainder(), @waste_limit)
   match choice {
     :abandon_remainder => {
-      block = @claim_block(size, @tuning.min_stretch)
+      room = @tuning.wanted_room(@demand, @usage.record_bytes + @used)
+      block = @claim_block(size, room)
       @usage.refills += 1
       @usage.abandoned_bytes += @remainder()
       @retire_stretch()
@@ -104,6 +107,7 @@ fn Buffer.end_batch(edit self, edit claimed: List<Block>) -> Usage {
   @usage.stranded_bytes = @remainder()
   @retire_stretch()
   @waste_limit = alignment
+  @demand = @tuning.smoothed(@demand, @usage.record_bytes)
   claimed.append(@retired.take())
   claimed.append(@separate.take())
   replace(edit @usage, Usage {})

@@ -186,3 +186,42 @@ test "a batch ends with figures for each thread, and the next one starts from ze
   expect next.total() == Usage {} and next.unclaimed_bytes == 1000
   expect "{next.total()}".contains("0.00% wasted")
 }
+
+// Runs a batch in which each thread adds its count of 256-byte records.
+fn run_batch(edit arena: Arena, counts: [Int]) -> Figures {
+  with Region = edit arena {
+    for thread, count in counts {
+      work(thread, (edit buffer) => {
+        for _ in 0..count { buffer.occupy(256) }
+      })
+    }
+  }
+
+  arena.end_batch().figures
+}
+
+test "a hungry thread and a light one both settle near the target of 50 refills" {
+  var arena = Arena.new(1 << 30, 2)
+  first = run_batch(edit arena, [20_000, 2000])
+  expect first.threads[0].refills > 200
+
+  for usage in run_batch(edit arena, [20_000, 2000]).threads {
+    expect 48 <= usage.refills <= 51
+    expect usage.wasted_bytes() * 100 < usage.record_bytes * 3
+  }
+}
+
+test "a thread's stretches shrink over several batches when its appetite drops" {
+  var arena = Arena.new(1 << 30, 1)
+  _ = run_batch(edit arena, [4000])
+  stranded = List.filled_by(8, _ => run_batch(edit arena, [1]).total().stranded_bytes)
+  expect stranded == [20_480, 13_312, 8648, 5624, 3656, 2376, 2048, 2048]
+}
+
+test "a thread whose appetite jumps catches up within the batch" {
+  var arena = Arena.new(1 << 30, 1)
+  _ = run_batch(edit arena, [1])
+
+  // Stretches of the least size would take over 2,000 refills.
+  expect run_batch(edit arena, [20_000]).total().refills < 250
+}
