@@ -45,5 +45,10 @@ internal fn Tuning.first_waste_limit(self, stretch_size: Size) -> Size {
 }
 
 // Returns how much room a new stretch gets beyond its first record, when `free` bytes of the region
-// are left after that record.
-pub fn granted_room(wanted: Size, free: Size) -> Size { min(wanted, free) & ~(alignment - 1) }
+// are left after that record. Even if every thread refills at once, half of that stays unclaimed.
+// So stretches shrink as the region fills, and the last of it isn't stranded in just one of them.
+pub fn granted_room(wanted: Size, free: Size, threads: Size) -> Size {
+  require threads >= 1
+
+  min(wanted, free / (2 * threads)) & ~(alignment - 1)
+}

@@ -13,3 +13,12 @@ test "a thread asks for a share of its demand, or of what it has used if that's 
   expect tuning.wanted_room(1_000_000, 999_999) == 20_000
   expect tuning.wanted_room(1_000_000, 3_000_000) == 60_000
 }
+
+test granted_room {
+  4096, 1 << 20, 4 => 4096
+  4100, 1 << 20, 4 => 4096
+  4096, 16_000, 4  => 2000
+  4096, 16_000, 1  => 4096
+  4096, 63, 4      => 0
+  0, 1 << 20, 4    => 0
+}

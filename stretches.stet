@@ -70,7 +70,8 @@ pub Arena is Region {
   fn reserve(edit self, needed: Int, room: Size) -> Span? {
     free = @capacity - @top
     if needed > free { return none }
-    span = Span { start: @top, size: needed + sizing.granted_room(room, free - needed) }
+    granted = sizing.granted_room(room, free - needed, @buffers.size)
+    span = Span { start: @top, size: needed + granted }
     @top += span.size
     span
   }

@@ -94,18 +94,20 @@ test "the waste limit rises until a useless remainder goes, and then starts agai
 }
 
 test "a refusal keeps the remainder for a record that fits" {
-  var arena = Arena.new(100, 1, small)
+  var arena = Arena.new(100, 1, Tuning { ..small, waste_divisor: 1 })
   with Region = edit arena {
     work(0, (edit buffer) => {
       buffer.occupy(32)
-      buffer.occupy(48)
-      expect buffer.occupy(24) fails Full { size: 16 }
-      expect buffer.occupy(16) == 80
+      buffer.occupy(16)
+      expect buffer.remainder() == 16 and buffer.waste_limit == 64
+      expect buffer.occupy(40) fails Full { size: 32 }
+      expect buffer.occupy(16) == 48
+      expect buffer.occupy(32) == 64
       expect buffer.occupy(8) fails Full { size: 0 }
     })
   }
 
-  expect arena.end_batch().addresses() == [0, 32, 80]
+  expect arena.end_batch().addresses() == [0, 32, 48, 64]
 }
 
 test "a record can take the whole region, and no more" {
@@ -224,4 +226,34 @@ test "a thread whose appetite jumps catches up within the batch" {
 
   // Stretches of the least size would take over 2,000 refills.
   expect run_batch(edit arena, [20_000]).total().refills < 250
+}
+
+test "stretches shrink as the region fills" {
+  var arena = Arena.new(1032, 1, Tuning { min_stretch: 1 << 20 }), rooms = List<Int>()
+  with Region = edit arena {
+    work(0, (edit buffer) => {
+      for _ in 0..1032 / 8 {
+        is_refill = buffer.remainder() == 0
+        buffer.occupy(8)
+        if is_refill { rooms.push(buffer.remainder()) }
+      }
+    })
+  }
+
+  expect rooms == [512, 248, 120, 56, 24, 8, 0, 0]
+}
+
+test "threads that all want more than the region has each get a share, and little is stranded" {
+  var arena = Arena.new(1 << 18, 4, Tuning { min_stretch: 1 << 20 })
+  total = run_batch(edit arena, [1, 1, 1, 1]).total()
+  expect total.records == 4 and total.claimed_bytes() < 1 << 17
+
+  // The threads take turns until one of them is refused.
+  with Region = edit arena {
+    for turn in 0..1 << 18 {
+      work(turn % 4, (edit buffer) => buffer.occupy(64)) catch Full(_) { break }
+    }
+  }
+
+  expect arena.end_batch().figures.total().record_bytes * 100 > 97 * (1 << 18)
 }
