@@ -1,0 +1,137 @@
+// Compares the package with a plain arena, which keeps a list of records and has no headers,
+// blocks or lock. It shares no code with the package.
+
+import stretches { Arena, Buffer, Full, Record, Region, Tuning, Usage }
+
+data PlainRecord { address: Int, tag: u16, payload: List<u8> }
+
+data PlainThread {
+  next: Int = 0,
+  end: Int = 0,
+  waste_limit: Int = 8,
+  demand: Int? = none,
+  usage: Usage = Usage {},
+}
+
+data PlainArena {
+  capacity: Int,
+  tuning: Tuning,
+  threads: List<PlainThread>,
+  top: Int = 0,
+  records: List<PlainRecord> = [],
+}
+
+fn PlainArena.add(edit self, number: Int, tag: u16, payload: [u8]) -> Int? {
+  thread_count = @threads.size
+  edit thread = @threads[number]
+  needed = 8 + payload.size.round_up(8)
+  remainder = thread.end - thread.next
+  var address = @top
+  if needed <= remainder {
+    address = thread.next
+    thread.next += needed
+  } else if @top + needed > @capacity {
+    return none
+  } else if remainder >= thread.waste_limit {
+    @top += needed
+    thread.waste_limit += @tuning.waste_step
+    thread.usage.placed_separately += 1
+  } else {
+    appetite = max(thread.demand else 0, thread.usage.record_bytes)
+    wanted = max(appetite / @tuning.target_refills, @tuning.min_stretch)
+    share = (@capacity - @top - needed) / thread_count / 2
+    size = needed + min(wanted, share) / 8 * 8
+    @top += size
+    thread.next = address + needed
+    thread.end = @top
+    thread.waste_limit = max(size / @tuning.waste_divisor, 8)
+    thread.usage.refills += 1
+    thread.usage.abandoned_bytes += remainder
+  }
+
+  thread.usage.records += 1
+  thread.usage.record_bytes += needed
+  @records.push(PlainRecord { address, tag, payload })
+  address
+}
+
+fn PlainArena.end_batch(edit self) -> (List<PlainRecord>, List<Usage>) {
+  var usages = List<Usage>()
+  weight = @tuning.latest_weight
+  for edit thread in @threads {
+    usages.push(Usage { ..thread.usage, stranded_bytes: thread.end - thread.next })
+    latest = thread.usage.record_bytes
+    earlier = thread.demand else latest
+    thread = PlainThread { demand: (earlier * (100 - weight) + latest * weight) / 100 }
+  }
+
+  @top = 0
+  (@records.take().sorted_by(record => record.address), usages)
+}
+
+type Thread = Int where 0 <= it < 3
+type Count = Int where 1 <= it <= 12
+
+// `add` has a thread add a run of records of one size.
+type Step = add(Thread, u8, Count) | end_batch
+
+fn add_to_both(edit buffer: Buffer, edit plain: PlainArena, thread: Thread, size: Size) {
+  tag = u16.wrap(plain.records.size * 4099)
+  payload = List.filled_by(size, at => u8.wrap(255 - plain.records.size * at))
+  (remainder, waste_limit) = (buffer.remainder(), buffer.waste_limit)
+  trips = Region.reserve.calls.size
+  address: Int? = some(Int(buffer.add(tag, payload))) catch Full(_) { none }
+  expect address == plain.add(thread, tag, payload)
+  expect buffer.waste_limit == plain.threads[thread].waste_limit
+  expect Region.reserve.calls.size == trips + Int(8 + size > remainder)
+
+  // If the remainder wasn't used or kept, it was abandoned.
+  if 8 + size > remainder and buffer.remainder() != remainder { expect remainder < waste_limit }
+}
+
+fn end_both(edit arena: Arena, edit plain: PlainArena) {
+  batch = arena.end_batch()
+  (records, usages) = plain.end_batch()
+  walked =
+    batch.walk().map(Record { address, tag, payload } => PlainRecord { address, tag, payload })
+  expect walked == records
+  expect batch.figures.threads == usages
+  expect batch.figures.total().claimed_bytes() + batch.figures.unclaimed_bytes == plain.capacity
+
+  // Whatever the rules for placing them are, no record may overlap the next or leave the region.
+  for at, record in walked {
+    end = record.address + 8 + record.payload.size
+    expect end <= (walked.get(at + 1)?.address else plain.capacity)
+  }
+}
+
+fn compare(capacity: Size, tuning: Tuning, steps: [Step]) {
+  var arena = Arena.new(capacity, 3, tuning)
+  var plain = PlainArena { capacity, tuning, threads: List.filled(3, PlainThread {}) }
+  for step in steps {
+    match step {
+      :add(thread, size, count) => with Region = edit arena {
+        stretches.work(thread, (edit buffer) => {
+          for _ in 0..count { add_to_both(edit buffer, edit plain, thread, size) }
+        })
+      }
+      :end_batch => end_both(edit arena, edit plain)
+    }
+  }
+
+  end_both(edit arena, edit plain)
+}
+
+test "it agrees with the plain arena for any tuning" (
+  capacity: u16,
+  tuning: Tuning,
+  steps: List<Step>,
+) {
+  compare(capacity, tuning, steps)
+}
+
+test "it agrees with the plain arena where refills are frequent and the region fills" (
+  steps: List<Step>,
+) {
+  compare(3001, Tuning { target_refills: 4, min_stretch: 64, waste_divisor: 8 }, steps)
+}
