@@ -54,6 +54,17 @@ pub fn Block.fill_rest(edit self, used: Size) {
   @bytes.store_le64(used, record_header(0, @bytes.size - used - header_size) | filler_bit)
 }
 
+// Whether the blocks follow one another from address 0 to `end`, with no gap or overlap.
+pub fn cover_exactly(blocks: [Block], end: Address) -> Bool {
+  var next = 0
+  for block in blocks {
+    if block.start != next { return false }
+    next += block.bytes.size
+  }
+
+  next == end
+}
+
 // Goes through the records in a row of blocks, by stepping from each header to the next.
 pub type Walk { later_blocks: [Block], unread: [u8], address: Address }
 

@@ -37,3 +37,9 @@ test "a walk finds nothing where there are only fillers, or no blocks" {
   expect Walk.new([block]).count() == 0
   expect Walk.new([]).count() == 0
 }
+
+test "blocks cover the region only if they have no gap or overlap" {
+  expect cover_exactly([], 0) and cover_exactly([Block.new(0, 16), Block.new(16, 8)], 24)
+  expect not cover_exactly([Block.new(0, 16), Block.new(each(8, 24), 8)], 24)
+  expect not cover_exactly([Block.new(0, 16)], 24)
+}

@@ -37,6 +37,16 @@ pub BadThread is Shown {
   }
 }
 
+// This thread was stopped in the middle of `work`, as by a panic in `tasks.isolated`, and its
+// records went with it. The whole batch has been discarded, and the arena is ready for the next.
+pub data ThreadLost { thread: Int }
+
+pub ThreadLost is Shown {
+  fn text(self) -> Text {
+    "the batch was discarded, since thread {@thread} didn't finish its work"
+  }
+}
+
 // How threads reach their Arena. Each call takes the shared lock.
 pub port Region {
   internal check_out(thread: Int) -> Buffer fails BadThread
@@ -47,13 +57,13 @@ pub port Region {
 data Span { start: Address, size: Size }
 
 // Everything below `top` has been claimed. A thread's buffer is none while that thread has it.
-pub locked type Arena { capacity: ByteCount, top: Address, buffers: List<Buffer?> }
+pub locked type Arena { capacity: ByteCount, tuning: Tuning, top: Address, buffers: List<Buffer?> }
   where top <= capacity
 
 // Returns an empty arena of `capacity` bytes, for threads that are numbered from 0.
 pub fn Arena.new(capacity: ByteCount, threads: Size, tuning: Tuning = Tuning {}) -> Arena {
   buffers = List.filled_by(threads, thread => some(Buffer { thread, tuning }))
-  Arena { capacity, top: 0, buffers }
+  Arena { capacity, tuning, top: 0, buffers }
 }
 
 pub Arena is Region {
@@ -93,17 +103,26 @@ pub fn work<R: Owned, E>(thread: Int, body: fn(edit Buffer) -> R fails E) -> ign
 
 // Returns the batch's records and figures, and leaves the arena empty for the next batch. An arena
 // can't be named while it's provided as the Region, so no thread can still be running.
-pub fn Arena.end_batch(edit self) -> Batch {
+pub fn Arena.end_batch(edit self) -> Batch fails ThreadLost {
+  lost = @buffers.find_where(slot => slot is none)
   var claimed = List<Block>(), threads = List<Usage>()
-  for edit slot in @buffers {
-    edit buffer = slot else panic("`work` always returns its buffer")
-    threads.push(buffer.end_batch(edit claimed))
+  for thread, edit slot in @buffers {
+    if edit slot is some(buffer) {
+      threads.push(buffer.end_batch(edit claimed))
+    } else {
+      slot = Buffer { thread, tuning: @tuning }
+    }
   }
 
+  top = replace(edit @top, 0)
+  if lost is some(thread) { fail ThreadLost { thread } }
+
   claimed.sort_by(block => block.start)
-  unclaimed_bytes = @capacity - @top
-  @top = 0
-  Batch { claimed, figures: Figures { threads, unclaimed_bytes } }
+  if not blocks.cover_exactly(claimed, top) {
+    panic("a buffer was used under another arena's `with`")
+  }
+
+  Batch { claimed, figures: Figures { threads, unclaimed_bytes: @capacity - top } }
 }
 
 // The records of a batch that has ended. Any number of threads can read it without a lock, and
