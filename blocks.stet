@@ -54,6 +54,21 @@ pub fn Block.fill_rest(edit self, used: Size) {
   @bytes.store_le64(used, record_header(0, @bytes.size - used - header_size) | filler_bit)
 }
 
+// Reads the record whose header is at `address`, if that lies in the block.
+internal fn Block.record_at(self, address: Address) -> Record? {
+  at = address - @start
+  header = try @bytes.le64(at)
+  if is_filler(header) { return none }
+  payload = try @bytes.slice(at + header_size, at + header_size + payload_size_in(header))
+  Record { address, tag: tag_in(header), payload }
+}
+
+// The same, for blocks that are in order of address.
+pub fn record_at(blocks: [Block], address: Address) -> Record? {
+  block = try blocks.get(blocks.partition_point(block => block.start <= address) - 1)
+  block.record_at(address)
+}
+
 // Whether the blocks follow one another from address 0 to `end`, with no gap or overlap.
 pub fn cover_exactly(blocks: [Block], end: Address) -> Bool {
   var next = 0

@@ -55,6 +55,14 @@ pub inline fn Buffer.build(
   @stretch.start + at
 }
 
+// Returns a record that this thread added in this batch, or none if it's another thread's. The
+// address has to be a record's, as for `Batch.record_at`.
+pub fn Buffer.record_at(self, address: Address) -> Record? {
+  @stretch.record_at(address)
+    else blocks.record_at(@retired, address)
+    else blocks.record_at(@separate, address)
+}
+
 inline fn write_record(edit entry: [u8], tag: u16, size: Size, fill: fn(edit [u8])) {
   entry.store_le64(0, blocks.record_header(tag, size))
   fill(edit entry[header_size..header_size + size])

@@ -131,3 +131,7 @@ pub type Batch { claimed: List<Block>, pub readonly figures: Figures }
 
 // Returns each record once, in order of address.
 pub fn Batch.walk(self) -> Walk { Walk.new(@claimed) }
+
+// Returns the record that was added at `address`, or none if that's beyond the claimed space. The
+// address has to be one from this batch, since any other bytes would be read as a header too.
+pub fn Batch.record_at(self, address: Address) -> Record? { blocks.record_at(@claimed, address) }

@@ -257,3 +257,29 @@ test "threads that all want more than the region has each get a share, and littl
 
   expect arena.end_batch().figures.total().record_bytes * 100 > 97 * (1 << 18)
 }
+
+test "a thread can read back its own records, and anyone can once the batch has ended" {
+  var arena = Arena.new(1 << 20, 2, small)
+  payloads: List<Text> = ["retired", "separate".repeat(10), "filling".repeat(8), "current"]
+  addresses = with Region = edit arena {
+    added = work(0, (edit buffer) => payloads.map(payload => buffer.add(0, payload)))
+    other = work(1, (edit buffer) => buffer.add(0, "other"))
+    work(0, (edit buffer) => {
+      expect buffer.retired.size == 1 and buffer.separate.size == 1
+      for at, address in added {
+        expect buffer.record_at(address)?.payload == payloads[at].bytes
+      }
+
+      expect buffer.record_at(other) is none
+    })
+
+    added
+  }
+
+  batch = arena.end_batch()
+  for at, address in addresses {
+    expect batch.record_at(address)?.payload == payloads[at].bytes
+  }
+
+  expect batch.record_at(batch.figures.total().claimed_bytes()) is none
+}

@@ -82,6 +82,10 @@ fn add_to_both(edit buffer: Buffer, edit plain: PlainArena, thread: Thread, size
   trips = Region.reserve.calls.size
   address: Int? = some(Int(buffer.add(tag, payload))) catch Full(_) { none }
   expect address == plain.add(thread, tag, payload)
+  if address is some(added) {
+    expect buffer.record_at(added) == Record { address: added, tag, payload }
+  }
+
   expect buffer.waste_limit == plain.threads[thread].waste_limit
   expect Region.reserve.calls.size == trips + Int(8 + size > remainder)
 
@@ -95,6 +99,7 @@ fn end_both(edit arena: Arena, edit plain: PlainArena) {
   walked =
     batch.walk().map(Record { address, tag, payload } => PlainRecord { address, tag, payload })
   expect walked == records
+  expect batch.walk().all(record => batch.record_at(record.address) == record)
   expect batch.figures.threads == usages
   expect batch.figures.total().claimed_bytes() + batch.figures.unclaimed_bytes == plain.capacity
 
