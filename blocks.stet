@@ -24,7 +24,7 @@ pub type Address = Int where 0 <= it <= max_capacity
 // A record as it lies in the region. What its tag means is up to the program that added it.
 pub data Record { address: Address, tag: u16, payload: [u8] }
 
-pub data Block { start: Address, bytes: List<u8> }
+pub data Block { start: Address, bytes: List<u8> } where start + bytes.size <= max_capacity
 
 // Returns the space that an entry takes in the region, with its header and its padding.
 pub fn footprint(payload_size: Size) -> Int {

@@ -19,7 +19,7 @@ pub unique type Buffer {
   demand: Size? = none,
   thread: Size,
   tuning: Tuning,
-}
+} where used <= stretch.bytes.size
 
 // Returns how many bytes are left in this thread's stretch.
 pub fn Buffer.remainder(self) -> Size { @stretch.bytes.size - @used }
@@ -37,22 +37,18 @@ pub inline fn Buffer.build(
   size: Size,
   fill: fn(edit [u8]),
 ) -> ignorable Address fails Full uses Region {
-  needed = footprint(size)
-  if needed > @remainder() {
-    hint.cold_path()
-    if @overflow(size) is :place_separately {
+  if footprint(size) <= @remainder() { return @bump(tag, size, fill) }
+
+  hint.cold_path()
+  match @overflow(size) {
+    :abandon_remainder => @bump(tag, size, fill)
+    :place_separately => {
       edit block = @separate[@separate.size - 1]
       @usage.records += 1
       write_record(edit block.bytes, tag, size, fill)
-      return block.start
+      block.start
     }
   }
-
-  at = @used
-  @used += needed
-  @usage.records += 1
-  write_record(edit @stretch.bytes[at..at + needed], tag, size, fill)
-  @stretch.start + at
 }
 
 // Returns a record that this thread added in this batch, or none if it's another thread's. The
@@ -61,6 +57,15 @@ pub fn Buffer.record_at(self, address: Address) -> Record? {
   @stretch.record_at(address)
     else blocks.record_at(@retired, address)
     else blocks.record_at(@separate, address)
+}
+
+// Puts a record at the front of the remainder.
+inline fn Buffer.bump(edit self, tag: u16, size: Size, fill: fn(edit [u8])) -> Address {
+  at = @used
+  @used += footprint(size)
+  @usage.records += 1
+  write_record(edit @stretch.bytes[at..@used], tag, size, fill)
+  @stretch.start + at
 }
 
 inline fn write_record(edit entry: [u8], tag: u16, size: Size, fill: fn(edit [u8])) {
@@ -106,8 +111,8 @@ fn Buffer.retire_stretch(edit self) {
   if @stretch.bytes.is_empty() { return }
   @usage.record_bytes += @used
   @stretch.fill_rest(@used)
-  @retired.push(replace(edit @stretch, Block.new(0, 0)))
   @used = 0
+  @retired.push(replace(edit @stretch, Block.new(0, 0)))
 }
 
 // Moves this batch's blocks to `claimed`, returns its figures, and gets ready for the next batch.
