@@ -28,11 +28,14 @@ pub data Block { start: Address, bytes: List<u8> } where start + bytes.size <= m
 
 // Returns the space that an entry takes in the region, with its header and its padding.
 pub fn footprint(payload_size: Size) -> Int {
+  claim result == 8 + payload_size.round_up(8)
+
   header_size + ((payload_size + alignment - 1) & ~(alignment - 1))
 }
 
 pub fn record_header(tag: u16, payload_size: Size) -> u64 {
   require payload_size < max_capacity
+  claim payload_size_in(result) == payload_size and tag_in(result) == tag and not is_filler(result)
 
   (u64(payload_size) << size_shift) | u64(tag)
 }

@@ -20,6 +20,11 @@ pub unique type Buffer {
   thread: Size,
   tuning: Tuning,
 } where used <= stretch.bytes.size
+  // A thread keeps its stretch unless the remainder was below its waste limit.
+  claim every pub method {
+    (old self).remainder() < old @waste_limit
+      or (@stretch.start == old @stretch.start and @stretch.bytes.size == old @stretch.bytes.size)
+  }
 
 // Returns how many bytes are left in this thread's stretch.
 pub fn Buffer.remainder(self) -> Size { @stretch.bytes.size - @used }
@@ -37,6 +42,23 @@ pub inline fn Buffer.build(
   size: Size,
   fill: fn(edit [u8]),
 ) -> ignorable Address fails Full uses Region {
+  spec fits = footprint(size) <= (old self).remainder()
+
+  // A record that fits goes at the front of the remainder, without the lock.
+  claim if fits { succeeds and result == old @stretch.start + old @used }
+  claim if fits { Region.reserve never called } except [fill]
+  claim never uses Region except [Region.reserve, fill]
+
+  // None of a remainder is given up unless it's below the waste limit.
+  claim if fits or (old self).remainder() >= old @waste_limit {
+    @stretch.start == old @stretch.start
+      and @remainder() == (old self).remainder() - if fits { footprint(size) } else { 0 }
+  }
+
+  // A record is refused only if the region has no room for it alone, and then nothing is lost.
+  claim if fails { Region.reserve(needed: footprint(size)) returned none } except [fill]
+  claim if fails { identical(self, old self) }
+
   if footprint(size) <= @remainder() { return @bump(tag, size, fill) }
 
   hint.cold_path()

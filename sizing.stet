@@ -49,6 +49,8 @@ internal fn Tuning.first_waste_limit(self, stretch_size: Size) -> Size {
 // So stretches shrink as the region fills, and the last of it isn't stranded in just one of them.
 pub fn granted_room(wanted: Size, free: Size, threads: Size) -> Size {
   require threads >= 1
+  claim result % 8 == 0 and result <= wanted and result * threads * 2 <= free
+  claim result + 8 > wanted or (result + 8) * threads * 2 > free
 
   min(wanted, free / (2 * threads)) & ~(alignment - 1)
 }

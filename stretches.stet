@@ -78,6 +78,13 @@ pub Arena is Region {
   }
 
   fn reserve(edit self, needed: Int, room: Size) -> Span? {
+    claim (result is none) == (old @top + needed > @capacity)
+    claim if result is some(span) {
+      span.start == old @top and span.size >= needed and span.start + span.size == @top <= @capacity
+    } else {
+      @top == old @top
+    }
+
     free = @capacity - @top
     if needed > free { return none }
     granted = sizing.granted_room(room, free - needed, @buffers.size)
