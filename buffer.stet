@@ -57,7 +57,7 @@ pub inline fn Buffer.build(
 
   // A record is refused only if the region has no room for it alone, and then nothing is lost.
   claim if fails { Region.reserve(needed: footprint(size)) returned none } except [fill]
-  claim if fails { identical(self, old self) }
+  claim if succeeds { @usage.records == old @usage.records + 1 } else { identical(self, old self) }
 
   if footprint(size) <= @remainder() { return @bump(tag, size, fill) }
 
