@@ -2,8 +2,6 @@
 
 part of stretches
 
-import hint
-
 // What a thread adds its records to. It owns the blocks that it has claimed until the batch ends,
 // so it can write to them without a lock.
 pub unique type Buffer {
@@ -61,7 +59,6 @@ pub inline fn Buffer.build(
 
   if footprint(size) <= @remainder() { return @bump(tag, size, fill) }
 
-  hint.cold_path()
   match @overflow(size) {
     :abandon_remainder => @bump(tag, size, fill)
     :place_separately => {
@@ -98,7 +95,6 @@ inline fn write_record(edit entry: [u8], tag: u16, size: Size, fill: fn(edit [u8
 // Makes room for a record that doesn't fit, either in a new stretch or in a new last block of
 // `separate`, and says which. Nothing changes if the region has no room.
 fn Buffer.overflow(edit self, size: Size) -> Overflow fails Full {
-  hint.no_inline()
   choice = sizing.on_overflow(@remainder(), @waste_limit)
   match choice {
     :abandon_remainder => {
