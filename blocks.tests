@@ -43,3 +43,8 @@ test "blocks cover the region only if they have no gap or overlap" {
   expect not cover_exactly([Block.new(0, 16), Block.new(each(8, 24), 8)], 24)
   expect not cover_exactly([Block.new(0, 16)], 24)
 }
+
+test "a filler's address finds no record" {
+  row = [block_with(0, 1, "abc", 8)]
+  expect record_at(row, 0)?.tag == 1 and record_at(row, 16) is none
+}

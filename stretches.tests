@@ -283,3 +283,10 @@ test "a thread can read back its own records, and anyone can once the batch has 
 
   expect batch.record_at(batch.figures.total().claimed_bytes()) is none
 }
+
+test "each failure says what went wrong" {
+  expect "{Full { size: 9 }}" == "the arena has no room for a record of 9 bytes"
+  expect "{BadThread.no_such_thread(4)}" == "the arena has no thread 4"
+  expect "{BadThread.already_working(1)}" == "thread 1 is already working in the arena"
+  expect "{ThreadLost { thread: 2 }}".contains("thread 2 didn't finish")
+}
