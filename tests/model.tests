@@ -75,12 +75,29 @@ type Count = Int where 1 <= it <= 12
 // `add` has a thread add a run of records of one size.
 type Step = add(Thread, u8, Count) | end_batch
 
+// Returns bytes that differ from place to place, and from one record to the next.
+fn payload_of(number: Int, size: Size) -> List<u8> {
+  pattern = List.filled_by(min(size, 251), at => u8.wrap(255 - number * (at + 1) - at))
+  var payload = pattern.repeat(size / 251 + 1)
+  payload.truncate(size)
+  payload
+}
+
+// Copies the payload in, or for every other tag builds it in place, which has to start from zeros.
+fn add_either_way(edit buffer: Buffer, tag: u16, payload: [u8]) -> Int {
+  if tag % 2 == 0 { return buffer.add(tag, payload) }
+  buffer.build(tag, payload.size, (edit bytes) => {
+    expect bytes == List.filled(payload.size, u8(0))
+    bytes.copy_from(payload)
+  })
+}
+
 fn add_to_both(edit buffer: Buffer, edit plain: PlainArena, thread: Thread, size: Size) {
   tag = u16.wrap(plain.records.size * 4099)
-  payload = List.filled_by(size, at => u8.wrap(255 - plain.records.size * at))
+  payload = payload_of(plain.records.size, size)
   (remainder, waste_limit) = (buffer.remainder(), buffer.waste_limit)
   trips = Region.reserve.calls.size
-  address: Int? = some(Int(buffer.add(tag, payload))) catch Full(_) { none }
+  address: Int? = some(add_either_way(edit buffer, tag, payload)) catch Full(_) { none }
   expect address == plain.add(thread, tag, payload)
   if address is some(added) {
     expect buffer.record_at(added) == Record { address: added, tag, payload }
@@ -110,14 +127,15 @@ fn end_both(edit arena: Arena, edit plain: PlainArena) {
   }
 }
 
-fn compare(capacity: Size, tuning: Tuning, steps: [Step]) {
+// `size_of` gives the size of the records in a step, from the number that was drawn for it.
+fn compare(capacity: Size, tuning: Tuning, steps: [Step], size_of: fn(u8) -> Size) {
   var arena = Arena.new(capacity, 3, tuning)
   var plain = PlainArena { capacity, tuning, threads: List.filled(3, PlainThread {}) }
   for step in steps {
     match step {
-      :add(thread, size, count) => with Region = edit arena {
+      :add(thread, drawn, count) => with Region = edit arena {
         stretches.work(thread, (edit buffer) => {
-          for _ in 0..count { add_to_both(edit buffer, edit plain, thread, size) }
+          for _ in 0..count { add_to_both(edit buffer, edit plain, thread, size_of(drawn)) }
         })
       }
       :end_batch => end_both(edit arena, edit plain)
@@ -132,11 +150,33 @@ test "it agrees with the plain arena for any tuning" (
   tuning: Tuning,
   steps: List<Step>,
 ) {
-  compare(capacity, tuning, steps)
+  compare(capacity, tuning, steps, drawn => drawn)
 }
 
 test "it agrees with the plain arena where refills are frequent and the region fills" (
   steps: List<Step>,
 ) {
-  compare(3001, Tuning { target_refills: 4, min_stretch: 64, waste_divisor: 8 }, steps)
+  compare(
+    3001,
+    Tuning { target_refills: 4, min_stretch: 64, waste_divisor: 8 },
+    steps,
+    drawn => drawn,
+  )
+}
+
+// Returns a size that's just above or below a power of two, from 16 bytes to 256 KB.
+fn near_a_power_of_two(drawn: u8) -> Size { (16 << (Int(drawn) / 18)) + Int(drawn) % 18 - 16 }
+
+type FewSteps = List<Step> where it.size <= 12
+
+test "it agrees with the plain arena for long stretches and records of every scale" (
+  steps: FewSteps,
+) {
+  set_time_limit(120s)
+  compare(3_000_000, Tuning { min_stretch: 600_000, waste_divisor: 8 }, steps, near_a_power_of_two)
+}
+
+test "it agrees with the plain arena for each small size" {
+  steps = List.filled_by(100, size => Step.add(size % 3, u8(size), 2))
+  compare(1 << 20, Tuning {}, steps, drawn => drawn)
 }
