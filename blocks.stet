@@ -46,6 +46,29 @@ pub fn tag_in(header: u64) -> u16 { u16.wrap(header) }
 
 pub fn is_filler(header: u64) -> Bool { (header & filler_bit) != 0 }
 
+// Copies a payload. `copy_from` branches on the size, and those branches are often mispredicted
+// when small records of mixed sizes follow one another. Five overlapping words cover them without
+// one.
+pub inline fn copy_payload(edit to: [u8], from: [u8]) {
+  require to.size == from.size
+
+  if not (8 <= from.size <= 40) {
+    to.copy_from(from)
+    return
+  }
+
+  last = from.size - 8
+  half = (last + 1) >> 1
+  quarter = half >> 1
+  copy_word(edit to, from, 0)
+  copy_word(edit to, from, quarter)
+  copy_word(edit to, from, half)
+  copy_word(edit to, from, half + quarter)
+  copy_word(edit to, from, last)
+}
+
+inline fn copy_word(edit to: [u8], from: [u8], at: Size) { to.store_le64(at, from.load_le64(at)) }
+
 // Returns a block of zeros.
 pub fn Block.new(start: Address, size: Size) -> Block {
   Block { start, bytes: List.filled(size, u8(0)) }

@@ -48,3 +48,10 @@ test "a filler's address finds no record" {
   row = [block_with(0, 1, "abc", 8)]
   expect record_at(row, 0)?.tag == 1 and record_at(row, 16) is none
 }
+
+test "a payload of any small size is copied whole" {
+  from = List.filled_by(each(0..70), at => u8(at + 1))
+  var to = List.filled(from.size, u8(0))
+  copy_payload(edit to, from)
+  expect to == from
+}

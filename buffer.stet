@@ -30,7 +30,7 @@ pub fn Buffer.remainder(self) -> Size { @stretch.bytes.size - @used }
 // Adds a record that holds a copy of `payload`.
 pub inline fn Buffer.add(edit self, tag: u16, payload: [u8]) -> ignorable Address fails Full
     uses Region {
-  @build(tag, payload.size, (edit bytes) => bytes.copy_from(payload))
+  @build(tag, payload.size, (edit bytes) => blocks.copy_payload(edit bytes, payload))
 }
 
 // Adds a record of `size` bytes, which start as zeros, and has `fill` write them in place.
