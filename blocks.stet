@@ -1,8 +1,7 @@
 // The layout of the region's bytes.
 //
-// A block is a piece of the region that one thread claimed, for a stretch or for a single record.
-// It's a row of entries, each an 8-byte header and then a payload that's padded to a multiple of 8.
-// A header is a little-endian word:
+// The region is a row of entries, each an 8-byte header and then a payload that's padded to a
+// multiple of 8. Of a filler, only the header is stored. A header is a little-endian word:
 //
 //     bits 0 to 15    the record's tag
 //     bit 16          set if the entry is a filler, which covers space that no record uses
@@ -24,7 +23,16 @@ pub type Address = Int where 0 <= it <= max_capacity
 // A record as it lies in the region. What its tag means is up to the program that added it.
 pub data Record { address: Address, tag: u16, payload: [u8] }
 
-pub data Block { start: Address, bytes: List<u8> } where start + bytes.size <= max_capacity
+// A piece of memory that one thread wrote entries to.
+pub type Chunk = List<u8>
+
+// Entries that follow one another both in the region and in memory. They have the addresses from
+// `start` to `end`, and the bytes `from..to` of the chunk with that number. A filler or a large
+// record is alone in its block.
+pub data Block { start: Address, end: Address, chunk: Size, from: Size, to: Size }
+
+// A large record has a chunk to itself, so that little is left over at the end of the others.
+pub fn is_large(payload_size: Size) -> Bool { payload_size >= 1 << 16 }
 
 // Returns the space that an entry takes in the region, with its header and its padding.
 pub fn footprint(payload_size: Size) -> Int {
@@ -39,6 +47,9 @@ pub fn record_header(tag: u16, payload_size: Size) -> u64 {
 
   (u64(payload_size) << size_shift) | u64(tag)
 }
+
+// Returns the header of a filler that covers `gap` bytes.
+pub fn filler_header(gap: Size) -> u64 { record_header(0, gap - header_size) | filler_bit }
 
 pub fn payload_size_in(header: u64) -> Size { Int(header >> size_shift) }
 
@@ -69,30 +80,21 @@ pub inline fn copy_payload(edit to: [u8], from: [u8]) {
 
 inline fn copy_word(edit to: [u8], from: [u8], at: Size) { to.store_le64(at, from.load_le64(at)) }
 
-// Returns a block of zeros.
-pub fn Block.new(start: Address, size: Size) -> Block {
-  Block { start, bytes: List.filled(size, u8(0)) }
-}
+pub fn Block.has(self, address: Address) -> Bool { @start <= address < @end }
 
-// Covers all that follows the first `used` bytes with one filler, so that a walk can step over it.
-pub fn Block.fill_rest(edit self, used: Size) {
-  if used == @bytes.size { return }
-  @bytes.store_le64(used, record_header(0, @bytes.size - used - header_size) | filler_bit)
-}
-
-// Reads the record whose header is at `address`, if that lies in the block.
-internal fn Block.record_at(self, address: Address) -> Record? {
-  at = address - @start
-  header = try @bytes.le64(at)
+// Reads the record whose header is at `address`, given the block's chunk.
+pub fn Block.record_at(self, chunk: [u8], address: Address) -> Record? {
+  at = address - @start + @from
+  header = try chunk.le64(at)
   if is_filler(header) { return none }
-  payload = try @bytes.slice(at + header_size, at + header_size + payload_size_in(header))
+  payload = try chunk.slice(at + header_size, at + header_size + payload_size_in(header))
   Record { address, tag: tag_in(header), payload }
 }
 
-// The same, for blocks that are in order of address.
-pub fn record_at(blocks: [Block], address: Address) -> Record? {
+// Returns the block that has `address`, among blocks that are in order of address.
+pub fn find(blocks: [Block], address: Address) -> Block? {
   block = try blocks.get(blocks.partition_point(block => block.start <= address) - 1)
-  block.record_at(address)
+  if block.has(address) { block } else { none }
 }
 
 // Whether the blocks follow one another from address 0 to `end`, with no gap or overlap.
@@ -100,17 +102,17 @@ pub fn cover_exactly(blocks: [Block], end: Address) -> Bool {
   var next = 0
   for block in blocks {
     if block.start != next { return false }
-    next += block.bytes.size
+    next = block.end
   }
 
   next == end
 }
 
 // Goes through the records in a row of blocks, by stepping from each header to the next.
-pub type Walk { later_blocks: [Block], unread: [u8], address: Address }
+pub type Walk { chunks: [Chunk], later_blocks: [Block], unread: [u8], address: Address }
 
-internal fn Walk.new(blocks: [Block]) -> Walk {
-  Walk { later_blocks: blocks, unread: [], address: 0 }
+internal fn Walk.new(chunks: [Chunk], blocks: [Block]) -> Walk {
+  Walk { chunks, later_blocks: blocks, unread: [], address: 0 }
 }
 
 pub Walk is Iterator {
@@ -118,7 +120,7 @@ pub Walk is Iterator {
     loop {
       if @unread.is_empty() {
         block = try @later_blocks.first()
-        @unread = block.bytes
+        @unread = @chunks[block.chunk][block.from..block.to]
         @address = block.start
         @later_blocks = @later_blocks[1..]
         continue
@@ -127,12 +129,15 @@ pub Walk is Iterator {
       entry = @unread
       address = @address
       header = entry.load_le64(0)
+      if is_filler(header) {
+        @unread = entry[header_size..]
+        continue
+      }
+
       size = payload_size_in(header)
       @unread = entry[footprint(size)..]
       @address += footprint(size)
-      if not is_filler(header) {
-        return Record { address, tag: tag_in(header), payload: entry[header_size..][..size] }
-      }
+      return Record { address, tag: tag_in(header), payload: entry[header_size..][..size] }
     }
   }
 }

@@ -12,41 +12,55 @@ test "a header keeps the largest size and tag apart" {
   expect tag_in(header) == 0xffff and not is_filler(header)
 }
 
-// Returns a block with one record, and then a filler of `gap` bytes.
-fn block_with(start: Address, tag: u16, payload: [u8], gap: Size) -> Block {
-  used = footprint(payload.size)
-  var block = Block.new(start, used + gap)
-  block.bytes.store_le64(0, record_header(tag, payload.size))
-  block.bytes[header_size..header_size + payload.size].copy_from(payload)
-  block.fill_rest(used)
-  block
+// Returns a chunk with a record, and then a filler if there's a gap. Adds
+// their blocks to `row`.
+fn chunk_with(edit row: List<Block>, number: Size, tag: u16, payload: [u8], gap: Size) -> Chunk {
+  start = row.last()?.end else 0
+  to = footprint(payload.size)
+  var chunk = List.filled(to, u8(0))
+  chunk.store_le64(0, record_header(tag, payload.size))
+  chunk[header_size..header_size + payload.size].copy_from(payload)
+  end = start + to
+  row.push(Block { start, end, chunk: number, from: 0, to })
+  if gap > 0 {
+    chunk.put_le64(filler_header(gap))
+    row.push(Block { start: end, end: end + gap, chunk: number, from: to, to: chunk.size })
+  }
+
+  chunk
+}
+
+fn covering(start: Address, size: Size) -> Block {
+  Block { start, end: start + size, chunk: 0, from: 0, to: header_size }
 }
 
 test "a walk steps over a filler of any size" {
   gap = each(0, 8, 16, 4096)
-  row = [block_with(0, 1, "abc", gap), block_with(16 + gap, 2, "", gap)]
-  expect Walk.new(row).list() == [
+  var row = List<Block>()
+  chunks = [chunk_with(edit row, 0, 1, "abc", gap), chunk_with(edit row, 1, 2, "", gap)]
+  expect Walk.new(chunks, row).list() == [
     Record { address: 0, tag: 1, payload: "abc" },
     Record { address: 16 + gap, tag: 2, payload: "" },
   ]
 }
 
 test "a walk finds nothing where there are only fillers, or no blocks" {
-  var block = Block.new(0, 64)
-  block.fill_rest(0)
-  expect Walk.new([block]).count() == 0
-  expect Walk.new([]).count() == 0
+  var chunk = Chunk()
+  chunk.put_le64(filler_header(64))
+  expect Walk.new([chunk], [covering(0, 64)]).count() == 0
+  expect Walk.new([], []).count() == 0
 }
 
 test "blocks cover the region only if they have no gap or overlap" {
-  expect cover_exactly([], 0) and cover_exactly([Block.new(0, 16), Block.new(16, 8)], 24)
-  expect not cover_exactly([Block.new(0, 16), Block.new(each(8, 24), 8)], 24)
-  expect not cover_exactly([Block.new(0, 16)], 24)
+  expect cover_exactly([], 0) and cover_exactly([covering(0, 16), covering(16, 8)], 24)
+  expect not cover_exactly([covering(0, 16), covering(each(8, 24), 8)], 24)
+  expect not cover_exactly([covering(0, 16)], 24)
 }
 
 test "a filler's address finds no record" {
-  row = [block_with(0, 1, "abc", 8)]
-  expect record_at(row, 0)?.tag == 1 and record_at(row, 16) is none
+  var row = List<Block>()
+  chunk = chunk_with(edit row, 0, 1, "abc", 8)
+  expect row[0].record_at(chunk, 0)?.tag == 1 and row[1].record_at(chunk, 16) is none
 }
 
 test "a payload of any small size is copied whole" {

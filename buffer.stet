@@ -1,31 +1,33 @@
-// One thread's side of the arena. Only `overflow` and what it calls go to the shared lock.
+// One thread's side of the arena. Only `refill` and `place_separately` go to the shared lock.
 
 part of stretches
 
-// What a thread adds its records to. It owns the blocks that it has claimed until the batch ends,
-// so it can write to them without a lock.
+// What a thread adds its records to. It owns their memory until the batch ends, so it can write to
+// it without a lock.
 pub unique type Buffer {
-  stretch: Block = Block.new(0, 0),
-  used: Size = 0,
+  // The remainder runs from the writer's front to `stretch_end`.
+  writer: Writer = Writer.new(0),
+  stretch_end: Address = 0,
   pub readonly waste_limit: Size = alignment,
   // Both of these are in order of address.
   retired: List<Block> = [],
   separate: List<Block> = [],
-  // The bytes of the current stretch's records aren't counted here until it's retired.
+  // The records of the writer's block aren't counted here until it ends.
   usage: Usage = Usage {},
   // The bytes that this thread uses in a batch, smoothed over the batches that have ended.
   demand: Size? = none,
   thread: Size,
   tuning: Tuning,
-} where used <= stretch.bytes.size
+}
   // A thread keeps its stretch unless the remainder was below its waste limit.
   claim every pub method {
-    (old self).remainder() < old @waste_limit
-      or (@stretch.start == old @stretch.start and @stretch.bytes.size == old @stretch.bytes.size)
+    (old self).remainder() < old @waste_limit or @stretch_end == old @stretch_end
   }
 
 // Returns how many bytes are left in this thread's stretch.
-pub fn Buffer.remainder(self) -> Size { @stretch.bytes.size - @used }
+pub fn Buffer.remainder(self) -> Size { @stretch_end - @writer.front() }
+
+fn Buffer.records(self) -> Size { @usage.records + @writer.records }
 
 // Adds a record that holds a copy of `payload`.
 pub inline fn Buffer.add(edit self, tag: u16, payload: [u8]) -> ignorable Address fails Full
@@ -43,103 +45,114 @@ pub inline fn Buffer.build(
   spec fits = footprint(size) <= (old self).remainder()
 
   // A record that fits goes at the front of the remainder, without the lock.
-  claim if fits { succeeds and result == old @stretch.start + old @used }
-  claim if fits { Region.reserve never called } except [fill]
+  tested claim if fits { succeeds and result == (old @writer).front() }
+  tested claim if fits { Region.reserve never called } except [fill]
   claim never uses Region except [Region.reserve, fill]
 
   // None of a remainder is given up unless it's below the waste limit.
-  claim if fits or (old self).remainder() >= old @waste_limit {
-    @stretch.start == old @stretch.start
+  tested claim if fits or (old self).remainder() >= old @waste_limit {
+    @stretch_end == old @stretch_end
       and @remainder() == (old self).remainder() - if fits { footprint(size) } else { 0 }
   }
 
   // A record is refused only if the region has no room for it alone, and then nothing is lost.
-  claim if fails { Region.reserve(needed: footprint(size)) returned none } except [fill]
-  claim if succeeds { @usage.records == old @usage.records + 1 } else { identical(self, old self) }
-
-  if footprint(size) <= @remainder() { return @bump(tag, size, fill) }
-
-  match @overflow(size) {
-    :abandon_remainder => @bump(tag, size, fill)
-    :place_separately => {
-      edit block = @separate[@separate.size - 1]
-      @usage.records += 1
-      write_record(edit block.bytes, tag, size, fill)
-      block.start
-    }
+  tested claim if fails { Region.reserve(needed: footprint(size)) returned none } except [fill]
+  tested claim if succeeds {
+    @records() == (old self).records() + 1
+  } else {
+    identical(self, old self)
   }
+
+  if @writer.is_ready_for(size) { return @writer.bump(tag, size, fill) }
+
+  address = @place(tag, size)
+  fill(edit @writer.last_payload(size))
+  address
 }
 
 // Returns a record that this thread added in this batch, or none if it's another thread's. The
 // address has to be a record's, as for `Batch.record_at`.
 pub fn Buffer.record_at(self, address: Address) -> Record? {
-  @stretch.record_at(address)
-    else blocks.record_at(@retired, address)
-    else blocks.record_at(@separate, address)
+  @writer.record_at(address)
+    else @writer.record_in(@retired, address)
+    else @writer.record_in(@separate, address)
 }
 
-// Puts a record at the front of the remainder.
-inline fn Buffer.bump(edit self, tag: u16, size: Size, fill: fn(edit [u8])) -> Address {
-  at = @used
-  @used += footprint(size)
-  @usage.records += 1
-  write_record(edit @stretch.bytes[at..@used], tag, size, fill)
-  @stretch.start + at
-}
-
-inline fn write_record(edit entry: [u8], tag: u16, size: Size, fill: fn(edit [u8])) {
-  entry.store_le64(0, blocks.record_header(tag, size))
-  fill(edit entry[header_size..header_size + size])
-}
-
-// Makes room for a record that doesn't fit, either in a new stretch or in a new last block of
-// `separate`, and says which. Nothing changes if the region has no room.
-fn Buffer.overflow(edit self, size: Size) -> Overflow fails Full {
-  choice = sizing.on_overflow(@remainder(), @waste_limit)
-  match choice {
-    :abandon_remainder => {
-      room = @tuning.wanted_room(@demand, @usage.record_bytes + @used)
-      block = @claim_block(size, room)
-      @usage.refills += 1
-      @usage.abandoned_bytes += @remainder()
-      @retire_stretch()
-      @waste_limit = @tuning.first_waste_limit(block.bytes.size)
-      @stretch = block
-    }
-    :place_separately => {
-      @separate.push(@claim_block(size, 0))
-      @usage.placed_separately += 1
-      @usage.record_bytes += footprint(size)
-      @waste_limit += @tuning.waste_step
+// Adds a record of zeros that the writer wasn't ready for. Nothing changes if the region has no
+// room.
+fn Buffer.place(edit self, tag: u16, size: Size) -> Address fails Full {
+  if footprint(size) > @remainder() {
+    match sizing.on_overflow(@remainder(), @waste_limit) {
+      :abandon_remainder => @refill(size)
+      :place_separately => return @place_separately(tag, size)
     }
   }
 
-  choice
+  if @writer.has_room_for(size) {
+    @writer.clear_for(size, @remainder())
+    return @writer.bump(tag, size, (edit _) => {})
+  }
+
+  address = @writer.front()
+  @end_block(address + footprint(size))
+  @retired.push(@add_alone(address, tag, size))
+  address
 }
 
-// Claims a block for a record of `size` bytes, with up to `room` bytes after it. The lock is held
-// only to pick the addresses, and the memory is allocated and cleared afterward.
-fn Buffer.claim_block(self, size: Size, room: Size) -> Block fails Full {
+// Abandons the remainder for a new stretch, which has room for a record of `size` bytes.
+fn Buffer.refill(edit self, size: Size) fails Full {
+  room = @tuning.wanted_room(@demand, @usage.record_bytes + @writer.block_size())
   span = Region.reserve(footprint(size), room) else fail Full { size }
-  Block.new(span.start, span.size)
+  @usage.refills += 1
+  @usage.abandoned_bytes += @remainder()
+  @replace_stretch(span)
+  @waste_limit = @tuning.first_waste_limit(span.size)
 }
 
-// Closes the stretch with a filler, and leaves the thread without one.
-fn Buffer.retire_stretch(edit self) {
-  if @stretch.bytes.is_empty() { return }
-  @usage.record_bytes += @used
-  @stretch.fill_rest(@used)
-  @used = 0
-  @retired.push(replace(edit @stretch, Block.new(0, 0)))
+fn Buffer.place_separately(edit self, tag: u16, size: Size) -> Address fails Full {
+  span = Region.reserve(footprint(size), 0) else fail Full { size }
+  @end_block(@writer.front())
+  @separate.push(@add_alone(span.start, tag, size))
+  @usage.placed_separately += 1
+  @waste_limit += @tuning.waste_step
+  span.start
 }
 
-// Moves this batch's blocks to `claimed`, returns its figures, and gets ready for the next batch.
-fn Buffer.end_batch(edit self, edit claimed: List<Block>) -> Usage {
+fn Buffer.add_alone(edit self, address: Address, tag: u16, size: Size) -> Block {
+  @usage.records += 1
+  @usage.record_bytes += footprint(size)
+  @writer.add_alone(address, tag, size)
+}
+
+// Retires the writer's block, and has it go on at the address `next`.
+fn Buffer.end_block(edit self, next: Address) {
+  @usage.records += @writer.records
+  @usage.record_bytes += @writer.block_size()
+  block = @writer.end_block(next)
+  if block.end > block.start { @retired.push(block) }
+}
+
+// Covers the remainder with a filler, and makes `span` the thread's stretch.
+fn Buffer.replace_stretch(edit self, span: Span) {
+  (front, end) = (@writer.front(), @stretch_end)
+  @end_block(span.start)
+  @stretch_end = span.start + span.size
+  if front < end { @retired.push(@writer.add_filler(front, end)) }
+}
+
+// Moves this batch's memory to `chunks` and its blocks to `claimed`, returns its figures, and gets
+// ready for the next batch.
+fn Buffer.end_batch(edit self, edit chunks: List<Chunk>, edit claimed: List<Block>) -> Usage {
   @usage.stranded_bytes = @remainder()
-  @retire_stretch()
-  @waste_limit = alignment
-  @demand = @tuning.smoothed(@demand, @usage.record_bytes)
-  claimed.append(@retired.take())
-  claimed.append(@separate.take())
+  @replace_stretch(Span { start: 0, size: 0 })
+  @retired.append(@separate.take())
+  for block in @retired.take() {
+    claimed.push(Block { ..block, chunk: chunks.size + block.chunk })
+  }
+
+  chunks.append(@writer.take_chunks())
+
+  demand = @tuning.smoothed(@demand, @usage.record_bytes)
+  (@demand, @writer, @waste_limit) = (demand, Writer.new(demand), alignment)
   replace(edit @usage, Usage {})
 }

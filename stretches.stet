@@ -7,9 +7,10 @@ pub module
 
 part buffer
 
-import ./blocks { Block, alignment, footprint, header_size }
+import ./blocks { Block, Chunk, alignment, footprint }
 import ./figures
-import ./sizing { Overflow }
+import ./sizing
+import ./writer { Writer }
 
 pub type Address = blocks.Address
 pub type Record = blocks.Record
@@ -112,10 +113,10 @@ pub fn work<R: Owned, E>(thread: Int, body: fn(edit Buffer) -> R fails E) -> ign
 // can't be named while it's provided as the Region, so no thread can still be running.
 pub fn Arena.end_batch(edit self) -> Batch fails ThreadLost {
   lost = @buffers.find_where(slot => slot is none)
-  var claimed = List<Block>(), threads = List<Usage>()
+  var chunks = List<Chunk>(), claimed = List<Block>(), threads = List<Usage>()
   for thread, edit slot in @buffers {
     if edit slot is some(buffer) {
-      threads.push(buffer.end_batch(edit claimed))
+      threads.push(buffer.end_batch(edit chunks, edit claimed))
     } else {
       slot = Buffer { thread, tuning: @tuning }
     }
@@ -129,16 +130,19 @@ pub fn Arena.end_batch(edit self) -> Batch fails ThreadLost {
     panic("a buffer was used under another arena's `with`")
   }
 
-  Batch { claimed, figures: Figures { threads, unclaimed_bytes: @capacity - top } }
+  Batch { chunks, claimed, figures: Figures { threads, unclaimed_bytes: @capacity - top } }
 }
 
 // The records of a batch that has ended. Any number of threads can read it without a lock, and
 // dropping it discards them all.
-pub type Batch { claimed: List<Block>, pub readonly figures: Figures }
+pub type Batch { chunks: List<Chunk>, claimed: List<Block>, pub readonly figures: Figures }
 
 // Returns each record once, in order of address.
-pub fn Batch.walk(self) -> Walk { Walk.new(@claimed) }
+pub fn Batch.walk(self) -> Walk { Walk.new(@chunks, @claimed) }
 
 // Returns the record that was added at `address`, or none if that's beyond the claimed space. The
 // address has to be one from this batch, since any other bytes would be read as a header too.
-pub fn Batch.record_at(self, address: Address) -> Record? { blocks.record_at(@claimed, address) }
+pub fn Batch.record_at(self, address: Address) -> Record? {
+  block = try blocks.find(@claimed, address)
+  block.record_at(@chunks[block.chunk], address)
+}

@@ -3,7 +3,7 @@ const small = Tuning { min_stretch: 64, waste_divisor: 4, waste_step: 8 }
 
 // Adds a record that takes `bytes` of the region, including its header.
 fn Buffer.occupy(edit self, bytes: Size) -> ignorable Address {
-  @build(0, bytes - header_size, (edit payload) => payload.fill(0xff))
+  @build(0, bytes - blocks.header_size, (edit payload) => payload.fill(0xff))
 }
 
 fn Batch.addresses(self) -> List<Address> { @walk().map(record => record.address) }
@@ -265,7 +265,7 @@ test "a thread can read back its own records, and anyone can once the batch has 
     added = work(0, (edit buffer) => payloads.map(payload => buffer.add(0, payload)))
     other = work(1, (edit buffer) => buffer.add(0, "other"))
     work(0, (edit buffer) => {
-      expect buffer.retired.size == 1 and buffer.separate.size == 1
+      expect buffer.usage.refills == 2 and buffer.separate.size == 1
       for at, address in added {
         expect buffer.record_at(address)?.payload == payloads[at].bytes
       }

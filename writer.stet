@@ -1,0 +1,159 @@
+// The memory that one thread writes its entries to.
+//
+// Entries go one after another into chunks, wherever in the region they belong. So space that's
+// abandoned or stranded takes no memory, and a busy thread's chunks are all of one size, which lets
+// a batch reuse the memory of the last one however its stretches differ.
+
+import ./blocks { Address, Block, Chunk, Record, footprint, header_size, max_capacity }
+
+// Chunks start at the thread's demand, and double until they have the largest size. Stet's
+// allocator keeps smaller ones in a cache for each thread, which holds on to memory that the others
+// could use.
+const smallest_chunk = 1 << 10
+const largest_chunk = 1 << 20
+
+// A chunk is cleared only this far ahead, so that it's still in the cache when it's written.
+const clearing_step = 4 << 10
+
+type Offset = Int where 0 <= it <= largest_chunk
+type Base = Int where -largest_chunk <= it <= max_capacity
+
+// The block that's being written is `chunk[from..used]`, and what follows it in `chunk` is zeros.
+pub type Writer {
+  chunk: Chunk = [],
+  from: Offset = 0,
+  used: Offset = 0,
+  // Adding this to an offset in that block gives its address.
+  base: Base = 0,
+  // How many records that block has.
+  pub readonly records: Offset = 0,
+  // How far `chunk` can grow, and which of `chunks` is standing in for it.
+  chunk_limit: Offset = 0,
+  chunk_number: Size? = none,
+  chunks: List<Chunk> = [],
+  next_chunk_size: Offset = smallest_chunk,
+}
+  where from <= used <= chunk.size <= chunk_limit
+    and records <= used
+    and 0 <= base + from
+    and base + chunk.size <= max_capacity
+
+pub fn Writer.new(demand: Size) -> Writer {
+  Writer { next_chunk_size: demand.clamp(smallest_chunk, largest_chunk) }
+}
+
+// Returns the address that the next record of the block would have.
+pub fn Writer.front(self) -> Address { @base + @used }
+
+pub fn Writer.block_size(self) -> Size { @used - @from }
+
+// Whether a record with a payload of `size` bytes fits in what has been cleared.
+pub inline fn Writer.is_ready_for(self, size: Size) -> Bool {
+  @used + footprint(size) <= @chunk.size
+}
+
+// Adds a record to the block.
+pub inline fn Writer.bump(edit self, tag: u16, size: Size, fill: fn(edit [u8])) -> Address {
+  require @is_ready_for(size)
+
+  at = @used
+  @used += footprint(size)
+  @records += 1
+  @chunk.prefetch(at + 2 * clearing_step)
+  @chunk.store_le64(at, blocks.record_header(tag, size))
+  fill(edit @chunk[at + header_size..at + header_size + size])
+  @base + at
+}
+
+// Whether a record with a payload of `size` bytes can join the block.
+pub fn Writer.has_room_for(self, size: Size) -> Bool {
+  not blocks.is_large(size) and @used + footprint(size) <= @chunk_limit
+}
+
+// Clears the space for a record and some more after it, up to `remainder` bytes in all.
+pub fn Writer.clear_for(edit self, size: Size, remainder: Size) {
+  cleared = min(footprint(size) + clearing_step, remainder)
+  @chunk.grow_to(min(@used + cleared, @chunk_limit), 0)
+}
+
+// Returns the block, and starts an empty one at the address `next`, with nothing cleared for it.
+pub fn Writer.end_block(edit self, next: Address) -> Block {
+  block = @open_block()
+  @chunk.truncate(@used)
+  (@from, @base, @records) = (@used, next - @used, 0)
+  block
+}
+
+fn Writer.open_block(self) -> Block {
+  Block { start: @base + @from, end: @front(), chunk: @chunk_number else 0, from: @from, to: @used }
+}
+
+// Writes a record of zeros as a block of its own, at the address `start`.
+pub fn Writer.add_alone(edit self, start: Address, tag: u16, size: Size) -> Block {
+  end = start + footprint(size)
+  header = blocks.record_header(tag, size)
+  if not blocks.is_large(size) { return @store(start, end, header, footprint(size)) }
+
+  var chunk = List.filled(footprint(size), u8(0))
+  chunk.store_le64(0, header)
+  block = Block { start, end, chunk: @chunks.size, from: 0, to: chunk.size }
+  @chunks.push(chunk)
+  block
+}
+
+// Writes a filler that covers the addresses from `start` to `end`.
+pub fn Writer.add_filler(edit self, start: Address, end: Address) -> Block {
+  @store(start, end, blocks.filler_header(end - start), header_size)
+}
+
+// Stores `size` bytes that start with `header`. The block that's being written has to be empty, and
+// it moves along to make way.
+fn Writer.store(edit self, start: Address, end: Address, header: u64, size: Size) -> Block {
+  require @from == @used == @chunk.size
+
+  if @used + size > @chunk_limit { @start_chunk(size) }
+  (from, to, front) = (@used, @used + size, @front())
+  @chunk.grow_to(to, 0)
+  @chunk.store_le64(from, header)
+  (@from, @used, @base) = (to, to, front - to)
+  Block { start, end, chunk: @chunk_number else 0, from, to }
+}
+
+fn Writer.start_chunk(edit self, needed: Size) {
+  (front, size) = (@front(), max(@next_chunk_size, needed))
+  var chunks = @take_chunks(), chunk = Chunk()
+  chunk.reserve_exact(size)
+  chunk_number = chunks.size
+  chunks.push([])
+  next_chunk_size = min(2 * size, largest_chunk)
+  self = Writer { chunk, base: front, chunk_limit: size, chunk_number, chunks, next_chunk_size }
+}
+
+// Returns all of the chunks, and leaves the writer as a new one.
+pub fn Writer.take_chunks(edit self) -> List<Chunk> {
+  Writer { chunk, chunk_number, chunks, .. } = replace(edit self, Writer {})
+  var all = chunks
+  if chunk_number is some(number) { all[number] = chunk }
+  all
+}
+
+// Returns the payload of the last record that was written, which has `size` bytes.
+pub fn Writer.last_payload(self, size: Size) -> edit [u8] {
+  if blocks.is_large(size) {
+    @chunks[@chunks.size - 1][header_size..header_size + size]
+  } else {
+    @chunk[@used - footprint(size) + header_size..][..size]
+  }
+}
+
+// Reads a record from one of the blocks that were ended, which have to be in order of address.
+pub fn Writer.record_in(self, ended: [Block], address: Address) -> Record? {
+  block = try blocks.find(ended, address)
+  block.record_at(if block.chunk == @chunk_number { @chunk } else { @chunks[block.chunk] }, address)
+}
+
+// Reads a record from the block that's being written.
+pub fn Writer.record_at(self, address: Address) -> Record? {
+  block = @open_block()
+  if block.has(address) { block.record_at(@chunk, address) } else { none }
+}
