@@ -84,7 +84,11 @@ pub fn Block.has(self, address: Address) -> Bool { @start <= address < @end }
 
 // Reads the record whose header is at `address`, given the block's chunk.
 pub fn Block.record_at(self, chunk: [u8], address: Address) -> Record? {
-  at = address - @start + @from
+  record_in(chunk, address - @start + @from, address)
+}
+
+// Reads the record whose header is at the offset `at` in a chunk.
+pub inline fn record_in(chunk: [u8], at: Int, address: Address) -> Record? {
   header = try chunk.le64(at)
   if is_filler(header) { return none }
   payload = try chunk.slice(at + header_size, at + header_size + payload_size_in(header))

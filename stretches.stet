@@ -9,6 +9,7 @@ part buffer
 
 import ./blocks { Block, Chunk, alignment, footprint }
 import ./figures
+import ./index { Index }
 import ./sizing
 import ./writer { Writer }
 
@@ -130,19 +131,29 @@ pub fn Arena.end_batch(edit self) -> Batch fails ThreadLost {
     panic("a buffer was used under another arena's `with`")
   }
 
-  Batch { chunks, claimed, figures: Figures { threads, unclaimed_bytes: @capacity - top } }
+  unclaimed_bytes = @capacity - top
+  Batch {
+    index: Index.new(claimed),
+    chunks,
+    claimed,
+    figures: Figures { threads, unclaimed_bytes },
+  }
 }
 
 // The records of a batch that has ended. Any number of threads can read it without a lock, and
 // dropping it discards them all.
-pub type Batch { chunks: List<Chunk>, claimed: List<Block>, pub readonly figures: Figures }
+pub type Batch {
+  chunks: List<Chunk>,
+  claimed: List<Block>,
+  index: Index,
+  pub readonly figures: Figures,
+}
 
 // Returns each record once, in order of address.
 pub fn Batch.walk(self) -> Walk { Walk.new(@chunks, @claimed) }
 
 // Returns the record that was added at `address`, or none if that's beyond the claimed space. The
 // address has to be one from this batch, since any other bytes would be read as a header too.
-pub fn Batch.record_at(self, address: Address) -> Record? {
-  block = try blocks.find(@claimed, address)
-  block.record_at(@chunks[block.chunk], address)
+pub inline fn Batch.record_at(self, address: Address) -> Record? {
+  @index.record_at(@chunks, @claimed, address)
 }

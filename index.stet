@@ -1,0 +1,55 @@
+// Finds a batch's records by address, usually without a search.
+
+import ./blocks { Address, Block, Chunk, Record }
+
+const page_shift = 15
+
+// A record can only link to older ones, so a chain of links mostly runs down through its chunk.
+// Each lookup has the processor fetch what lies this far below it.
+const prefetch_distance = 4 << 10
+
+// What a lookup needs from the block that has a page's first byte, and that block's position.
+// Adding `shift` to an address in the block gives its offset in the chunk.
+data Page {
+  end: Address,
+  shift: Int where -blocks.max_capacity <= it <= 1 << 56,
+  chunk: Size,
+  block: Size,
+}
+
+pub type Index { pages: List<Page> }
+
+// The blocks have to cover the region from its start, in order.
+pub fn Index.new(row: [Block]) -> Index {
+  var pages = List<Page>()
+  for position, block in row {
+    page = Page {
+      end: block.end,
+      shift: block.from - block.start,
+      chunk: block.chunk,
+      block: position,
+    }
+
+    pages.grow_to(block.end.ceil_div(1 << page_shift), page)
+  }
+
+  Index { pages }
+}
+
+pub inline fn Index.record_at(self, chunks: [Chunk], row: [Block], address: Address) -> Record? {
+  page = try @pages.get(address >> page_shift)
+  if address >= page.end { return @search(chunks, row, address) }
+
+  chunk = chunks[page.chunk]
+  at = address + page.shift
+  chunk.prefetch(at - prefetch_distance)
+  blocks.record_in(chunk, at, address)
+}
+
+// Looks through the blocks that start in the address's page.
+fn Index.search(self, chunks: [Chunk], row: [Block], address: Address) -> Record? {
+  number = address >> page_shift
+  end = @pages.get(number + 1).map(next => next.block + 1) else row.size
+  block = try blocks.find(row[@pages[number].block..end], address)
+  block.record_at(chunks[block.chunk], address)
+}
