@@ -3,19 +3,28 @@
 // The region is a row of entries, each an 8-byte header and then a payload that's padded to a
 // multiple of 8. Of a filler, only the header is stored. A header is a little-endian word:
 //
-//     bits 0 to 15    the record's tag
-//     bit 16          set if the entry is a filler, which covers space that no record uses
-//     bits 17 to 63   the size of the payload, without its padding
+//     bits 0 to 15    the size of the payload without its padding, or else one of the two marks
+//     bits 16 to 31   the record's tag
+//     bits 32 to 63   the footprint of the next record in the block, if there is one
+//
+// A large record's header has `large_mark`, and its payload is all the rest of its chunk. A
+// filler's has `filler_mark`, and then 48 bits for the number of bytes that it covers.
+//
+// A walk that found each header from the one before would spend its time waiting for one load after
+// another. As a header tells it about the next record, it can have two of them under way at once.
 
 // Every entry starts at a multiple of this, so any gap has room for a filler's header.
 pub const alignment = 8
 pub const header_size = 8
 
-// The largest region whose entries' sizes all fit in a header.
+// The largest region whose fillers' sizes all fit in a header.
 pub const max_capacity = 1 << 47
 
-const filler_bit: u64 = 1 << 16
-const size_shift = 17
+const large_mark = 0xfffe
+const filler_mark = 0xffff
+
+// A walk has the processor fetch what lies this far ahead of it.
+const prefetch_distance = 4 << 10
 
 // A distance in bytes from the start of the region.
 pub type Address = Int where 0 <= it <= max_capacity
@@ -32,7 +41,7 @@ pub type Chunk = List<u8>
 pub data Block { start: Address, end: Address, chunk: Size, from: Size, to: Size }
 
 // A large record has a chunk to itself, so that little is left over at the end of the others.
-pub fn is_large(payload_size: Size) -> Bool { payload_size >= 1 << 16 }
+pub fn is_large(payload_size: Size) -> Bool { payload_size >= large_mark }
 
 // Returns the space that an entry takes in the region, with its header and its padding.
 pub fn footprint(payload_size: Size) -> Int {
@@ -41,21 +50,22 @@ pub fn footprint(payload_size: Size) -> Int {
   header_size + ((payload_size + alignment - 1) & ~(alignment - 1))
 }
 
-pub fn record_header(tag: u16, payload_size: Size) -> u64 {
-  require payload_size < max_capacity
-  claim payload_size_in(result) == payload_size and tag_in(result) == tag and not is_filler(result)
+// Returns the low half of a record's header.
+pub fn record_header(tag: u16, payload_size: Size) -> u32 {
+  require not is_large(payload_size)
 
-  (u64(payload_size) << size_shift) | u64(tag)
+  u32(payload_size) | (u32(tag) << 16)
+}
+
+pub fn large_header(tag: u16) -> u32 { large_mark | (u32(tag) << 16) }
+
+// Notes the footprint of the next record in the header at `at`.
+pub inline fn set_next_footprint(edit chunk: [u8], at: Size, next: u32) {
+  chunk.store_le32(at + 4, next)
 }
 
 // Returns the header of a filler that covers `gap` bytes.
-pub fn filler_header(gap: Size) -> u64 { record_header(0, gap - header_size) | filler_bit }
-
-pub fn payload_size_in(header: u64) -> Size { Int(header >> size_shift) }
-
-pub fn tag_in(header: u64) -> u16 { u16.wrap(header) }
-
-pub fn is_filler(header: u64) -> Bool { (header & filler_bit) != 0 }
+pub fn filler_header(gap: Address) -> u64 { filler_mark | (u64(gap) << 16) }
 
 // Copies a payload. `copy_from` branches on the size, and those branches are often mispredicted
 // when small records of mixed sizes follow one another. Five overlapping words cover them without
@@ -89,10 +99,11 @@ pub fn Block.record_at(self, chunk: [u8], address: Address) -> Record? {
 
 // Reads the record whose header is at the offset `at` in a chunk.
 pub inline fn record_in(chunk: [u8], at: Int, address: Address) -> Record? {
-  header = try chunk.le64(at)
-  if is_filler(header) { return none }
-  payload = try chunk.slice(at + header_size, at + header_size + payload_size_in(header))
-  Record { address, tag: tag_in(header), payload }
+  header = try chunk.slice(at, at + header_size)
+  (size, tag) = (header.load_le16(0), header.load_le16(2))
+  if size == filler_mark { return none }
+  end = if size == large_mark { chunk.size } else { at + header_size + size }
+  Record { address, tag, payload: try chunk.slice(at + header_size, end) }
 }
 
 // Returns the block that has `address`, among blocks that are in order of address.
@@ -112,36 +123,41 @@ pub fn cover_exactly(blocks: [Block], end: Address) -> Bool {
   next == end
 }
 
+// A block's bytes, and the address of the first.
+data Contents { start: Address, bytes: [u8] } where start + bytes.size <= max_capacity
+
 // Goes through the records in a row of blocks, by stepping from each header to the next.
-pub type Walk { chunks: [Chunk], later_blocks: [Block], unread: [u8], address: Address }
+pub type Walk {
+  chunks: [Chunk],
+  later_blocks: [Block],
+  current: Contents = Contents { start: 0, bytes: [] },
+  // The offset and the footprint of the next record in `current`.
+  at: Size = 0,
+  step: u32 = 0,
+}
 
 internal fn Walk.new(chunks: [Chunk], blocks: [Block]) -> Walk {
-  Walk { chunks, later_blocks: blocks, unread: [], address: 0 }
+  Walk { chunks, later_blocks: blocks }
 }
 
 pub Walk is Iterator {
-  fn next(edit self) -> Record? {
-    loop {
-      if @unread.is_empty() {
-        block = try @later_blocks.first()
-        @unread = @chunks[block.chunk][block.from..block.to]
-        @address = block.start
-        @later_blocks = @later_blocks[1..]
-        continue
-      }
-
-      entry = @unread
-      address = @address
-      header = entry.load_le64(0)
-      if is_filler(header) {
-        @unread = entry[header_size..]
-        continue
-      }
-
-      size = payload_size_in(header)
-      @unread = entry[footprint(size)..]
-      @address += footprint(size)
-      return Record { address, tag: tag_in(header), payload: entry[header_size..][..size] }
+  inline fn next(edit self) -> Record? {
+    while @at + header_size > @current.bytes.size {
+      block = try @later_blocks.first()
+      @later_blocks = @later_blocks[1..]
+      bytes = @chunks[block.chunk][block.from..block.to]
+      size = bytes.load_le16(0)
+      if size == filler_mark { continue }
+      if size == large_mark { return record_in(bytes, 0, block.start) }
+      @current = Contents { start: block.start, bytes }
+      (@at, @step) = (0, u32(footprint(size)))
     }
+
+    (at, bytes) = (@at, @current.bytes)
+    bytes.prefetch(at + prefetch_distance)
+    @at += @step
+    @step = bytes.load_le32(at + 4)
+    payload = bytes[at + header_size..at + header_size + bytes.load_le16(at)]
+    Record { address: @current.start + at, tag: bytes.load_le16(at + 2), payload }
   }
 }

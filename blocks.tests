@@ -6,10 +6,15 @@ test footprint {
   24 => 32
 }
 
-test "a header keeps the largest size and tag apart" {
-  header = record_header(0xffff, max_capacity - 1)
-  expect payload_size_in(header) == max_capacity - 1
-  expect tag_in(header) == 0xffff and not is_filler(header)
+test "a header keeps the largest sizes and tag apart" {
+  size = each(large_mark - 1, large_mark, filler_mark, 1 << 16)
+  var chunk = List.filled(header_size + size, u8(0))
+  chunk.store_le32(
+    0,
+    if is_large(size) { large_header(0xffff) } else { record_header(0xffff, size) },
+  )
+  set_next_footprint(edit chunk, 0, u32.max_value())
+  expect record_in(chunk, 0, 0) == Record { address: 0, tag: 0xffff, payload: chunk[header_size..] }
 }
 
 // Returns a chunk with a record, and then a filler if there's a gap. Adds
@@ -18,7 +23,7 @@ fn chunk_with(edit row: List<Block>, number: Size, tag: u16, payload: [u8], gap:
   start = row.last()?.end else 0
   to = footprint(payload.size)
   var chunk = List.filled(to, u8(0))
-  chunk.store_le64(0, record_header(tag, payload.size))
+  chunk.store_le32(0, record_header(tag, payload.size))
   chunk[header_size..header_size + payload.size].copy_from(payload)
   end = start + to
   row.push(Block { start, end, chunk: number, from: 0, to })

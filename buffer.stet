@@ -88,10 +88,7 @@ fn Buffer.place(edit self, tag: u16, size: Size) -> Address fails Full {
     }
   }
 
-  if @writer.has_room_for(size) {
-    @writer.clear_for(size, @remainder())
-    return @writer.bump(tag, size, (edit _) => {})
-  }
+  if @writer.has_room_for(size) { return @writer.add_and_clear(tag, size, @remainder()) }
 
   address = @writer.front()
   @end_block(address + footprint(size))

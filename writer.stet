@@ -23,6 +23,8 @@ pub type Writer {
   chunk: Chunk = [],
   from: Offset = 0,
   used: Offset = 0,
+  // Where that block's last record starts. Nothing is cleared for a block until it has one.
+  last: Offset = 0,
   // Adding this to an offset in that block gives its address.
   base: Base = 0,
   // How many records that block has.
@@ -34,6 +36,8 @@ pub type Writer {
   next_chunk_size: Offset = smallest_chunk,
 }
   where from <= used <= chunk.size <= chunk_limit
+    and chunk.size <= used + clearing_step
+    and last <= used
     and records <= used
     and 0 <= base + from
     and base + chunk.size <= max_capacity
@@ -60,7 +64,9 @@ pub inline fn Writer.bump(edit self, tag: u16, size: Size, fill: fn(edit [u8])) 
   @used += footprint(size)
   @records += 1
   @chunk.prefetch(at + 2 * clearing_step)
-  @chunk.store_le64(at, blocks.record_header(tag, size))
+  blocks.set_next_footprint(edit @chunk, @last, u32(footprint(size)))
+  @chunk.store_le32(at, blocks.record_header(tag, size))
+  @last = at
   fill(edit @chunk[at + header_size..at + header_size + size])
   @base + at
 }
@@ -70,10 +76,20 @@ pub fn Writer.has_room_for(self, size: Size) -> Bool {
   not blocks.is_large(size) and @used + footprint(size) <= @chunk_limit
 }
 
-// Clears the space for a record and some more after it, up to `remainder` bytes in all.
-pub fn Writer.clear_for(edit self, size: Size, remainder: Size) {
-  cleared = min(footprint(size) + clearing_step, remainder)
-  @chunk.grow_to(min(@used + cleared, @chunk_limit), 0)
+// Adds a record of zeros to the block, and clears some more after it, up to `remainder` bytes in
+// all.
+pub fn Writer.add_and_clear(edit self, tag: u16, size: Size, remainder: Size) -> Address {
+  require @has_room_for(size), footprint(size) <= remainder
+
+  (at, end) = (@used, @used + footprint(size))
+  @chunk.grow_to(min(min(end + clearing_step, at + remainder), @chunk_limit), 0)
+  if @from < at {
+    blocks.set_next_footprint(edit @chunk, @last, u32(footprint(size)))
+  }
+
+  @chunk.store_le32(at, blocks.record_header(tag, size))
+  (@used, @last, @records) = (end, at, @records + 1)
+  @base + at
 }
 
 // Returns the block, and starts an empty one at the address `next`, with nothing cleared for it.
@@ -91,11 +107,14 @@ fn Writer.open_block(self) -> Block {
 // Writes a record of zeros as a block of its own, at the address `start`.
 pub fn Writer.add_alone(edit self, start: Address, tag: u16, size: Size) -> Block {
   end = start + footprint(size)
-  header = blocks.record_header(tag, size)
-  if not blocks.is_large(size) { return @store(start, end, header, footprint(size)) }
+  if not blocks.is_large(size) {
+    block = @store(start, end, footprint(size))
+    @chunk.store_le32(block.from, blocks.record_header(tag, size))
+    return block
+  }
 
-  var chunk = List.filled(footprint(size), u8(0))
-  chunk.store_le64(0, header)
+  var chunk = List.filled(header_size + size, u8(0))
+  chunk.store_le32(0, blocks.large_header(tag))
   block = Block { start, end, chunk: @chunks.size, from: 0, to: chunk.size }
   @chunks.push(chunk)
   block
@@ -103,18 +122,19 @@ pub fn Writer.add_alone(edit self, start: Address, tag: u16, size: Size) -> Bloc
 
 // Writes a filler that covers the addresses from `start` to `end`.
 pub fn Writer.add_filler(edit self, start: Address, end: Address) -> Block {
-  @store(start, end, blocks.filler_header(end - start), header_size)
+  block = @store(start, end, header_size)
+  @chunk.store_le64(block.from, blocks.filler_header(end - start))
+  block
 }
 
-// Stores `size` bytes that start with `header`. The block that's being written has to be empty, and
+// Stores `size` zeros as a block of their own. The block that's being written has to be empty, and
 // it moves along to make way.
-fn Writer.store(edit self, start: Address, end: Address, header: u64, size: Size) -> Block {
+fn Writer.store(edit self, start: Address, end: Address, size: Size) -> Block {
   require @from == @used == @chunk.size
 
   if @used + size > @chunk_limit { @start_chunk(size) }
   (from, to, front) = (@used, @used + size, @front())
   @chunk.grow_to(to, 0)
-  @chunk.store_le64(from, header)
   (@from, @used, @base) = (to, to, front - to)
   Block { start, end, chunk: @chunk_number else 0, from, to }
 }
