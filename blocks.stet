@@ -47,7 +47,7 @@ pub fn is_large(payload_size: Size) -> Bool { payload_size >= large_mark }
 pub fn footprint(payload_size: Size) -> Int {
   claim result == 8 + payload_size.round_up(8)
 
-  header_size + ((payload_size + alignment - 1) & ~(alignment - 1))
+  (header_size + payload_size + alignment - 1) & ~(alignment - 1)
 }
 
 // Returns the low half of a record's header.

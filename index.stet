@@ -2,7 +2,7 @@
 
 import ./blocks { Address, Block, Chunk, Record }
 
-const page_shift = 15
+const page_shift = 14
 
 // A record can only link to older ones, so a chain of links mostly runs down through its chunk.
 // Each lookup has the processor fetch what lies this far below it.

@@ -10,10 +10,10 @@ import ./blocks { Address, Block, Chunk, Record, footprint, header_size, max_cap
 // allocator keeps smaller ones in a cache for each thread, which holds on to memory that the others
 // could use.
 const smallest_chunk = 1 << 10
-const largest_chunk = 1 << 20
+const largest_chunk = 2 << 20
 
 // A chunk is cleared only this far ahead, so that it's still in the cache when it's written.
-const clearing_step = 4 << 10
+const clearing_step = 8 << 10
 
 type Offset = Int where 0 <= it <= largest_chunk
 type Base = Int where -largest_chunk <= it <= max_capacity
