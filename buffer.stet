@@ -88,12 +88,19 @@ fn Buffer.place(edit self, tag: u16, size: Size) -> Address fails Full {
     }
   }
 
-  if @writer.has_room_for(size) { return @writer.add_and_clear(tag, size, @remainder()) }
-
   address = @writer.front()
-  @end_block(address + footprint(size))
-  @retired.push(@add_alone(address, tag, size))
-  address
+  if blocks.is_large(size) {
+    @end_block(address + footprint(size))
+    @retired.push(@add_alone(address, tag, size))
+    return address
+  }
+
+  if not @writer.has_room_for(size) {
+    @end_block(address)
+    @writer.start_chunk(footprint(size))
+  }
+
+  @writer.add_and_clear(tag, size, @remainder())
 }
 
 // Abandons the remainder for a new stretch, which has room for a record of `size` bytes.
@@ -143,10 +150,8 @@ fn Buffer.end_batch(edit self, edit chunks: List<Chunk>, edit claimed: List<Bloc
   @usage.stranded_bytes = @remainder()
   @replace_stretch(Span { start: 0, size: 0 })
   @retired.append(@separate.take())
-  for block in @retired.take() {
-    claimed.push(Block { ..block, chunk: chunks.size + block.chunk })
-  }
-
+  for edit block in @retired { block.chunk += chunks.size }
+  claimed.append(@retired.take())
   chunks.append(@writer.take_chunks())
 
   demand = @tuning.smoothed(@demand, @usage.record_bytes)

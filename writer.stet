@@ -139,7 +139,10 @@ fn Writer.store(edit self, start: Address, end: Address, size: Size) -> Block {
   Block { start, end, chunk: @chunk_number else 0, from, to }
 }
 
-fn Writer.start_chunk(edit self, needed: Size) {
+// Moves on to a chunk with room for `needed` bytes. The block that's being written has to be empty.
+pub fn Writer.start_chunk(edit self, needed: Size) {
+  require @from == @used
+
   (front, size) = (@front(), max(@next_chunk_size, needed))
   var chunks = @take_chunks(), chunk = Chunk()
   chunk.reserve_exact(size)

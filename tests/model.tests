@@ -180,3 +180,13 @@ test "it agrees with the plain arena for each small size" {
   steps = List.filled_by(100, size => Step.add(size % 3, u8(size), 2))
   compare(1 << 20, Tuning {}, steps, drawn => drawn)
 }
+
+test "it agrees with the plain arena where records become large, in a stretch or separately" {
+  tuning = Tuning { min_stretch: each(4096, 1 << 20), waste_step: 0 }
+  steps = List.filled_by(8, drawn => Step.add(0, u8(drawn), 1))
+  compare(1 << 22, tuning, steps, drawn => if drawn % 2 == 0 {
+    24
+  } else {
+    65_533 + Int(drawn) / 2
+  })
+}
