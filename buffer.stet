@@ -19,6 +19,9 @@ pub unique type Buffer {
   thread: Size,
   tuning: Tuning,
 }
+  // A record that fits in the cleared memory fits in the stretch, so one test does for both.
+  claim @writer.cleared_end() <= @stretch_end
+
   // A thread keeps its stretch unless the remainder was below its waste limit.
   claim every pub method {
     (old self).remainder() < old @waste_limit or @stretch_end == old @stretch_end
@@ -27,7 +30,7 @@ pub unique type Buffer {
 // Returns how many bytes are left in this thread's stretch.
 pub fn Buffer.remainder(self) -> Size { @stretch_end - @writer.front() }
 
-fn Buffer.records(self) -> Size { @usage.records + @writer.records }
+spec fn Buffer.records(self) -> Int { @usage.records + @writer.records }
 
 // Adds a record that holds a copy of `payload`.
 pub inline fn Buffer.add(edit self, tag: u16, payload: [u8]) -> ignorable Address fails Full
@@ -45,23 +48,19 @@ pub inline fn Buffer.build(
   spec fits = footprint(size) <= (old self).remainder()
 
   // A record that fits goes at the front of the remainder, without the lock.
-  tested claim if fits { succeeds and result == (old @writer).front() }
-  tested claim if fits { Region.reserve never called } except [fill]
+  claim if fits { succeeds and result == (old @writer).front() }
+  claim if fits { Region.reserve never called } except [fill]
   claim never uses Region except [Region.reserve, fill]
 
   // None of a remainder is given up unless it's below the waste limit.
-  tested claim if fits or (old self).remainder() >= old @waste_limit {
+  claim if fits or (old self).remainder() >= old @waste_limit {
     @stretch_end == old @stretch_end
       and @remainder() == (old self).remainder() - if fits { footprint(size) } else { 0 }
   }
 
   // A record is refused only if the region has no room for it alone, and then nothing is lost.
-  tested claim if fails { Region.reserve(needed: footprint(size)) returned none } except [fill]
-  tested claim if succeeds {
-    @records() == (old self).records() + 1
-  } else {
-    identical(self, old self)
-  }
+  claim if fails { Region.reserve(needed: footprint(size)) returned none } except [fill]
+  claim if succeeds { @records() == (old self).records() + 1 } else { identical(self, old self) }
 
   if @writer.is_ready_for(size) { return @writer.bump(tag, size, fill) }
 
@@ -90,13 +89,14 @@ fn Buffer.place(edit self, tag: u16, size: Size) -> Address fails Full {
 
   address = @writer.front()
   if blocks.is_large(size) {
-    @end_block(address + footprint(size))
+    @end_block()
+    @writer.move_to(address + footprint(size))
     @retired.push(@add_alone(address, tag, size))
     return address
   }
 
   if not @writer.has_room_for(size) {
-    @end_block(address)
+    @end_block()
     @writer.start_chunk(footprint(size))
   }
 
@@ -115,7 +115,7 @@ fn Buffer.refill(edit self, size: Size) fails Full {
 
 fn Buffer.place_separately(edit self, tag: u16, size: Size) -> Address fails Full {
   span = Region.reserve(footprint(size), 0) else fail Full { size }
-  @end_block(@writer.front())
+  @end_block()
   @separate.push(@add_alone(span.start, tag, size))
   @usage.placed_separately += 1
   @waste_limit += @tuning.waste_step
@@ -128,20 +128,23 @@ fn Buffer.add_alone(edit self, address: Address, tag: u16, size: Size) -> Block 
   @writer.add_alone(address, tag, size)
 }
 
-// Retires the writer's block, and has it go on at the address `next`.
-fn Buffer.end_block(edit self, next: Address) {
+// Retires the writer's block, and counts its records.
+fn Buffer.end_block(edit self) {
   @usage.records += @writer.records
   @usage.record_bytes += @writer.block_size()
-  block = @writer.end_block(next)
+  block = @writer.end_block()
   if block.end > block.start { @retired.push(block) }
 }
 
 // Covers the remainder with a filler, and makes `span` the thread's stretch.
 fn Buffer.replace_stretch(edit self, span: Span) {
-  (front, end) = (@writer.front(), @stretch_end)
-  @end_block(span.start)
+  @end_block()
+  if @remainder() > 0 {
+    @retired.push(@writer.add_filler(@writer.front(), @stretch_end))
+  }
+
+  @writer.move_to(span.start)
   @stretch_end = span.start + span.size
-  if front < end { @retired.push(@writer.add_filler(front, end)) }
 }
 
 // Moves this batch's memory to `chunks` and its blocks to `claimed`, returns its figures, and gets

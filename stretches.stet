@@ -54,6 +54,7 @@ pub port Region {
   internal check_out(thread: Int) -> Buffer fails BadThread
   internal check_in(take buffer: Buffer)
   internal reserve(needed: Int, room: Size) -> Span?
+    claim if result is some(span) { span.size >= needed }
 }
 
 data Span { start: Address, size: Size }

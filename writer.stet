@@ -49,6 +49,9 @@ pub fn Writer.new(demand: Size) -> Writer {
 // Returns the address that the next record of the block would have.
 pub fn Writer.front(self) -> Address { @base + @used }
 
+// Returns the address up to which memory has been cleared for the block.
+pub fn Writer.cleared_end(self) -> Address { @base + @chunk.size }
+
 pub fn Writer.block_size(self) -> Size { @used - @from }
 
 // Whether a record with a payload of `size` bytes fits in what has been cleared.
@@ -92,12 +95,19 @@ pub fn Writer.add_and_clear(edit self, tag: u16, size: Size, remainder: Size) ->
   @base + at
 }
 
-// Returns the block, and starts an empty one at the address `next`, with nothing cleared for it.
-pub fn Writer.end_block(edit self, next: Address) -> Block {
+// Returns the block, and starts an empty one after it, with nothing cleared for it.
+pub fn Writer.end_block(edit self) -> Block {
   block = @open_block()
   @chunk.truncate(@used)
-  (@from, @base, @records) = (@used, next - @used, 0)
+  (@from, @records) = (@used, 0)
   block
+}
+
+// Gives the block, which has to have just been started, another address.
+pub fn Writer.move_to(edit self, address: Address) {
+  require @from == @used == @chunk.size
+
+  @base = address - @used
 }
 
 fn Writer.open_block(self) -> Block {
