@@ -50,14 +50,28 @@ pub fn footprint(payload_size: Size) -> Int {
   (header_size + payload_size + alignment - 1) & ~(alignment - 1)
 }
 
-// Returns the low half of a record's header.
-pub fn record_header(tag: u16, payload_size: Size) -> u32 {
-  require not is_large(payload_size)
+// Writes the header of a record that isn't large, apart from the next one's footprint.
+pub inline fn write_header(edit chunk: [u8], at: Size, tag: u16, payload_size: Size) {
+  require not is_large(payload_size), at + header_size + payload_size <= chunk.size
+  claim record_in(chunk, at, 0) is some(record)
+    and record.tag == tag
+    and record.payload.size == payload_size
 
-  u32(payload_size) | (u32(tag) << 16)
+  chunk.store_le16(at, u16(payload_size))
+  chunk.store_le16(at + 2, tag)
 }
 
-pub fn large_header(tag: u16) -> u32 { large_mark | (u32(tag) << 16) }
+// Returns a chunk that holds just a large record of zeros.
+pub fn large_chunk(tag: u16, payload_size: Size) -> Chunk {
+  claim record_in(result, 0, 0) is some(record)
+    and record.tag == tag
+    and record.payload.size == payload_size
+
+  var chunk = List.filled(header_size + payload_size, u8(0))
+  chunk.store_le16(0, large_mark)
+  chunk.store_le16(2, tag)
+  chunk
+}
 
 // Notes the footprint of the next record in the header at `at`.
 pub inline fn set_next_footprint(edit chunk: [u8], at: Size, next: u32) {

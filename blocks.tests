@@ -8,11 +8,13 @@ test footprint {
 
 test "a header keeps the largest sizes and tag apart" {
   size = each(large_mark - 1, large_mark, filler_mark, 1 << 16)
-  var chunk = List.filled(header_size + size, u8(0))
-  chunk.store_le32(
-    0,
-    if is_large(size) { large_header(0xffff) } else { record_header(0xffff, size) },
-  )
+  var chunk = if is_large(size) {
+    large_chunk(0xffff, size)
+  } else {
+    List.filled(header_size + size, u8(0))
+  }
+
+  if not is_large(size) { write_header(edit chunk, 0, 0xffff, size) }
   set_next_footprint(edit chunk, 0, u32.max_value())
   expect record_in(chunk, 0, 0) == Record { address: 0, tag: 0xffff, payload: chunk[header_size..] }
 }
@@ -23,7 +25,7 @@ fn chunk_with(edit row: List<Block>, number: Size, tag: u16, payload: [u8], gap:
   start = row.last()?.end else 0
   to = footprint(payload.size)
   var chunk = List.filled(to, u8(0))
-  chunk.store_le32(0, record_header(tag, payload.size))
+  write_header(edit chunk, 0, tag, payload.size)
   chunk[header_size..header_size + payload.size].copy_from(payload)
   end = start + to
   row.push(Block { start, end, chunk: number, from: 0, to })

@@ -5,7 +5,7 @@ fn row_of(sizes: [Size]) -> (List<Chunk>, List<Block>) {
   for position, size in sizes {
     start = row.last()?.end else 0
     var chunk = List.filled(16, u8(0))
-    chunk.store_le32(8, blocks.record_header(u16(position), 0))
+    blocks.write_header(edit chunk, 8, u16(position), 0)
     chunks.push(chunk)
     row.push(Block { start, end: start + size, chunk: position, from: 8, to: 16 })
   }

@@ -68,7 +68,7 @@ pub inline fn Writer.bump(edit self, tag: u16, size: Size, fill: fn(edit [u8])) 
   @records += 1
   @chunk.prefetch(at + 2 * clearing_step)
   blocks.set_next_footprint(edit @chunk, @last, u32(footprint(size)))
-  @chunk.store_le32(at, blocks.record_header(tag, size))
+  blocks.write_header(edit @chunk, at, tag, size)
   @last = at
   fill(edit @chunk[at + header_size..at + header_size + size])
   @base + at
@@ -90,7 +90,7 @@ pub fn Writer.add_and_clear(edit self, tag: u16, size: Size, remainder: Size) ->
     blocks.set_next_footprint(edit @chunk, @last, u32(footprint(size)))
   }
 
-  @chunk.store_le32(at, blocks.record_header(tag, size))
+  blocks.write_header(edit @chunk, at, tag, size)
   (@used, @last, @records) = (end, at, @records + 1)
   @base + at
 }
@@ -119,12 +119,11 @@ pub fn Writer.add_alone(edit self, start: Address, tag: u16, size: Size) -> Bloc
   end = start + footprint(size)
   if not blocks.is_large(size) {
     block = @store(start, end, footprint(size))
-    @chunk.store_le32(block.from, blocks.record_header(tag, size))
+    blocks.write_header(edit @chunk, block.from, tag, size)
     return block
   }
 
-  var chunk = List.filled(header_size + size, u8(0))
-  chunk.store_le32(0, blocks.large_header(tag))
+  chunk = blocks.large_chunk(tag, size)
   block = Block { start, end, chunk: @chunks.size, from: 0, to: chunk.size }
   @chunks.push(chunk)
   block
