@@ -110,7 +110,26 @@ fn add_to_both(edit buffer: Buffer, edit plain: PlainArena, thread: Thread, size
   if 8 + size > remainder and buffer.remainder() != remainder { expect remainder < waste_limit }
 }
 
+// Each record can be read back by one thread, wherever in its memory the record lies by now.
+fn expect_one_reader_each(edit arena: Arena, records: [PlainRecord]) {
+  var readers = List.filled(records.size, 0)
+  with Region = edit arena {
+    for thread in 0..3 {
+      stretches.work(thread, (edit buffer) => {
+        for at, PlainRecord { address, tag, payload } in records {
+          found = buffer.record_at(address) else continue
+          expect found == Record { address, tag, payload }
+          readers[at] += 1
+        }
+      })
+    }
+  }
+
+  expect readers.all(count => count == 1)
+}
+
 fn end_both(edit arena: Arena, edit plain: PlainArena) {
+  expect_one_reader_each(edit arena, plain.records)
   batch = arena.end_batch()
   (records, usages) = plain.end_batch()
   walked =
