@@ -1,7 +1,7 @@
 # Notes
 
 ## Open questions
-- **Must the region be one piece of memory?** We took it to be one range of addresses with one capacity, and each stretch's bytes are a block of their own. Stet doesn't let two threads write to one list, so the alternative is to copy each full stretch into such a list under the lock. In a trial on four cores, that took over twice as long.
+- **Must the region be one piece of memory?** We took it to be one range of addresses with one capacity, and each thread keeps its records' bytes in memory of its own. Stet doesn't let two threads write to one list, so the alternative is to copy each full stretch into such a list under the lock. In a trial on four cores, that took over twice as long.
 - **Is a thread's last remainder "abandoned"?** We took it not to be. It's the space that SPEC.md calls stranded at the end, so it may be above the waste limit, and the figures count it separately.
 
 ## Rules that must always hold

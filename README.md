@@ -35,7 +35,7 @@ fn main() {
 | `batch.record_at(address)` | Reads one record, so records can link to each other by address. |
 | `batch.figures` | Has refills, separate placements, and abandoned and stranded bytes, for each thread and in `total()`. |
 
-A record takes an 8-byte header, and is padded to a multiple of 8. An address is an offset in the region, and means nothing in another batch. The capacity limits the bytes that one batch claims, and memory is allocated as stretches are claimed.
+A record takes an 8-byte header, and is padded to a multiple of 8. An address is an offset in the region, and means nothing in another batch. The capacity limits the bytes that one batch claims. Each thread allocates memory as it adds records, in chunks of up to 2 MB, and a record of about 64 KB or more gets its own. Abandoned and stranded space takes only a filler's header.
 
 For a longer example, in which the stretches adapt over five batches, run `stet build demo/main.stet -o tmp/demo && tmp/demo`.
 
@@ -52,11 +52,13 @@ These are nanoseconds of elapsed time for each record, in batches of 20 million 
 
 | | 1 thread | 4 threads |
 |-|-:|-:|
-| Add and discard, once the stretches have settled | 2.2 | 0.7 |
-| The same in the first batch, whose memory is new | 5 to 15 | 2 to 3 |
+| Add and discard, once the stretches have settled | 1.4 | 0.6 to 0.9 |
+| The same in the first batch, whose memory is new | 7 to 16 | 2 to 3 |
 | A plain arena that takes its lock for each record | 2.9 | 43 |
 
-A walk takes 2.6 ns a record.
+A walk takes about 1 ns a record.
+
+bench/load.stet is closer to real work. Four threads with unequal shares add 100 batches of 5 to 10 million records of mixed sizes. Each batch is walked, and one thread's chain of addresses is followed back. That takes 3.9 s in all: 2.4 s to add, 1.0 s to walk and 0.55 s to follow the chains. It peaks at 365 MB, nearly all of which is the largest batch's records. bench/odd_loads.stet times tiny and unusual batches.
 
 ## What's proved, and what's tested
 These are proved for `build` as `add` calls it, and so not for each closure that you might pass:
@@ -66,6 +68,6 @@ These are proved for `build` as `add` calls it, and so not for each closure that
 
 These are proved too:
 - The region refuses only what it has no room for. Each piece that it gives out starts where the last one ended, and stays within the capacity.
-- A record's header gives back its tag and size, and isn't taken for a filler.
+- Once a record's header is written, reading that place finds a record with its tag and size, and not a filler. Finding the place from an address is only tested.
 
-That a walk visits every record exactly once, with its bytes, is only tested. So are the sizes of stretches, the figures and `record_at`. The tests compare the package with a plain arena, race threads in a simulation, and check millions of records on real threads. That a batch's stretches and separate records cover the claimed space with no gap or overlap is checked each time that one ends.
+That a walk visits every record exactly once, with its bytes, is only tested. So are the zeros that `build` starts from, the sizes of stretches, the figures and `record_at`. The tests compare the package with a plain arena, race threads in a simulation, and check millions of records on real threads. That a batch's stretches and separate records cover the claimed space with no gap or overlap is checked each time that one ends.
