@@ -114,6 +114,14 @@ pub fn work<R: Owned, E>(thread: Int, body: fn(edit Buffer) -> R fails E) -> ign
 // Returns the batch's records and figures, and leaves the arena empty for the next batch. An arena
 // can't be named while it's provided as the Region, so no thread can still be running.
 pub fn Arena.end_batch(edit self) -> Batch fails ThreadLost {
+  // It fails if and only if a thread has been lost, and names such a thread.
+  claim fails == (old @buffers).any(slot => slot is none)
+  claim if fails ThreadLost { thread } { (old @buffers).get(thread) is some(none) }
+
+  // Either way, the whole region is free again, and every thread can work.
+  claim @top == 0 and @capacity == old @capacity and @buffers.size == old @buffers.size
+  claim every slot in @buffers { slot is not none }
+
   lost = @buffers.find_where(slot => slot is none)
   var chunks = List<Chunk>(), claimed = List<Block>(), threads = List<Usage>()
   for thread, edit slot in @buffers {

@@ -4,19 +4,36 @@ import sim
 import stretches { Arena, Region, ThreadLost }
 import tasks
 
-test "a thread that's stopped during its work costs one batch, and not the arena" {
-  sim.allow_panics(1)
-  var arena = Arena.new(1 << 20, 2)
+fn stop_during_work(thread: Int) {
+  expect tasks.isolated(() => stretches.work(thread, (edit buffer) => {
+    if each(true, false) { buffer.add(1, "lost") }
+    if buffer.remainder() >= 0 { panic("a bug in the worker") }
+  })) fails tasks.StopReport { .. }
+}
+
+test "whichever threads are stopped during their work, that costs one batch and not the arena" {
+  lost = [0, 1, 2].filter(_ => each(false, true))
+  first_lost = lost.first() else return
+  sim.allow_panics(lost.size)
+  var arena = Arena.new(1 << 20, 3)
   with Region = edit arena {
-    stretches.work(0, (edit buffer) => buffer.add(0, "discarded"))
-    expect tasks.isolated(() => stretches.work(1, (edit buffer) => {
-      if buffer.add(1, "lost") > 0 { panic("a bug in the worker") }
-    })) fails tasks.StopReport { .. }
+    for thread in 0..3 {
+      if lost.has(thread) {
+        stop_during_work(thread)
+      } else {
+        stretches.work(thread, (edit buffer) => buffer.add(0, "discarded"))
+      }
+    }
   }
 
-  expect arena.end_batch() fails ThreadLost { thread: 1 }
-  with Region = edit arena { stretches.work(1, (edit buffer) => buffer.add(1, "next")) }
-  expect arena.end_batch().walk().map(record => (record.address, record.tag)) == [(0, 1)]
+  expect arena.end_batch() fails ThreadLost { thread: first_lost }
+  addresses = with Region = edit arena {
+    [0, 1, 2].map(thread => stretches.work(thread, (edit buffer) => buffer.add(2, "next")))
+  }
+
+  expect addresses[0] == 0
+  expect arena.end_batch().walk().map(record => (record.address, record.tag))
+    == addresses.map(address => (address, u16(2)))
 }
 
 fn refill_from_another_arena() -> Int {
