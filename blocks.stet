@@ -79,7 +79,11 @@ pub inline fn set_next_footprint(edit chunk: [u8], at: Size, next: u32) {
 }
 
 // Returns the header of a filler that covers `gap` bytes.
-pub fn filler_header(gap: Address) -> u64 { filler_mark | (u64(gap) << 16) }
+pub fn filler_header(gap: Address) -> u64 {
+  claim result % 65_536 == 0xffff and result / 65_536 == gap
+
+  filler_mark | (u64(gap) << 16)
+}
 
 // Copies a payload. `copy_from` branches on the size, and those branches are often mispredicted
 // when small records of mixed sizes follow one another. Five overlapping words cover them without

@@ -93,6 +93,39 @@ test "the waste limit rises until a useless remainder goes, and then starts agai
   }
 }
 
+// Steps through the claimed space by the sizes in its headers alone, and returns the address and
+// size of each filler. `Batch.walk` goes by the blocks, so it wouldn't notice a wrong one.
+fn Batch.fillers(self) -> List<(Int, Int)> {
+  var fillers = List<(Int, Int)>(), address = 0
+  while address < @figures.total().claimed_bytes() {
+    block = blocks.find(@claimed, address) else panic("a header leads outside the region")
+    header = @chunks[block.chunk].load_le64(block.from + address - block.start)
+    if @record_at(address) is some(record) {
+      address += 8 + record.payload.size.round_up(8)
+    } else {
+      expect header % 65_536 == 0xffff and header >= 65_536
+      fillers.push((address, Int(header / 65_536)))
+      address += Int(header / 65_536)
+    }
+  }
+
+  expect address == @figures.total().claimed_bytes()
+  fillers
+}
+
+test "a filler's header covers just what was abandoned or stranded" {
+  var arena = Arena.new(1 << 20, 2, small)
+  with Region = edit arena {
+    work(0, (edit buffer) => {
+      for bytes in [32, 48, 32] { buffer.occupy(bytes) }
+    })
+
+    work(1, (edit buffer) => buffer.occupy(8))
+  }
+
+  expect arena.end_batch().fillers() == [(80, 16), (128, 64), (200, 64)]
+}
+
 test "a refusal keeps the remainder for a record that fits" {
   var arena = Arena.new(100, 1, Tuning { ..small, waste_divisor: 1 })
   with Region = edit arena {
