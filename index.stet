@@ -2,7 +2,9 @@
 
 import ./blocks { Address, Block, Chunk, Record }
 
-const page_shift = 14
+const least_page_bits = 14
+
+type PageBits = Int where least_page_bits <= it <= 48
 
 // A record can only link to older ones, so a chain of links mostly runs down through its chunk.
 // Each lookup has the processor fetch what lies this far below it.
@@ -17,10 +19,23 @@ data Page {
   block: Size,
 }
 
-pub type Index { pages: List<Page> }
+// Each page has `1 << page_bits` addresses.
+pub type Index { page_bits: PageBits, pages: List<Page> }
+
+// Pages are made larger if most of the claimed space is fillers. So the index grows with the bytes
+// that are stored, and not with those that were abandoned or stranded.
+fn page_bits_for(row: [Block]) -> PageBits {
+  stored = row.sum(block => block.to - block.from)
+  most_pages = row.size + (stored >> (least_page_bits - 1))
+  claimed = row.last()?.end else 0
+  var bits = least_page_bits
+  while (claimed >> bits) > most_pages { bits += 1 }
+  bits
+}
 
 // The blocks have to cover the region from its start, in order.
 pub fn Index.new(row: [Block]) -> Index {
+  page_bits = page_bits_for(row)
   var pages = List<Page>()
   for position, block in row {
     page = Page {
@@ -30,14 +45,14 @@ pub fn Index.new(row: [Block]) -> Index {
       block: position,
     }
 
-    pages.grow_to(block.end.ceil_div(1 << page_shift), page)
+    pages.grow_to(block.end.ceil_div(1 << page_bits), page)
   }
 
-  Index { pages }
+  Index { page_bits, pages }
 }
 
 pub inline fn Index.record_at(self, chunks: [Chunk], row: [Block], address: Address) -> Record? {
-  page = try @pages.get(address >> page_shift)
+  page = try @pages.get(address >> @page_bits)
   if address >= page.end { return @search(chunks, row, address) }
 
   chunk = chunks[page.chunk]
@@ -48,7 +63,7 @@ pub inline fn Index.record_at(self, chunks: [Chunk], row: [Block], address: Addr
 
 // Looks through the blocks that start in the address's page.
 fn Index.search(self, chunks: [Chunk], row: [Block], address: Address) -> Record? {
-  number = address >> page_shift
+  number = address >> @page_bits
   end = @pages.get(number + 1).map(next => next.block + 1) else row.size
   block = try blocks.find(row[@pages[number].block..end], address)
   block.record_at(chunks[block.chunk], address)
