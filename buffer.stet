@@ -58,6 +58,26 @@ pub inline fn Buffer.build(
       and @remainder() == (old self).remainder() - if fits { footprint(size) } else { 0 }
   }
 
+  // The figures count a remainder as abandoned if it's given up, and not otherwise.
+  spec abandons = not fits and (old self).remainder() < old @waste_limit
+
+  claim if succeeds {
+    @usage.abandoned_bytes
+      == old @usage.abandoned_bytes + if abandons { (old self).remainder() } else { 0 }
+  }
+
+  // A new stretch sets the waste limit, and each record that's placed separately raises it.
+  claim if succeeds {
+    @waste_limit
+      == if fits {
+        old @waste_limit
+      } else if abandons {
+        max((footprint(size) + @remainder()) / @tuning.waste_divisor, 8)
+      } else {
+        old @waste_limit + @tuning.waste_step
+      }
+  }
+
   // A record is refused only if the region has no room for it alone, and then nothing is lost.
   claim if fails { Region.reserve(needed: footprint(size)) returned none } except [fill]
   claim if succeeds { @records() == (old self).records() + 1 } else { identical(self, old self) }
@@ -150,6 +170,8 @@ fn Buffer.replace_stretch(edit self, span: Span) {
 // Moves this batch's memory to `chunks` and its blocks to `claimed`, returns its figures, and gets
 // ready for the next batch.
 fn Buffer.end_batch(edit self, edit chunks: List<Chunk>, edit claimed: List<Block>) -> Usage {
+  claim @remainder() == 0 and @waste_limit == 8
+
   @usage.stranded_bytes = @remainder()
   @replace_stretch(Span { start: 0, size: 0 })
   @retired.append(@separate.take())
