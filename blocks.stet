@@ -13,6 +13,8 @@
 // A walk that found each header from the one before would spend its time waiting for one load after
 // another. As a header tells it about the next record, it can have two of them under way at once.
 
+import ./layout { Stored }
+
 // Every entry starts at a multiple of this, so any gap has room for a filler's header.
 pub const alignment = 8
 pub const header_size = 8
@@ -153,14 +155,38 @@ pub type Walk {
   at: Size = 0,
   step: u32 = 0,
 }
+  claim every block in @later_blocks { layout.is_sound(@chunks, block) }
+  claim @at == @current.bytes.size
+    or (layout.is_run(@current.bytes, @at) and @at + @step == layout.after(@current.bytes, @at))
+
+// The records that haven't been visited yet.
+internal spec fn Walk.remaining(self) -> [Stored] {
+  layout.run_records(@current.bytes, @current.start, @at)
+    + layout.records_of(@chunks, @later_blocks)
+}
 
 internal fn Walk.new(chunks: [Chunk], blocks: [Block]) -> Walk {
+  proved require every block in blocks { layout.is_sound(chunks, block) }
+  claim result.remaining() == layout.records_of(chunks, blocks)
+
   Walk { chunks, later_blocks: blocks }
 }
 
 pub Walk is Iterator {
   inline fn next(edit self) -> Record? {
+    // Each call returns the next record, and the walk ends only when none is left.
+    claim if result is some(record) {
+      (old self).remaining() == [Stored.of(record)] + @remaining()
+    } else {
+      (old self).remaining() == [] and @remaining() == []
+    }
+
+    claim never panics
+    claim terminates
+
     while @at + header_size > @current.bytes.size {
+      invariant @remaining() == (old self).remaining()
+
       block = try @later_blocks.first()
       @later_blocks = @later_blocks[1..]
       bytes = @chunks[block.chunk][block.from..block.to]

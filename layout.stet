@@ -1,0 +1,101 @@
+// What a batch's bytes mean, for claims to use. Nothing here is compiled.
+//
+// This restates the format that blocks.stet describes, and calls none of its code, so that a slip
+// there can't change the claims too.
+
+import ./blocks { Block, Chunk, Record }
+
+// A record as a proof sees it.
+pub spec data Stored { address: Int, tag: Int, payload: [u8] }
+
+pub spec fn Stored.of(record: Record) -> Stored {
+  Stored { address: record.address, tag: record.tag, payload: record.payload }
+}
+
+// The space that a record takes in the region.
+pub spec fn space_for(payload_size: Int) -> Int { (payload_size + 15) / 8 * 8 }
+
+// The fields of the header at `at`.
+pub spec fn size_at(bytes: [u8], at: Int) -> Int {
+  if 0 <= at <= bytes.size - 8 { bytes.load_le16(at) } else { 0 }
+}
+
+pub spec fn tag_at(bytes: [u8], at: Int) -> Int {
+  if 0 <= at <= bytes.size - 8 { bytes.load_le16(at + 2) } else { 0 }
+}
+
+pub spec fn next_footprint_at(bytes: [u8], at: Int) -> Int {
+  if 0 <= at <= bytes.size - 8 { bytes.load_le32(at + 4) } else { 0 }
+}
+
+pub spec fn after(bytes: [u8], at: Int) -> Int { at + space_for(size_at(bytes, at)) }
+
+pub spec fn has_small_record(bytes: [u8], at: Int) -> Bool {
+  0 <= at and size_at(bytes, at) < 0xfffe and after(bytes, at) <= bytes.size
+}
+
+// The small record at `at`, in bytes whose first has the address `start`.
+pub spec fn small_record(bytes: [u8], start: Int, at: Int) -> Stored {
+  require has_small_record(bytes, at)
+
+  payload = bytes[at + 8..at + 8 + size_at(bytes, at)]
+  Stored { address: start + at, tag: tag_at(bytes, at), payload }
+}
+
+// Whether small records fill the bytes from `at` on, and each has the next one's footprint.
+pub spec fn is_run(bytes: [u8], at: Int) -> Bool {
+  decreases bytes.size - at
+
+  if not has_small_record(bytes, at) { return false }
+  next = after(bytes, at)
+  next == bytes.size
+    or (next_footprint_at(bytes, at) == after(bytes, next) - next and is_run(bytes, next))
+}
+
+// The records from `at` on, as a plain walk would find them, by their sizes alone.
+pub spec fn run_records(bytes: [u8], start: Int, at: Int) -> [Stored] {
+  decreases bytes.size - at
+
+  if not has_small_record(bytes, at) { return [] }
+  [small_record(bytes, start, at)] + run_records(bytes, start, after(bytes, at))
+}
+
+// A block's bytes, or none of them if it's not within the chunks.
+pub spec fn bytes_of(chunks: [Chunk], block: Block) -> [u8] {
+  if block.chunk < chunks.size and block.from <= block.to <= chunks[block.chunk].size {
+    chunks[block.chunk][block.from..block.to]
+  } else {
+    []
+  }
+}
+
+pub spec fn is_filler(bytes: [u8]) -> Bool { size_at(bytes, 0) == 0xffff }
+
+pub spec fn is_large_record(bytes: [u8]) -> Bool { size_at(bytes, 0) == 0xfffe }
+
+// Whether a block holds a filler, a large record or a run of small ones, whose headers account for
+// exactly the addresses that it has.
+pub spec fn is_sound(chunks: [Chunk], block: Block) -> Bool {
+  bytes = bytes_of(chunks, block)
+  size = block.end - block.start
+  if is_filler(bytes) {
+    bytes.size == 8 and size > 0 and bytes.load_le64(0) / 65_536 == size
+  } else if is_large_record(bytes) {
+    block.to == chunks[block.chunk].size and size == space_for(bytes.size - 8)
+  } else {
+    size == bytes.size and is_run(bytes, 0)
+  }
+}
+
+// The records in a block's bytes, whose first has the address `start`.
+pub spec fn block_records(bytes: [u8], start: Int) -> [Stored] {
+  if is_large_record(bytes) {
+    [Stored { address: start, tag: tag_at(bytes, 0), payload: bytes[8..] }]
+  } else {
+    run_records(bytes, start, 0)
+  }
+}
+
+pub spec fn records_of(chunks: [Chunk], row: [Block]) -> [Stored] {
+  row.flat_map(block => block_records(bytes_of(chunks, block), block.start))
+}
