@@ -85,7 +85,7 @@ pub inline fn Buffer.build(
   if @writer.is_ready_for(size) { return @writer.bump(tag, size, fill) }
 
   address = @place(tag, size)
-  fill(edit @writer.last_payload(size))
+  @writer.fill_latest(size, fill)
   address
 }
 

@@ -3,6 +3,8 @@
 // This restates the format that blocks.stet describes, and calls none of its code, so that a slip
 // there can't change the claims too.
 
+part proofs/layout
+
 import ./blocks { Block, Chunk, Record }
 
 // A record as a proof sees it.
@@ -52,6 +54,20 @@ pub spec fn is_run(bytes: [u8], at: Int) -> Bool {
     or (next_footprint_at(bytes, at) == after(bytes, next) - next and is_run(bytes, next))
 }
 
+// Where the last record of a run starts.
+pub spec fn last_start(bytes: [u8], at: Int) -> Int {
+  decreases bytes.size - at
+  claim if is_run(bytes, at) {
+    at <= result and has_small_record(bytes, result) and after(bytes, result) == bytes.size
+  }
+
+  if has_small_record(bytes, at) and after(bytes, at) < bytes.size {
+    last_start(bytes, after(bytes, at))
+  } else {
+    at
+  }
+}
+
 // The records from `at` on, as a plain walk would find them, by their sizes alone.
 pub spec fn run_records(bytes: [u8], start: Int, at: Int) -> [Stored] {
   decreases bytes.size - at
@@ -98,4 +114,8 @@ pub spec fn block_records(bytes: [u8], start: Int) -> [Stored] {
 
 pub spec fn records_of(chunks: [Chunk], row: [Block]) -> [Stored] {
   row.flat_map(block => block_records(bytes_of(chunks, block), block.start))
+}
+
+pub spec fn differs_only_in(now: [u8], before: [u8], from: Int, to: Int) -> Bool {
+  now.size == before.size and every at in 0..now.size { from <= at < to or now[at] == before[at] }
 }

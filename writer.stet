@@ -5,6 +5,7 @@
 // a batch reuse the memory of the last one however its stretches differ.
 
 import ./blocks { Address, Block, Chunk, Record, footprint, header_size, max_capacity }
+import ./layout { Stored }
 
 // Chunks start at the thread's demand, and double until they have the largest size. Stet's
 // allocator keeps smaller ones in a cache for each thread, which holds on to memory that the others
@@ -41,6 +42,86 @@ pub type Writer {
     and records <= used
     and 0 <= base + from
     and base + chunk.size <= max_capacity
+  claim if @chunk_number is some(number) { number < @chunks.size } else { @chunk_limit == 0 }
+  claim every at in @used..@chunk.size { @chunk[at] == 0 }
+  claim if @from == @used {
+    @chunk.size == @used
+  } else {
+    layout.is_run(@open_bytes(), 0) and @from + layout.last_start(@open_bytes(), 0) == @last
+  }
+
+  claim @records == @open_records().size
+
+// All of the chunks, each at its number.
+pub spec fn Writer.memory(self) -> [Chunk] {
+  if @chunk_number is some(number) and number < @chunks.size {
+    @chunks.with_item_at(number, @chunk)
+  } else {
+    @chunks
+  }
+}
+
+spec fn Writer.open_bytes(self) -> [u8] { @chunk[@from..@used] }
+
+// The records of the block that's being written.
+pub spec fn Writer.open_records(self) -> [Stored] {
+  layout.run_records(@open_bytes(), @base + @from, 0)
+}
+
+// Whether a block is sound, and lies where the writer has finished writing.
+pub spec fn Writer.stores(self, block: Block) -> Bool {
+  layout.is_sound(@memory(), block)
+    and if block.chunk == @chunk_number {
+      block.to <= @from and not layout.is_large_record(layout.bytes_of(@memory(), block))
+    } else {
+      true
+    }
+}
+
+// Whether a block that an earlier writer stored is still there, byte for byte.
+pub spec fn Writer.still_has(self, block: Block, earlier: Writer) -> Bool {
+  @stores(block) and layout.bytes_of(@memory(), block) == layout.bytes_of(earlier.memory(), block)
+}
+
+pub spec fn Writer.keeps(self, earlier: Writer) -> Bool {
+  every block: Block {
+    if earlier.stores(block) { @still_has(block, earlier) }
+  }
+}
+
+// The payload of the last record that was written, which has `size` bytes.
+pub spec fn Writer.latest_payload(self, size: Int) -> [u8] {
+  at = @used - layout.space_for(size) + 8
+  if size >= 0xfffe {
+    if @chunks.last() is some(chunk) and chunk.size >= 8 { chunk[8..] } else { [] }
+  } else {
+    if 0 <= at <= at + size <= @chunk.size { @chunk[at..at + size] } else { [] }
+  }
+}
+
+// Whether the block that's being written ends with a record of this size.
+pub spec fn Writer.ends_with_size(self, size: Int) -> Bool {
+  @from < @used and layout.size_at(@open_bytes(), @last - @from) == size
+}
+
+// Whether this is an earlier writer, with nothing changed but its latest payload.
+pub spec fn Writer.is_filled_from(self, earlier: Writer, size: Int) -> Bool {
+  at = @used - layout.space_for(size) + 8
+  identical(self, Writer { ..earlier, chunk: @chunk, chunks: @chunks })
+    and if size >= 0xfffe {
+      @chunk == earlier.chunk
+        and @chunks.size == earlier.chunks.size
+        and every number, chunk in @chunks {
+          if number + 1 < @chunks.size {
+            chunk == earlier.chunks[number]
+          } else {
+            layout.differs_only_in(chunk, earlier.chunks[number], 8, 8 + size)
+          }
+        }
+    } else {
+      @chunks == earlier.chunks and layout.differs_only_in(@chunk, earlier.chunk, at, at + size)
+    }
+}
 
 pub fn Writer.new(demand: Size) -> Writer {
   Writer { next_chunk_size: demand.clamp(smallest_chunk, largest_chunk) }
@@ -62,7 +143,12 @@ pub inline fn Writer.is_ready_for(self, size: Size) -> Bool {
 // Adds a record to the block.
 pub inline fn Writer.bump(edit self, tag: u16, size: Size, fill: fn(edit [u8])) -> Address {
   require @is_ready_for(size)
+  claim @keeps(old self)
+  claim @open_records()
+    == (old self).open_records() + [Stored { address: result, tag, payload: @latest_payload(size) }]
+  claim @latest_payload(size).size == size
 
+  spec before = @open_bytes()
   at = @used
   @used += footprint(size)
   @records += 1
@@ -71,6 +157,7 @@ pub inline fn Writer.bump(edit self, tag: u16, size: Size, fill: fn(edit [u8])) 
   blocks.write_header(edit @chunk, at, tag, size)
   @last = at
   fill(edit @chunk[at + header_size..at + header_size + size])
+  proof layout.run_grows(before, @chunk[@from..@used], @base + @from, 0)
   @base + at
 }
 
@@ -83,7 +170,12 @@ pub fn Writer.has_room_for(self, size: Size) -> Bool {
 // all.
 pub fn Writer.add_and_clear(edit self, tag: u16, size: Size, remainder: Size) -> Address {
   require @has_room_for(size), footprint(size) <= remainder
+  claim @keeps(old self)
+  claim @open_records()
+    == (old self).open_records() + [Stored { address: result, tag, payload: @latest_payload(size) }]
+  claim @latest_payload(size) == repeated_byte(0, size)
 
+  spec before = @open_bytes()
   (at, end) = (@used, @used + footprint(size))
   @chunk.grow_to(min(min(end + clearing_step, at + remainder), @chunk_limit), 0)
   if @from < at {
@@ -92,11 +184,19 @@ pub fn Writer.add_and_clear(edit self, tag: u16, size: Size, remainder: Size) ->
 
   blocks.write_header(edit @chunk, at, tag, size)
   (@used, @last, @records) = (end, at, @records + 1)
+  proof if before.size > 0 {
+    layout.run_grows(before, @chunk[@from..@used], @base + @from, 0)
+  }
+
   @base + at
 }
 
 // Returns the block, and starts an empty one after it, with nothing cleared for it.
 pub fn Writer.end_block(edit self) -> Block {
+  claim @keeps(old self)
+  claim if result.start < result.end { @stores(result) }
+  claim layout.records_of(@memory(), [result]) == (old self).open_records()
+
   block = @open_block()
   @chunk.truncate(@used)
   (@from, @records) = (@used, 0)
@@ -106,6 +206,7 @@ pub fn Writer.end_block(edit self) -> Block {
 // Gives the block, which has to have just been started, another address.
 pub fn Writer.move_to(edit self, address: Address) {
   require @from == @used == @chunk.size
+  claim @keeps(old self)
 
   @base = address - @used
 }
@@ -116,6 +217,11 @@ fn Writer.open_block(self) -> Block {
 
 // Writes a record of zeros as a block of its own, at the address `start`.
 pub fn Writer.add_alone(edit self, start: Address, tag: u16, size: Size) -> Block {
+  claim @keeps(old self) and @stores(result)
+  claim layout.records_of(@memory(), [result])
+    == [Stored { address: start, tag, payload: @latest_payload(size) }]
+  claim @latest_payload(size) == repeated_byte(0, size)
+
   end = start + footprint(size)
   if not blocks.is_large(size) {
     block = @store(start, end, footprint(size))
@@ -131,6 +237,10 @@ pub fn Writer.add_alone(edit self, start: Address, tag: u16, size: Size) -> Bloc
 
 // Writes a filler that covers the addresses from `start` to `end`.
 pub fn Writer.add_filler(edit self, start: Address, end: Address) -> Block {
+  proved require start < end
+  claim @keeps(old self) and @stores(result)
+  claim layout.records_of(@memory(), [result]) == []
+
   block = @store(start, end, header_size)
   @chunk.store_le64(block.from, blocks.filler_header(end - start))
   block
@@ -140,6 +250,7 @@ pub fn Writer.add_filler(edit self, start: Address, end: Address) -> Block {
 // it moves along to make way.
 fn Writer.store(edit self, start: Address, end: Address, size: Size) -> Block {
   require @from == @used == @chunk.size
+  claim @keeps(old self)
 
   if @used + size > @chunk_limit { @start_chunk(size) }
   (from, to, front) = (@used, @used + size, @front())
@@ -151,6 +262,7 @@ fn Writer.store(edit self, start: Address, end: Address, size: Size) -> Block {
 // Moves on to a chunk with room for `needed` bytes. The block that's being written has to be empty.
 pub fn Writer.start_chunk(edit self, needed: Size) {
   require @from == @used
+  claim @keeps(old self)
 
   (front, size) = (@front(), max(@next_chunk_size, needed))
   var chunks = @take_chunks(), chunk = Chunk()
@@ -163,18 +275,28 @@ pub fn Writer.start_chunk(edit self, needed: Size) {
 
 // Returns all of the chunks, and leaves the writer as a new one.
 pub fn Writer.take_chunks(edit self) -> List<Chunk> {
+  claim result == (old self).memory()
+
   Writer { chunk, chunk_number, chunks, .. } = replace(edit self, Writer {})
   var all = chunks
   if chunk_number is some(number) { all[number] = chunk }
   all
 }
 
-// Returns the payload of the last record that was written, which has `size` bytes.
-pub fn Writer.last_payload(self, size: Size) -> edit [u8] {
+// Has `fill` write the payload of the last record, which has `size` bytes.
+pub inline fn Writer.fill_latest(edit self, size: Size, fill: fn(edit [u8])) {
+  proved require @from == @used or @ends_with_size(size)
+  claim @is_filled_from(old self, size)
+
+  spec before = @open_bytes()
   if blocks.is_large(size) {
-    @chunks[@chunks.size - 1][header_size..header_size + size]
+    fill(edit @chunks[@chunks.size - 1][header_size..header_size + size])
   } else {
-    @chunk[@used - footprint(size) + header_size..][..size]
+    at = @used - footprint(size) + header_size
+    fill(edit @chunk[at..at + size])
+    proof if before.size > 0 {
+      layout.run_is_filled(before, @chunk[@from..@used], @base + @from, 0)
+    }
   }
 }
 

@@ -1,0 +1,51 @@
+// Lemmas about runs and blocks.
+
+part of layout
+
+// A record is written after a run, and its footprint is noted in the header before it.
+pub proof fn run_grows(before: [u8], now: [u8], start: Int, at: Int) {
+  spec last = last_start(before, at)
+
+  require is_run(before, at)
+  require has_small_record(now, before.size), after(now, before.size) == now.size
+  require next_footprint_at(now, last) == now.size - before.size
+  require every i in 0..before.size { last + 4 <= i < last + 8 or now[i] == before[i] }
+  decreases before.size - at
+
+  claim is_run(now, at) and last_start(now, at) == before.size
+  claim run_records(now, start, at)
+    == run_records(before, start, at) + [small_record(now, start, before.size)]
+
+  prove size_at(now, at) == size_at(before, at) and tag_at(now, at) == tag_at(before, at)
+  prove small_record(now, start, at) == small_record(before, start, at)
+  next = after(before, at)
+  if next < before.size {
+    run_grows(before, now, start, next)
+    prove size_at(now, next) == size_at(before, next)
+    prove next_footprint_at(now, at) == next_footprint_at(before, at)
+  }
+}
+
+// The payload of a run's last record is overwritten.
+pub proof fn run_is_filled(before: [u8], now: [u8], start: Int, at: Int) {
+  spec last = last_start(before, at)
+
+  require is_run(before, at), differs_only_in(now, before, last + 8, before.size)
+  decreases before.size - at
+
+  claim is_run(now, at) and last_start(now, at) == last
+  claim run_records(now, start, at).size == run_records(before, start, at).size
+  claim is_permutation(
+    run_records(now, start, at) + [small_record(before, start, last)],
+    run_records(before, start, at) + [small_record(now, start, last)],
+  )
+
+  prove size_at(now, at) == size_at(before, at) and tag_at(now, at) == tag_at(before, at)
+  next = after(before, at)
+  if next < before.size {
+    run_is_filled(before, now, start, next)
+    prove small_record(now, start, at) == small_record(before, start, at)
+    prove size_at(now, next) == size_at(before, next)
+    prove next_footprint_at(now, at) == next_footprint_at(before, at)
+  }
+}
