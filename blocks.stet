@@ -92,6 +92,7 @@ pub fn filler_header(gap: Address) -> u64 {
 // one.
 pub inline fn copy_payload(edit to: [u8], from: [u8]) {
   require to.size == from.size
+  claim to == from
 
   if not (8 <= from.size <= 40) {
     to.copy_from(from)

@@ -22,6 +22,8 @@ pub unique type Buffer {
   // A record that fits in the cleared memory fits in the stretch, so one test does for both.
   claim @writer.cleared_end() <= @stretch_end
 
+  claim @writer.stores_all(@separate + @retired)
+
   // A thread keeps its stretch unless the remainder was below its waste limit.
   claim every pub method {
     (old self).remainder() < old @waste_limit or @stretch_end == old @stretch_end
@@ -32,9 +34,26 @@ pub fn Buffer.remainder(self) -> Size { @stretch_end - @writer.front() }
 
 spec fn Buffer.records(self) -> Int { @usage.records + @writer.records }
 
+spec fn Buffer.ended(self) -> [Block] { @separate + @retired }
+
+// The records that this thread's memory holds, in no particular order.
+internal spec fn Buffer.stored(self) -> [Stored] { @writer.records_with(@ended()) }
+
+// Whether it holds just the records that an earlier buffer did, and this one.
+internal spec fn Buffer.has_gained(self, record: Stored, earlier: Buffer) -> Bool {
+  opaque
+  is_permutation(@stored(), earlier.stored() + [record])
+}
+
 // Adds a record that holds a copy of `payload`.
 pub inline fn Buffer.add(edit self, tag: u16, payload: [u8]) -> ignorable Address fails Full
     uses Region {
+  claim if succeeds {
+    @has_gained(Stored { address: result, tag, payload }, old self)
+  } else {
+    identical(self, old self)
+  }
+
   @build(tag, payload.size, (edit bytes) => blocks.copy_payload(edit bytes, payload))
 }
 
@@ -82,10 +101,19 @@ pub inline fn Buffer.build(
   claim if fails { Region.reserve(needed: footprint(size)) returned none } except [fill]
   claim if succeeds { @records() == (old self).records() + 1 } else { identical(self, old self) }
 
+  // The buffer gains this record, and every earlier one stays as it was.
+  claim if succeeds {
+    payload = @writer.latest_payload(size)
+    payload.size == size and @has_gained(Stored { address: result, tag, payload }, old self)
+  }
+
   if @writer.is_ready_for(size) { return @writer.bump(tag, size, fill) }
 
   address = @place(tag, size)
+  spec placed = self
   @writer.fill_latest(size, fill)
+  proof placed_record_is_filled(old self, placed, @writer, address, tag, size)
+
   address
 }
 
@@ -97,9 +125,21 @@ pub fn Buffer.record_at(self, address: Address) -> Record? {
     else @writer.record_in(@separate, address)
 }
 
+// Whether it has gained a record that's ready to be filled.
+spec fn Buffer.has_placed(self, address: Int, tag: Int, size: Int, earlier: Buffer) -> Bool {
+  opaque
+  @has_gained(Stored { address, tag, payload: @writer.latest_payload(size) }, earlier)
+    and @writer.awaits_fill(@ended(), address, tag, size)
+}
+
 // Adds a record of zeros that the writer wasn't ready for. Nothing changes if the region has no
 // room.
 fn Buffer.place(edit self, tag: u16, size: Size) -> Address fails Full {
+  claim if succeeds { @has_placed(result, tag, size, old self) } else { identical(self, old self) }
+  claim if succeeds { @writer.has_blank_record(size) }
+  claim if fails { Region.reserve(needed: footprint(size)) returned none }
+  claim if footprint(size) <= (old self).remainder() { Region.reserve never called }
+
   if footprint(size) > @remainder() {
     match sizing.on_overflow(@remainder(), @waste_limit) {
       :abandon_remainder => @refill(size)
@@ -112,6 +152,7 @@ fn Buffer.place(edit self, tag: u16, size: Size) -> Address fails Full {
     @end_block()
     @writer.move_to(address + footprint(size))
     @retired.push(@add_alone(address, tag, size))
+    prove @writer.has_latest_at(@ended(), @ended().size - 1, address, tag, size)
     return address
   }
 
@@ -125,6 +166,8 @@ fn Buffer.place(edit self, tag: u16, size: Size) -> Address fails Full {
 
 // Abandons the remainder for a new stretch, which has room for a record of `size` bytes.
 fn Buffer.refill(edit self, size: Size) fails Full {
+  claim @stored() == (old self).stored()
+
   room = @tuning.wanted_room(@demand, @usage.record_bytes + @writer.block_size())
   span = Region.reserve(footprint(size), room) else fail Full { size }
   @usage.refills += 1
@@ -134,9 +177,20 @@ fn Buffer.refill(edit self, size: Size) fails Full {
 }
 
 fn Buffer.place_separately(edit self, tag: u16, size: Size) -> Address fails Full {
+  claim if succeeds { @has_placed(result, tag, size, old self) } else { identical(self, old self) }
+  claim if succeeds { @writer.has_blank_record(size) }
+
   span = Region.reserve(footprint(size), 0) else fail Full { size }
   @end_block()
-  @separate.push(@add_alone(span.start, tag, size))
+  spec before = self
+  block = @add_alone(span.start, tag, size)
+  proof layout.block_is_inserted(@writer.memory(), @separate, block, @retired)
+  @separate.push(block)
+  prove @writer.has_latest_at(@ended(), @separate.size - 1, span.start, tag, size)
+  prove @has_gained(
+    Stored { address: span.start, tag, payload: @writer.latest_payload(size) },
+    before,
+  )
   @usage.placed_separately += 1
   @waste_limit += @tuning.waste_step
   span.start
@@ -150,6 +204,8 @@ fn Buffer.add_alone(edit self, address: Address, tag: u16, size: Size) -> Block 
 
 // Retires the writer's block, and counts its records.
 fn Buffer.end_block(edit self) {
+  claim @stored() == (old self).stored()
+
   @usage.records += @writer.records
   @usage.record_bytes += @writer.block_size()
   block = @writer.end_block()
@@ -158,6 +214,8 @@ fn Buffer.end_block(edit self) {
 
 // Covers the remainder with a filler, and makes `span` the thread's stretch.
 fn Buffer.replace_stretch(edit self, span: Span) {
+  claim @stored() == (old self).stored()
+
   @end_block()
   if @remainder() > 0 {
     @retired.push(@writer.add_filler(@writer.front(), @stretch_end))

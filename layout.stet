@@ -119,3 +119,8 @@ pub spec fn records_of(chunks: [Chunk], row: [Block]) -> [Stored] {
 pub spec fn differs_only_in(now: [u8], before: [u8], from: Int, to: Int) -> Bool {
   now.size == before.size and every at in 0..now.size { from <= at < to or now[at] == before[at] }
 }
+
+// Whether a block's bytes are in another chunk than a later block's, or end before those start.
+pub spec fn lies_before(block: Block, later: Block) -> Bool {
+  block.chunk != later.chunk or block.to <= later.from
+}

@@ -6,6 +6,8 @@ import ./stretches { Address, Buffer, Full }
 // port's operation does, so it has to allow for any bytes being written.
 pub port AnyFill {
   write(edit bytes: [u8])
+    // It's only ever given zeros.
+    proved require every byte in bytes { byte == 0 }
 }
 
 // The claims of a function that takes a closure are proved for the closures that it's given.

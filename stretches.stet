@@ -5,11 +5,12 @@
 
 pub module
 
-part buffer
+part buffer, proofs/buffer
 
 import ./blocks { Block, Chunk, alignment, footprint }
 import ./figures
 import ./index { Index }
+import ./layout { Stored }
 import ./sizing
 import ./writer { Writer }
 

@@ -4,6 +4,8 @@
 // abandoned or stranded takes no memory, and a busy thread's chunks are all of one size, which lets
 // a batch reuse the memory of the last one however its stretches differ.
 
+part proofs/writer
+
 import ./blocks { Address, Block, Chunk, Record, footprint, header_size, max_capacity }
 import ./layout { Stored }
 
@@ -54,6 +56,7 @@ pub type Writer {
 
 // All of the chunks, each at its number.
 pub spec fn Writer.memory(self) -> [Chunk] {
+  opaque
   if @chunk_number is some(number) and number < @chunks.size {
     @chunks.with_item_at(number, @chunk)
   } else {
@@ -70,6 +73,7 @@ pub spec fn Writer.open_records(self) -> [Stored] {
 
 // Whether a block is sound, and lies where the writer has finished writing.
 pub spec fn Writer.stores(self, block: Block) -> Bool {
+  opaque
   layout.is_sound(@memory(), block)
     and if block.chunk == @chunk_number {
       block.to <= @from and not layout.is_large_record(layout.bytes_of(@memory(), block))
@@ -78,12 +82,22 @@ pub spec fn Writer.stores(self, block: Block) -> Bool {
     }
 }
 
+pub spec fn Writer.stores_all(self, row: [Block]) -> Bool {
+  every block in row { @stores(block) }
+}
+
+// The records of some blocks that have ended, and then of the one that's being written.
+pub spec fn Writer.records_with(self, row: [Block]) -> [Stored] {
+  layout.records_of(@memory(), row) + @open_records()
+}
+
 // Whether a block that an earlier writer stored is still there, byte for byte.
 pub spec fn Writer.still_has(self, block: Block, earlier: Writer) -> Bool {
   @stores(block) and layout.bytes_of(@memory(), block) == layout.bytes_of(earlier.memory(), block)
 }
 
 pub spec fn Writer.keeps(self, earlier: Writer) -> Bool {
+  opaque
   every block: Block {
     if earlier.stores(block) { @still_has(block, earlier) }
   }
@@ -91,6 +105,7 @@ pub spec fn Writer.keeps(self, earlier: Writer) -> Bool {
 
 // The payload of the last record that was written, which has `size` bytes.
 pub spec fn Writer.latest_payload(self, size: Int) -> [u8] {
+  opaque
   at = @used - layout.space_for(size) + 8
   if size >= 0xfffe {
     if @chunks.last() is some(chunk) and chunk.size >= 8 { chunk[8..] } else { [] }
@@ -104,8 +119,62 @@ pub spec fn Writer.ends_with_size(self, size: Int) -> Bool {
   @from < @used and layout.size_at(@open_bytes(), @last - @from) == size
 }
 
+// Whether the last record that was written has `size` bytes, which are all zeros.
+pub spec fn Writer.has_blank_record(self, size: Size) -> Bool {
+  opaque
+  @latest_payload(size) == repeated_byte(0, size) and (@from == @used or @ends_with_size(size))
+}
+
+pub spec fn Writer.ends_with(self, address: Int, tag: Int, size: Int) -> Bool {
+  @ends_with_size(size)
+    and address == @base + @last
+    and layout.tag_at(@open_bytes(), @last - @from) == tag
+}
+
+// Whether the last record that was written is alone in this block.
+pub spec fn Writer.is_latest(self, block: Block, tag: Int, size: Int) -> Bool {
+  opaque
+  bytes = layout.bytes_of(@memory(), block)
+  layout.tag_at(bytes, 0) == tag
+    and if size >= 0xfffe {
+      block.chunk + 1 == @chunks.size
+        and block.from == 0
+        and layout.is_large_record(bytes)
+        and bytes.size == 8 + size
+    } else {
+      block.chunk == @chunk_number
+        and block.to == @used
+        and layout.size_at(bytes, 0) == size
+        and bytes.size == layout.space_for(size)
+    }
+}
+
+// Whether the last record that was written is this one, and no other block shares its memory.
+pub spec fn Writer.awaits_fill(self, row: [Block], address: Int, tag: Int, size: Int) -> Bool {
+  if @from < @used {
+    @ends_with(address, tag, size)
+  } else {
+    any at in 0..row.size { @has_latest_at(row, at, address, tag, size) }
+  }
+}
+
+pub spec fn Writer.has_latest_at(
+  self,
+  row: [Block],
+  at: Int,
+  address: Int,
+  tag: Int,
+  size: Int,
+) -> Bool {
+  0 <= at < row.size
+    and row[at].start == address
+    and @is_latest(row[at], tag, size)
+    and every other, block in row { other == at or layout.lies_before(block, row[at]) }
+}
+
 // Whether this is an earlier writer, with nothing changed but its latest payload.
 pub spec fn Writer.is_filled_from(self, earlier: Writer, size: Int) -> Bool {
+  opaque
   at = @used - layout.space_for(size) + 8
   identical(self, Writer { ..earlier, chunk: @chunk, chunks: @chunks })
     and if size >= 0xfffe {
@@ -173,7 +242,8 @@ pub fn Writer.add_and_clear(edit self, tag: u16, size: Size, remainder: Size) ->
   claim @keeps(old self)
   claim @open_records()
     == (old self).open_records() + [Stored { address: result, tag, payload: @latest_payload(size) }]
-  claim @latest_payload(size) == repeated_byte(0, size)
+  claim @has_blank_record(size)
+  claim @ends_with(result, tag, size)
 
   spec before = @open_bytes()
   (at, end) = (@used, @used + footprint(size))
@@ -218,9 +288,14 @@ fn Writer.open_block(self) -> Block {
 // Writes a record of zeros as a block of its own, at the address `start`.
 pub fn Writer.add_alone(edit self, start: Address, tag: u16, size: Size) -> Block {
   claim @keeps(old self) and @stores(result)
+  claim result.start == start and @is_latest(result, tag, size)
+  claim every block: Block {
+    if (old self).stores(block) { layout.lies_before(block, result) }
+  }
+
   claim layout.records_of(@memory(), [result])
     == [Stored { address: start, tag, payload: @latest_payload(size) }]
-  claim @latest_payload(size) == repeated_byte(0, size)
+  claim @has_blank_record(size)
 
   end = start + footprint(size)
   if not blocks.is_large(size) {
@@ -285,7 +360,7 @@ pub fn Writer.take_chunks(edit self) -> List<Chunk> {
 
 // Has `fill` write the payload of the last record, which has `size` bytes.
 pub inline fn Writer.fill_latest(edit self, size: Size, fill: fn(edit [u8])) {
-  proved require @from == @used or @ends_with_size(size)
+  proved require @has_blank_record(size)
   claim @is_filled_from(old self, size)
 
   spec before = @open_bytes()

@@ -49,3 +49,30 @@ pub proof fn run_is_filled(before: [u8], now: [u8], start: Int, at: Int) {
     prove next_footprint_at(now, at) == next_footprint_at(before, at)
   }
 }
+
+pub proof fn same_bytes_same_records(before: [Chunk], now: [Chunk], row: [Block]) {
+  require every block in row { bytes_of(now, block) == bytes_of(before, block) }
+  decreases row.size
+  claim records_of(now, row) == records_of(before, row)
+
+  if row.size > 0 { same_bytes_same_records(before, now, row[..row.size - 1]) }
+}
+
+pub proof fn block_is_inserted(chunks: [Chunk], first: [Block], block: Block, rest: [Block]) {
+  claim is_permutation(
+    records_of(chunks, first + [block] + rest),
+    records_of(chunks, first + rest) + records_of(chunks, [block]),
+  )
+}
+
+// Adding a record and then replacing it is the same as adding its replacement.
+pub proof fn record_is_replaced(
+  before: [Stored],
+  middle: [Stored],
+  now: [Stored],
+  first: Stored,
+  second: Stored,
+) {
+  require is_permutation(middle, before + [first]), is_permutation(now + [first], middle + [second])
+  claim is_permutation(now, before + [second])
+}

@@ -1,0 +1,30 @@
+// Lemmas about a buffer's records.
+
+part of stretches
+
+proof fn placed_record_is_filled(
+  earlier: Buffer,
+  placed: Buffer,
+  now: Writer,
+  address: Int,
+  tag: Int,
+  size: Int,
+) {
+  spec unfilled = Stored { address, tag, payload: placed.writer.latest_payload(size) }
+  spec filled = Stored { address, tag, payload: now.latest_payload(size) }
+
+  require size >= 0, placed.has_placed(address, tag, size, earlier)
+  require now.is_filled_from(placed.writer, size)
+
+  claim now.stores_all(placed.ended()) and filled.payload.size == size
+  claim is_permutation(now.records_with(placed.ended()), earlier.stored() + [filled])
+
+  writer.latest_is_filled(placed.writer, now, placed.ended(), address, tag, size)
+  layout.record_is_replaced(
+    earlier.stored(),
+    placed.stored(),
+    now.records_with(placed.ended()),
+    unfilled,
+    filled,
+  )
+}
