@@ -167,7 +167,7 @@ internal spec fn Walk.remaining(self) -> [Stored] {
 }
 
 internal fn Walk.new(chunks: [Chunk], blocks: [Block]) -> Walk {
-  proved require every block in blocks { layout.is_sound(chunks, block) }
+  proved require layout.are_sound(chunks, blocks)
   claim result.remaining() == layout.records_of(chunks, blocks)
 
   Walk { chunks, later_blocks: blocks }

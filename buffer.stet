@@ -228,12 +228,20 @@ fn Buffer.replace_stretch(edit self, span: Span) {
 // Moves this batch's memory to `chunks` and its blocks to `claimed`, returns its figures, and gets
 // ready for the next batch.
 fn Buffer.end_batch(edit self, edit chunks: List<Chunk>, edit claimed: List<Block>) -> Usage {
-  claim @remainder() == 0 and @waste_limit == 8
+  proved require layout.are_sound(chunks, claimed)
+  claim layout.are_sound(chunks, claimed)
+  claim is_permutation(
+    layout.records_of(chunks, claimed),
+    layout.records_of(old chunks, old claimed) + (old self).stored(),
+  )
+  claim @stored() == [] and @remainder() == 0 and @waste_limit == 8
 
   @usage.stranded_bytes = @remainder()
   @replace_stretch(Span { start: 0, size: 0 })
+  spec ended = self
   @retired.append(@separate.take())
   for edit block in @retired { block.chunk += chunks.size }
+  proof buffer_is_handed_over(ended, chunks, claimed, @retired)
   claimed.append(@retired.take())
   chunks.append(@writer.take_chunks())
 

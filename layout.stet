@@ -103,6 +103,11 @@ pub spec fn is_sound(chunks: [Chunk], block: Block) -> Bool {
   }
 }
 
+pub spec fn are_sound(chunks: [Chunk], row: [Block]) -> Bool {
+  opaque
+  every block in row { is_sound(chunks, block) }
+}
+
 // The records in a block's bytes, whose first has the address `start`.
 pub spec fn block_records(bytes: [u8], start: Int) -> [Stored] {
   if is_large_record(bytes) {
@@ -123,4 +128,11 @@ pub spec fn differs_only_in(now: [u8], before: [u8], from: Int, to: Int) -> Bool
 // Whether a block's bytes are in another chunk than a later block's, or end before those start.
 pub spec fn lies_before(block: Block, later: Block) -> Bool {
   block.chunk != later.chunk or block.to <= later.from
+}
+
+// Whether these are the same blocks, in chunks whose numbers are higher by `shift`.
+pub spec fn is_renumbered(moved: [Block], row: [Block], shift: Int) -> Bool {
+  moved.size == row.size and every at, block in moved {
+    block.chunk == row[at].chunk + shift and row[at] == Block { ..block, chunk: row[at].chunk }
+  }
 }

@@ -64,8 +64,17 @@ data Span { start: Address, size: Size }
 pub locked type Arena { capacity: ByteCount, tuning: Tuning, top: Address, buffers: List<Buffer?> }
   where top <= capacity
 
+// The records of the buffers that aren't lent out, in no particular order.
+internal spec fn Arena.stored(self) -> [Stored] { stored_in(@buffers) }
+
+spec fn stored_in(slots: [Buffer?]) -> [Stored] {
+  slots.flat_map(slot => if slot is some(buffer) { buffer.stored() } else { [] })
+}
+
 // Returns an empty arena of `capacity` bytes, for threads that are numbered from 0.
 pub fn Arena.new(capacity: ByteCount, threads: Size, tuning: Tuning = Tuning {}) -> Arena {
+  claim result.stored() == []
+
   buffers = List.filled_by(threads, thread => some(Buffer { thread, tuning }))
   Arena { capacity, tuning, top: 0, buffers }
 }
@@ -119,13 +128,22 @@ pub fn Arena.end_batch(edit self) -> Batch fails ThreadLost {
   claim fails == (old @buffers).any(slot => slot is none)
   claim if fails ThreadLost { thread } { (old @buffers).get(thread) is some(none) }
 
+  // The batch has each of the threads' records once, and no others.
+  claim if succeeds { is_permutation(result.stored(), (old self).stored()) }
+
   // Either way, the whole region is free again, and every thread can work.
   claim @top == 0 and @capacity == old @capacity and @buffers.size == old @buffers.size
-  claim every slot in @buffers { slot is not none }
+  claim every slot in @buffers { slot is some(buffer) and buffer.stored() == [] }
 
   lost = @buffers.find_where(slot => slot is none)
   var chunks = List<Chunk>(), claimed = List<Block>(), threads = List<Usage>()
   for thread, edit slot in @buffers {
+    invariant layout.are_sound(chunks, claimed)
+    invariant is_permutation(
+      layout.records_of(chunks, claimed),
+      stored_in((old @buffers)[..thread]),
+    )
+
     if edit slot is some(buffer) {
       threads.push(buffer.end_batch(edit chunks, edit claimed))
     } else {
@@ -136,7 +154,9 @@ pub fn Arena.end_batch(edit self) -> Batch fails ThreadLost {
   top = replace(edit @top, 0)
   if lost is some(thread) { fail ThreadLost { thread } }
 
+  spec unsorted = claimed
   claimed.sort_by(block => block.start)
+  proof layout.order_of_blocks_is_ignored(chunks, claimed, unsorted)
   if not blocks.cover_exactly(claimed, top) {
     panic("a buffer was used under another arena's `with`")
   }
@@ -158,9 +178,17 @@ pub type Batch {
   index: Index,
   pub readonly figures: Figures,
 }
+  claim layout.are_sound(@chunks, @claimed)
+
+// The records that the batch's memory holds.
+internal spec fn Batch.stored(self) -> [Stored] { layout.records_of(@chunks, @claimed) }
 
 // Returns each record once, in order of address.
-pub fn Batch.walk(self) -> Walk { Walk.new(@chunks, @claimed) }
+pub fn Batch.walk(self) -> Walk {
+  claim result.remaining() == @stored()
+
+  Walk.new(@chunks, @claimed)
+}
 
 // Returns the record that was added at `address`, or none if that's beyond the claimed space. The
 // address has to be one from this batch, since any other bytes would be read as a header too.

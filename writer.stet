@@ -287,6 +287,7 @@ fn Writer.open_block(self) -> Block {
 
 // Writes a record of zeros as a block of its own, at the address `start`.
 pub fn Writer.add_alone(edit self, start: Address, tag: u16, size: Size) -> Block {
+  require @from == @used
   claim @keeps(old self) and @stores(result)
   claim result.start == start and @is_latest(result, tag, size)
   claim every block: Block {

@@ -28,3 +28,21 @@ proof fn placed_record_is_filled(
     filled,
   )
 }
+
+// A buffer's chunks and its renumbered blocks are added to a batch's.
+proof fn buffer_is_handed_over(buffer: Buffer, chunks: [Chunk], claimed: [Block], moved: [Block]) {
+  spec memory = buffer.writer.memory()
+
+  require layout.are_sound(chunks, claimed), buffer.writer.open_records() == []
+  require layout.is_renumbered(moved, buffer.retired + buffer.separate, chunks.size)
+
+  claim layout.are_sound(chunks + memory, claimed + moved)
+  claim is_permutation(
+    layout.records_of(chunks + memory, claimed + moved),
+    layout.records_of(chunks, claimed) + buffer.stored(),
+  )
+
+  prove layout.are_sound(memory, buffer.retired + buffer.separate)
+  layout.rows_are_joined(chunks, claimed, memory, buffer.retired + buffer.separate, moved)
+  prove is_permutation(layout.records_of(memory, buffer.retired + buffer.separate), buffer.stored())
+}

@@ -76,3 +76,55 @@ pub proof fn record_is_replaced(
   require is_permutation(middle, before + [first]), is_permutation(now + [first], middle + [second])
   claim is_permutation(now, before + [second])
 }
+
+pub proof fn rows_are_joined(
+  chunks: [Chunk],
+  row: [Block],
+  more: [Chunk],
+  later: [Block],
+  moved: [Block],
+) {
+  require are_sound(chunks, row), are_sound(more, later), is_renumbered(moved, later, chunks.size)
+  claim are_sound(chunks + more, row + moved)
+  claim records_of(chunks + more, row + moved) == records_of(chunks, row) + records_of(more, later)
+
+  prove every block in row { bytes_of(chunks + more, block) == bytes_of(chunks, block) }
+  prove every at, block in moved { bytes_of(chunks + more, block) == bytes_of(more, later[at]) }
+  prove every block in row { is_sound(chunks + more, block) }
+  prove every at, block in moved { is_sound(more, later[at]) and is_sound(chunks + more, block) }
+
+  same_bytes_same_records(chunks, chunks + more, row)
+  flat_map_same(
+    moved,
+    block => block_records(bytes_of(chunks + more, block), block.start),
+    later,
+    block => block_records(bytes_of(more, block), block.start),
+  )
+}
+
+// How many times a record is in some blocks is the sum of its counts in each.
+proof fn count_by_blocks(chunks: [Chunk], row: [Block], record: Stored) {
+  decreases row.size
+  claim records_of(chunks, row).count_of(record)
+    == row.sum(block => block_records(bytes_of(chunks, block), block.start).count_of(record))
+
+  if row.size > 0 { count_by_blocks(chunks, row[..row.size - 1], record) }
+}
+
+pub proof fn order_of_blocks_is_ignored(chunks: [Chunk], row: [Block], other: [Block]) {
+  require is_permutation(row, other), are_sound(chunks, other)
+  claim are_sound(chunks, row)
+  claim is_permutation(records_of(chunks, row), records_of(chunks, other))
+
+  prove every record in records_of(chunks, row) + records_of(chunks, other) {
+    records_of(chunks, row).count_of(record) == records_of(chunks, other).count_of(record)
+  } by {
+    count_by_blocks(chunks, row, record)
+    count_by_blocks(chunks, other, record)
+    permutation_sum(
+      row,
+      other,
+      block => block_records(bytes_of(chunks, block), block.start).count_of(record),
+    )
+  }
+}
