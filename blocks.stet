@@ -135,8 +135,13 @@ pub fn find(blocks: [Block], address: Address) -> Block? {
 
 // Whether the blocks follow one another from address 0 to `end`, with no gap or overlap.
 pub fn cover_exactly(blocks: [Block], end: Address) -> Bool {
+  claim result == layout.covers(blocks, end)
+  claim if result { layout.extent_of(blocks) == end }
+
   var next = 0
-  for block in blocks {
+  for at, block in blocks {
+    invariant layout.covers(blocks[..at], next) and layout.extent_of(blocks[..at]) == next
+
     if block.start != next { return false }
     next = block.end
   }

@@ -24,6 +24,12 @@ pub unique type Buffer {
 
   claim @writer.stores_all(@separate + @retired)
 
+  // The figures count each record, and each byte of the blocks that have ended.
+  claim @usage.records + @writer.records == @writer.records_with(@separate + @retired).size
+  claim @usage.record_bytes + @writer.block_size()
+    == layout.space_of(@writer.records_with(@separate + @retired))
+  claim @usage.record_bytes + @usage.abandoned_bytes == layout.extent_of(@separate + @retired)
+
   // A thread keeps its stretch unless the remainder was below its waste limit.
   claim every pub method {
     (old self).remainder() < old @waste_limit or @stretch_end == old @stretch_end
@@ -147,15 +153,7 @@ fn Buffer.place(edit self, tag: u16, size: Size) -> Address fails Full {
     }
   }
 
-  address = @writer.front()
-  if blocks.is_large(size) {
-    @end_block()
-    @writer.move_to(address + footprint(size))
-    @retired.push(@add_alone(address, tag, size))
-    prove @writer.has_latest_at(@ended(), @ended().size - 1, address, tag, size)
-    return address
-  }
-
+  if blocks.is_large(size) { return @place_large(tag, size) }
   if not @writer.has_room_for(size) {
     @end_block()
     @writer.start_chunk(footprint(size))
@@ -164,14 +162,31 @@ fn Buffer.place(edit self, tag: u16, size: Size) -> Address fails Full {
   @writer.add_and_clear(tag, size, @remainder())
 }
 
+// Adds a large record at the front of the remainder.
+fn Buffer.place_large(edit self, tag: u16, size: Size) -> Address {
+  proved require footprint(size) <= @remainder()
+  claim @has_placed(result, tag, size, old self) and @writer.has_blank_record(size)
+  claim result == (old @writer).front() and @writer.front() == result + footprint(size)
+
+  address = @writer.front()
+  @end_block()
+  @writer.move_to(address + footprint(size))
+  spec before = @writer
+  block = @writer.add_alone(address, tag, size)
+  proof writer.lone_record_is_added(before, @writer, @separate + @retired, block, [], tag, size)
+  @retired.push(block)
+  count_record(edit @usage, size)
+  address
+}
+
 // Abandons the remainder for a new stretch, which has room for a record of `size` bytes.
 fn Buffer.refill(edit self, size: Size) fails Full {
-  claim @stored() == (old self).stored()
+  claim if succeeds { @stored() == (old self).stored() } else { identical(self, old self) }
+  claim if succeeds { footprint(size) <= @remainder() }
 
   room = @tuning.wanted_room(@demand, @usage.record_bytes + @writer.block_size())
   span = Region.reserve(footprint(size), room) else fail Full { size }
   @usage.refills += 1
-  @usage.abandoned_bytes += @remainder()
   @replace_stretch(span)
   @waste_limit = @tuning.first_waste_limit(span.size)
 }
@@ -182,29 +197,24 @@ fn Buffer.place_separately(edit self, tag: u16, size: Size) -> Address fails Ful
 
   span = Region.reserve(footprint(size), 0) else fail Full { size }
   @end_block()
-  spec before = self
-  block = @add_alone(span.start, tag, size)
-  proof layout.block_is_inserted(@writer.memory(), @separate, block, @retired)
+  spec before = @writer
+  block = @writer.add_alone(span.start, tag, size)
+  proof writer.lone_record_is_added(before, @writer, @separate, block, @retired, tag, size)
   @separate.push(block)
-  prove @writer.has_latest_at(@ended(), @separate.size - 1, span.start, tag, size)
-  prove @has_gained(
-    Stored { address: span.start, tag, payload: @writer.latest_payload(size) },
-    before,
-  )
+  count_record(edit @usage, size)
   @usage.placed_separately += 1
   @waste_limit += @tuning.waste_step
   span.start
 }
 
-fn Buffer.add_alone(edit self, address: Address, tag: u16, size: Size) -> Block {
-  @usage.records += 1
-  @usage.record_bytes += footprint(size)
-  @writer.add_alone(address, tag, size)
+fn count_record(edit usage: Usage, size: Size) {
+  usage.records += 1
+  usage.record_bytes += footprint(size)
 }
 
 // Retires the writer's block, and counts its records.
 fn Buffer.end_block(edit self) {
-  claim @stored() == (old self).stored()
+  claim @stored() == (old self).stored() and @writer.is_idle_at((old @writer).front())
 
   @usage.records += @writer.records
   @usage.record_bytes += @writer.block_size()
@@ -212,17 +222,29 @@ fn Buffer.end_block(edit self) {
   if block.end > block.start { @retired.push(block) }
 }
 
-// Covers the remainder with a filler, and makes `span` the thread's stretch.
+// Abandons the remainder to a filler, and makes `span` the thread's stretch.
 fn Buffer.replace_stretch(edit self, span: Span) {
-  claim @stored() == (old self).stored()
+  claim @stored() == (old self).stored() and @writer.is_idle_at(span.start)
+  claim @stretch_end == span.start + span.size
+  claim @usage.abandoned_bytes == old @usage.abandoned_bytes + (old self).remainder()
 
   @end_block()
   if @remainder() > 0 {
-    @retired.push(@writer.add_filler(@writer.front(), @stretch_end))
+    filler = @writer.add_filler(@writer.front(), @stretch_end)
+    @retired.push(filler)
+    @usage.abandoned_bytes += filler.end - filler.start
   }
 
   @writer.move_to(span.start)
   @stretch_end = span.start + span.size
+}
+
+// Whether these are the figures of a buffer whose batch ends now.
+spec fn is_usage_of(usage: Usage, buffer: Buffer) -> Bool {
+  usage.records == buffer.stored().size
+    and usage.record_bytes == layout.space_of(buffer.stored())
+    and usage.abandoned_bytes == buffer.usage.abandoned_bytes
+    and usage.stranded_bytes == buffer.remainder()
 }
 
 // Moves this batch's memory to `chunks` and its blocks to `claimed`, returns its figures, and gets
@@ -235,8 +257,12 @@ fn Buffer.end_batch(edit self, edit chunks: List<Chunk>, edit claimed: List<Bloc
     layout.records_of(old chunks, old claimed) + (old self).stored(),
   )
   claim @stored() == [] and @remainder() == 0 and @waste_limit == 8
+  claim is_usage_of(result, old self)
+  claim layout.extent_of(claimed) == layout.extent_of(old claimed) + figures.claimed_by(result)
 
-  @usage.stranded_bytes = @remainder()
+  // The figures are taken first, since the last remainder is stranded and not abandoned.
+  @end_block()
+  usage = Usage { ..@usage, stranded_bytes: @remainder() }
   @replace_stretch(Span { start: 0, size: 0 })
   spec ended = self
   @retired.append(@separate.take())
@@ -245,7 +271,7 @@ fn Buffer.end_batch(edit self, edit chunks: List<Chunk>, edit claimed: List<Bloc
   claimed.append(@retired.take())
   chunks.append(@writer.take_chunks())
 
-  demand = @tuning.smoothed(@demand, @usage.record_bytes)
-  (@demand, @writer, @waste_limit) = (demand, Writer.new(demand), alignment)
-  replace(edit @usage, Usage {})
+  demand = @tuning.smoothed(@demand, usage.record_bytes)
+  (@demand, @writer, @waste_limit, @usage) = (demand, Writer.new(demand), alignment, Usage {})
+  usage
 }

@@ -17,7 +17,17 @@ pub data Usage {
 
 pub fn Usage.wasted_bytes(self) -> Size { @abandoned_bytes + @stranded_bytes }
 
-pub fn Usage.claimed_bytes(self) -> Size { @record_bytes + @wasted_bytes() }
+pub fn Usage.claimed_bytes(self) -> Size {
+  claim result == claimed_by(self)
+
+  @record_bytes + @wasted_bytes()
+}
+
+internal spec fn claimed_by(usage: Usage) -> Int {
+  usage.record_bytes + usage.abandoned_bytes + usage.stranded_bytes
+}
+
+internal spec fn claimed_by_all(threads: [Usage]) -> Int { threads.sum(usage => claimed_by(usage)) }
 
 pub Usage is Shown {
   fn text(self) -> Text {
@@ -37,6 +47,8 @@ pub Usage is Shown {
 pub data Figures { threads: List<Usage>, unclaimed_bytes: Size }
 
 pub fn Figures.total(self) -> Usage {
+  claim claimed_by(result) == claimed_by_all(@threads)
+
   Usage {
     records: @threads.sum(usage => usage.records),
     record_bytes: @threads.sum(usage => usage.record_bytes),

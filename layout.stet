@@ -17,6 +17,13 @@ pub spec fn Stored.of(record: Record) -> Stored {
 // The space that a record takes in the region.
 pub spec fn space_for(payload_size: Int) -> Int { (payload_size + 15) / 8 * 8 }
 
+pub spec fn space_of(records: [Stored]) -> Int {
+  records.sum(record => space_for(record.payload.size))
+}
+
+// How many addresses some blocks have.
+pub spec fn extent_of(row: [Block]) -> Int { row.sum(block => block.end - block.start) }
+
 // The fields of the header at `at`.
 pub spec fn size_at(bytes: [u8], at: Int) -> Int {
   if 0 <= at <= bytes.size - 8 { bytes.load_le16(at) } else { 0 }
@@ -71,6 +78,7 @@ pub spec fn last_start(bytes: [u8], at: Int) -> Int {
 // The records from `at` on, as a plain walk would find them, by their sizes alone.
 pub spec fn run_records(bytes: [u8], start: Int, at: Int) -> [Stored] {
   decreases bytes.size - at
+  claim if is_run(bytes, at) { space_of(result) == bytes.size - at }
 
   if not has_small_record(bytes, at) { return [] }
   [small_record(bytes, start, at)] + run_records(bytes, start, after(bytes, at))
@@ -135,4 +143,13 @@ pub spec fn is_renumbered(moved: [Block], row: [Block], shift: Int) -> Bool {
   moved.size == row.size and every at, block in moved {
     block.chunk == row[at].chunk + shift and row[at] == Block { ..block, chunk: row[at].chunk }
   }
+}
+
+// Whether the blocks follow one another from address 0 to `end`.
+pub spec fn covers(row: [Block], end: Int) -> Bool {
+  (every at, block in row { block.start == end_of(row[..at]) }) and end_of(row) == end
+}
+
+pub spec fn end_of(row: [Block]) -> Int {
+  if row.size == 0 { 0 } else { row[row.size - 1].end }
 }

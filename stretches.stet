@@ -131,6 +131,17 @@ pub fn Arena.end_batch(edit self) -> Batch fails ThreadLost {
   // The batch has each of the threads' records once, and no others.
   claim if succeeds { is_permutation(result.stored(), (old self).stored()) }
 
+  // Each thread's figures are those of its records, and each byte of the region is in one figure.
+  claim if succeeds {
+    result.figures.threads.size == @buffers.size and every thread, usage in result.figures.threads {
+      (old @buffers)[thread] is some(buffer) and is_usage_of(usage, buffer)
+    }
+  }
+
+  claim if succeeds {
+    figures.claimed_by_all(result.figures.threads) + result.figures.unclaimed_bytes == @capacity
+  }
+
   // Either way, the whole region is free again, and every thread can work.
   claim @top == 0 and @capacity == old @capacity and @buffers.size == old @buffers.size
   claim every slot in @buffers { slot is some(buffer) and buffer.stored() == [] }
@@ -143,6 +154,7 @@ pub fn Arena.end_batch(edit self) -> Batch fails ThreadLost {
       layout.records_of(chunks, claimed),
       stored_in((old @buffers)[..thread]),
     )
+    invariant layout.extent_of(claimed) == figures.claimed_by_all(threads)
 
     if edit slot is some(buffer) {
       threads.push(buffer.end_batch(edit chunks, edit claimed))
@@ -157,6 +169,7 @@ pub fn Arena.end_batch(edit self) -> Batch fails ThreadLost {
   spec unsorted = claimed
   claimed.sort_by(block => block.start)
   proof layout.order_of_blocks_is_ignored(chunks, claimed, unsorted)
+  proof permutation_sum(claimed, unsorted, block => block.end - block.start)
   if not blocks.cover_exactly(claimed, top) {
     panic("a buffer was used under another arena's `with`")
   }

@@ -4,7 +4,7 @@
 // abandoned or stranded takes no memory, and a busy thread's chunks are all of one size, which lets
 // a batch reuse the memory of the last one however its stretches differ.
 
-part proofs/writer
+part proofs/writer_terms, proofs/writer
 
 import ./blocks { Address, Block, Chunk, Record, footprint, header_size, max_capacity }
 import ./layout { Stored }
@@ -54,144 +54,6 @@ pub type Writer {
 
   claim @records == @open_records().size
 
-// All of the chunks, each at its number.
-pub spec fn Writer.memory(self) -> [Chunk] {
-  opaque
-  if @chunk_number is some(number) and number < @chunks.size {
-    @chunks.with_item_at(number, @chunk)
-  } else {
-    @chunks
-  }
-}
-
-spec fn Writer.open_bytes(self) -> [u8] { @chunk[@from..@used] }
-
-// The records of the block that's being written.
-pub spec fn Writer.open_records(self) -> [Stored] {
-  layout.run_records(@open_bytes(), @base + @from, 0)
-}
-
-// Whether a block is sound, and lies where the writer has finished writing.
-pub spec fn Writer.stores(self, block: Block) -> Bool {
-  opaque
-  layout.is_sound(@memory(), block)
-    and if block.chunk == @chunk_number {
-      block.to <= @from and not layout.is_large_record(layout.bytes_of(@memory(), block))
-    } else {
-      true
-    }
-}
-
-pub spec fn Writer.stores_all(self, row: [Block]) -> Bool {
-  every block in row { @stores(block) }
-}
-
-// The records of some blocks that have ended, and then of the one that's being written.
-pub spec fn Writer.records_with(self, row: [Block]) -> [Stored] {
-  layout.records_of(@memory(), row) + @open_records()
-}
-
-// Whether a block that an earlier writer stored is still there, byte for byte.
-pub spec fn Writer.still_has(self, block: Block, earlier: Writer) -> Bool {
-  @stores(block) and layout.bytes_of(@memory(), block) == layout.bytes_of(earlier.memory(), block)
-}
-
-pub spec fn Writer.keeps(self, earlier: Writer) -> Bool {
-  opaque
-  every block: Block {
-    if earlier.stores(block) { @still_has(block, earlier) }
-  }
-}
-
-// The payload of the last record that was written, which has `size` bytes.
-pub spec fn Writer.latest_payload(self, size: Int) -> [u8] {
-  opaque
-  at = @used - layout.space_for(size) + 8
-  if size >= 0xfffe {
-    if @chunks.last() is some(chunk) and chunk.size >= 8 { chunk[8..] } else { [] }
-  } else {
-    if 0 <= at <= at + size <= @chunk.size { @chunk[at..at + size] } else { [] }
-  }
-}
-
-// Whether the block that's being written ends with a record of this size.
-pub spec fn Writer.ends_with_size(self, size: Int) -> Bool {
-  @from < @used and layout.size_at(@open_bytes(), @last - @from) == size
-}
-
-// Whether the last record that was written has `size` bytes, which are all zeros.
-pub spec fn Writer.has_blank_record(self, size: Size) -> Bool {
-  opaque
-  @latest_payload(size) == repeated_byte(0, size) and (@from == @used or @ends_with_size(size))
-}
-
-pub spec fn Writer.ends_with(self, address: Int, tag: Int, size: Int) -> Bool {
-  @ends_with_size(size)
-    and address == @base + @last
-    and layout.tag_at(@open_bytes(), @last - @from) == tag
-}
-
-// Whether the last record that was written is alone in this block.
-pub spec fn Writer.is_latest(self, block: Block, tag: Int, size: Int) -> Bool {
-  opaque
-  bytes = layout.bytes_of(@memory(), block)
-  layout.tag_at(bytes, 0) == tag
-    and if size >= 0xfffe {
-      block.chunk + 1 == @chunks.size
-        and block.from == 0
-        and layout.is_large_record(bytes)
-        and bytes.size == 8 + size
-    } else {
-      block.chunk == @chunk_number
-        and block.to == @used
-        and layout.size_at(bytes, 0) == size
-        and bytes.size == layout.space_for(size)
-    }
-}
-
-// Whether the last record that was written is this one, and no other block shares its memory.
-pub spec fn Writer.awaits_fill(self, row: [Block], address: Int, tag: Int, size: Int) -> Bool {
-  if @from < @used {
-    @ends_with(address, tag, size)
-  } else {
-    any at in 0..row.size { @has_latest_at(row, at, address, tag, size) }
-  }
-}
-
-pub spec fn Writer.has_latest_at(
-  self,
-  row: [Block],
-  at: Int,
-  address: Int,
-  tag: Int,
-  size: Int,
-) -> Bool {
-  0 <= at < row.size
-    and row[at].start == address
-    and @is_latest(row[at], tag, size)
-    and every other, block in row { other == at or layout.lies_before(block, row[at]) }
-}
-
-// Whether this is an earlier writer, with nothing changed but its latest payload.
-pub spec fn Writer.is_filled_from(self, earlier: Writer, size: Int) -> Bool {
-  opaque
-  at = @used - layout.space_for(size) + 8
-  identical(self, Writer { ..earlier, chunk: @chunk, chunks: @chunks })
-    and if size >= 0xfffe {
-      @chunk == earlier.chunk
-        and @chunks.size == earlier.chunks.size
-        and every number, chunk in @chunks {
-          if number + 1 < @chunks.size {
-            chunk == earlier.chunks[number]
-          } else {
-            layout.differs_only_in(chunk, earlier.chunks[number], 8, 8 + size)
-          }
-        }
-    } else {
-      @chunks == earlier.chunks and layout.differs_only_in(@chunk, earlier.chunk, at, at + size)
-    }
-}
-
 pub fn Writer.new(demand: Size) -> Writer {
   Writer { next_chunk_size: demand.clamp(smallest_chunk, largest_chunk) }
 }
@@ -212,10 +74,7 @@ pub inline fn Writer.is_ready_for(self, size: Size) -> Bool {
 // Adds a record to the block.
 pub inline fn Writer.bump(edit self, tag: u16, size: Size, fill: fn(edit [u8])) -> Address {
   require @is_ready_for(size)
-  claim @keeps(old self)
-  claim @open_records()
-    == (old self).open_records() + [Stored { address: result, tag, payload: @latest_payload(size) }]
-  claim @latest_payload(size).size == size
+  claim @has_appended(result, tag, size, old self) and @chunk.size == old @chunk.size
 
   spec before = @open_bytes()
   at = @used
@@ -227,6 +86,10 @@ pub inline fn Writer.bump(edit self, tag: u16, size: Size, fill: fn(edit [u8])) 
   @last = at
   fill(edit @chunk[at + header_size..at + header_size + size])
   proof layout.run_grows(before, @chunk[@from..@used], @base + @from, 0)
+  proof ended_blocks_are_kept(old self, self)
+  prove @open_records()
+    == (old self).open_records()
+      + [Stored { address: @base + at, tag, payload: @latest_payload(size) }]
   @base + at
 }
 
@@ -239,11 +102,9 @@ pub fn Writer.has_room_for(self, size: Size) -> Bool {
 // all.
 pub fn Writer.add_and_clear(edit self, tag: u16, size: Size, remainder: Size) -> Address {
   require @has_room_for(size), footprint(size) <= remainder
-  claim @keeps(old self)
-  claim @open_records()
-    == (old self).open_records() + [Stored { address: result, tag, payload: @latest_payload(size) }]
-  claim @has_blank_record(size)
-  claim @ends_with(result, tag, size)
+  claim @has_appended(result, tag, size, old self)
+  claim @has_blank_record(size) and @ends_with(result, tag, size)
+  claim @chunk.size <= max(old @chunk.size, old @used + remainder)
 
   spec before = @open_bytes()
   (at, end) = (@used, @used + footprint(size))
@@ -263,9 +124,14 @@ pub fn Writer.add_and_clear(edit self, tag: u16, size: Size, remainder: Size) ->
 
 // Returns the block, and starts an empty one after it, with nothing cleared for it.
 pub fn Writer.end_block(edit self) -> Block {
-  claim @keeps(old self)
-  claim if result.start < result.end { @stores(result) }
-  claim layout.records_of(@memory(), [result]) == (old self).open_records()
+  claim if result.start < result.end {
+    @follows(old self, [result], [])
+  } else {
+    @follows(old self, [], [])
+  }
+
+  claim result.start == old @base + old @from and result.end == (old self).front()
+  claim @is_idle_at(result.end)
 
   block = @open_block()
   @chunk.truncate(@used)
@@ -276,7 +142,7 @@ pub fn Writer.end_block(edit self) -> Block {
 // Gives the block, which has to have just been started, another address.
 pub fn Writer.move_to(edit self, address: Address) {
   require @from == @used == @chunk.size
-  claim @keeps(old self)
+  claim @follows(old self, [], []) and @is_idle_at(address)
 
   @base = address - @used
 }
@@ -288,15 +154,9 @@ fn Writer.open_block(self) -> Block {
 // Writes a record of zeros as a block of its own, at the address `start`.
 pub fn Writer.add_alone(edit self, start: Address, tag: u16, size: Size) -> Block {
   require @from == @used
-  claim @keeps(old self) and @stores(result)
-  claim result.start == start and @is_latest(result, tag, size)
-  claim every block: Block {
-    if (old self).stores(block) { layout.lies_before(block, result) }
-  }
-
-  claim layout.records_of(@memory(), [result])
-    == [Stored { address: start, tag, payload: @latest_payload(size) }]
-  claim @has_blank_record(size)
+  claim @has_added_alone(result, tag, size, old self) and @has_blank_record(size)
+  claim result.start == start and result.end == start + footprint(size)
+  claim @is_idle_at((old self).front())
 
   end = start + footprint(size)
   if not blocks.is_large(size) {
@@ -314,8 +174,8 @@ pub fn Writer.add_alone(edit self, start: Address, tag: u16, size: Size) -> Bloc
 // Writes a filler that covers the addresses from `start` to `end`.
 pub fn Writer.add_filler(edit self, start: Address, end: Address) -> Block {
   proved require start < end
-  claim @keeps(old self) and @stores(result)
-  claim layout.records_of(@memory(), [result]) == []
+  claim @follows(old self, [result], []) and @is_idle_at((old self).front())
+  claim result.start == start and result.end == end
 
   block = @store(start, end, header_size)
   @chunk.store_le64(block.from, blocks.filler_header(end - start))
@@ -338,7 +198,7 @@ fn Writer.store(edit self, start: Address, end: Address, size: Size) -> Block {
 // Moves on to a chunk with room for `needed` bytes. The block that's being written has to be empty.
 pub fn Writer.start_chunk(edit self, needed: Size) {
   require @from == @used
-  claim @keeps(old self)
+  claim @follows(old self, [], []) and @is_idle_at((old self).front())
 
   (front, size) = (@front(), max(@next_chunk_size, needed))
   var chunks = @take_chunks(), chunk = Chunk()

@@ -13,11 +13,13 @@ proof fn placed_record_is_filled(
   spec unfilled = Stored { address, tag, payload: placed.writer.latest_payload(size) }
   spec filled = Stored { address, tag, payload: now.latest_payload(size) }
 
-  require size >= 0, placed.has_placed(address, tag, size, earlier)
+  require placed.has_placed(address, tag, size, earlier), unfilled.payload.size == size
   require now.is_filled_from(placed.writer, size)
 
   claim now.stores_all(placed.ended()) and filled.payload.size == size
   claim is_permutation(now.records_with(placed.ended()), earlier.stored() + [filled])
+  claim now.records_with(placed.ended()).size == placed.stored().size
+  claim layout.space_of(now.records_with(placed.ended())) == layout.space_of(placed.stored())
 
   writer.latest_is_filled(placed.writer, now, placed.ended(), address, tag, size)
   layout.record_is_replaced(
@@ -41,8 +43,10 @@ proof fn buffer_is_handed_over(buffer: Buffer, chunks: [Chunk], claimed: [Block]
     layout.records_of(chunks + memory, claimed + moved),
     layout.records_of(chunks, claimed) + buffer.stored(),
   )
+  claim layout.extent_of(moved) == layout.extent_of(buffer.ended())
 
   prove layout.are_sound(memory, buffer.retired + buffer.separate)
   layout.rows_are_joined(chunks, claimed, memory, buffer.retired + buffer.separate, moved)
+  prove layout.extent_of(buffer.retired + buffer.separate) == layout.extent_of(buffer.ended())
   prove is_permutation(layout.records_of(memory, buffer.retired + buffer.separate), buffer.stored())
 }

@@ -77,6 +77,16 @@ pub proof fn record_is_replaced(
   claim is_permutation(now, before + [second])
 }
 
+proof fn renumbering_keeps_extent(moved: [Block], row: [Block], shift: Int) {
+  require is_renumbered(moved, row, shift)
+  decreases row.size
+  claim extent_of(moved) == extent_of(row)
+
+  if row.size > 0 {
+    renumbering_keeps_extent(moved[..row.size - 1], row[..row.size - 1], shift)
+  }
+}
+
 pub proof fn rows_are_joined(
   chunks: [Chunk],
   row: [Block],
@@ -87,6 +97,9 @@ pub proof fn rows_are_joined(
   require are_sound(chunks, row), are_sound(more, later), is_renumbered(moved, later, chunks.size)
   claim are_sound(chunks + more, row + moved)
   claim records_of(chunks + more, row + moved) == records_of(chunks, row) + records_of(more, later)
+  claim extent_of(moved) == extent_of(later) by {
+    renumbering_keeps_extent(moved, later, chunks.size)
+  }
 
   prove every block in row { bytes_of(chunks + more, block) == bytes_of(chunks, block) }
   prove every at, block in moved { bytes_of(chunks + more, block) == bytes_of(more, later[at]) }

@@ -2,14 +2,78 @@
 
 part of writer
 
-pub proof fn row_is_kept(before: Writer, now: Writer, row: [Block]) {
+proof fn row_is_kept(before: Writer, now: Writer, row: [Block]) {
   require before.stores_all(row), now.keeps(before)
 
-  about now.keeps(before), before.stores_all(row)
   claim now.stores_all(row)
   claim layout.records_of(now.memory(), row) == layout.records_of(before.memory(), row)
 
   layout.same_bytes_same_records(before.memory(), now.memory(), row)
+}
+
+// Writing to the open block leaves those that have ended alone.
+proof fn ended_blocks_are_kept(before: Writer, now: Writer) {
+  require now.chunks == before.chunks, now.chunk_number == before.chunk_number
+  require now.from == before.from, every at in 0..now.from { now.chunk[at] == before.chunk[at] }
+  claim now.keeps(before)
+
+  prove every block: Block {
+    if before.stores(block) { now.still_has(block, before) }
+  } by {
+    prove layout.bytes_of(now.memory(), block) == layout.bytes_of(before.memory(), block)
+  }
+}
+
+// What a writer does shows in its records, whichever blocks it had ended before.
+pub proof fn row_follows(
+  before: Writer,
+  now: Writer,
+  row: [Block],
+  ended: [Block],
+  added: [Stored],
+) {
+  require before.stores_all(row), now.follows(before, ended, added)
+
+  about now.follows(before, ended, added), before.stores_all(row)
+  claim now.stores_all(row + ended)
+  claim now.records_with(row + ended) == before.records_with(row) + added
+
+  row_is_kept(before, now, row)
+}
+
+// A block with one record is put between two rows.
+pub proof fn lone_record_is_added(
+  before: Writer,
+  now: Writer,
+  first: [Block],
+  block: Block,
+  rest: [Block],
+  tag: Int,
+  size: Int,
+) {
+  spec row = first + [block] + rest
+  spec record = Stored { address: block.start, tag, payload: now.latest_payload(size) }
+
+  require before.stores_all(first + rest), now.has_added_alone(block, tag, size, before)
+
+  claim now.stores_all(row) and now.awaits_fill(row, block.start, tag, size)
+  claim is_permutation(now.records_with(row), before.records_with(first + rest) + [record])
+  claim now.records_with(row).size == before.records_with(first + rest).size + 1
+  claim layout.space_of(now.records_with(row))
+    == layout.space_of(before.records_with(first + rest)) + layout.space_for(size)
+
+  row_is_kept(before, now, first + rest)
+  layout.block_is_inserted(now.memory(), first, block, rest)
+  prove now.open_records() == [] and before.open_records() == []
+  prove every other in first + rest { layout.lies_before(other, block) }
+  prove now.has_latest_at(row, first.size, block.start, tag, size)
+  prove is_permutation(now.records_with(row), before.records_with(first + rest) + [record])
+  permutation_size(now.records_with(row), before.records_with(first + rest) + [record])
+  permutation_sum(
+    now.records_with(row),
+    before.records_with(first + rest) + [record],
+    each => layout.space_for(each.payload.size),
+  )
 }
 
 // Filling the latest record changes its payload, and nothing else.
