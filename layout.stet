@@ -17,6 +17,8 @@ pub spec fn Stored.of(record: Record) -> Stored {
 // The space that a record takes in the region.
 pub spec fn space_for(payload_size: Int) -> Int { (payload_size + 15) / 8 * 8 }
 
+pub spec fn Stored.end(self) -> Int { @address + space_for(@payload.size) }
+
 pub spec fn space_of(records: [Stored]) -> Int {
   records.sum(record => space_for(record.payload.size))
 }
@@ -152,4 +154,13 @@ pub spec fn covers(row: [Block], end: Int) -> Bool {
 
 pub spec fn end_of(row: [Block]) -> Int {
   if row.size == 0 { 0 } else { row[row.size - 1].end }
+}
+
+// Whether the records lie between two addresses, in order and with no overlap.
+pub spec fn are_laid_out(records: [Stored], start: Int, end: Int) -> Bool {
+  every at, record in records {
+    start <= record.address
+      and record.end() <= end
+      and every earlier in 0..at { records[earlier].end() <= record.address }
+  }
 }

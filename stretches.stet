@@ -131,6 +131,9 @@ pub fn Arena.end_batch(edit self) -> Batch fails ThreadLost {
   // The batch has each of the threads' records once, and no others.
   claim if succeeds { is_permutation(result.stored(), (old self).stored()) }
 
+  // They're in order of address, none overlaps another, and all are within the region.
+  claim if succeeds { layout.are_laid_out(result.stored(), 0, @capacity) }
+
   // Each thread's figures are those of its records, and each byte of the region is in one figure.
   claim if succeeds {
     result.figures.threads.size == @buffers.size and every thread, usage in result.figures.threads {
@@ -174,6 +177,7 @@ pub fn Arena.end_batch(edit self) -> Batch fails ThreadLost {
     panic("a buffer was used under another arena's `with`")
   }
 
+  proof layout.row_is_laid_out(chunks, claimed)
   unclaimed_bytes = @capacity - top
   Batch {
     index: Index.new(claimed),

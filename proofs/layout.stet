@@ -141,3 +141,56 @@ pub proof fn order_of_blocks_is_ignored(chunks: [Chunk], row: [Block], other: [B
     )
   }
 }
+
+proof fn layouts_are_joined(first: [Stored], rest: [Stored], start: Int, middle: Int, end: Int) {
+  require start <= middle <= end,
+    are_laid_out(first, start, middle),
+    are_laid_out(rest, middle, end)
+  claim are_laid_out(first + rest, start, end)
+}
+
+proof fn run_is_laid_out(bytes: [u8], start: Int, at: Int) {
+  require is_run(bytes, at)
+  decreases bytes.size - at
+  claim are_laid_out(run_records(bytes, start, at), start + at, start + bytes.size)
+
+  next = after(bytes, at)
+  if next < bytes.size { run_is_laid_out(bytes, start, next) }
+  layouts_are_joined(
+    [small_record(bytes, start, at)],
+    run_records(bytes, start, next),
+    start + at,
+    start + next,
+    start + bytes.size,
+  )
+}
+
+pub proof fn block_is_laid_out(chunks: [Chunk], block: Block) {
+  spec bytes = bytes_of(chunks, block)
+
+  require is_sound(chunks, block)
+
+  claim block.start < block.end
+  claim are_laid_out(block_records(bytes, block.start), block.start, block.end)
+
+  if is_run(bytes, 0) { run_is_laid_out(bytes, block.start, 0) }
+}
+
+pub proof fn row_is_laid_out(chunks: [Chunk], row: [Block]) {
+  require are_sound(chunks, row), covers(row, end_of(row))
+  decreases row.size
+  claim are_laid_out(records_of(chunks, row), 0, end_of(row))
+
+  if row.size > 0 {
+    (first, block) = (row[..row.size - 1], row[row.size - 1])
+    row_is_laid_out(chunks, first)
+    block_is_laid_out(chunks, block)
+    layouts_are_joined(
+      records_of(chunks, first),
+      block_records(bytes_of(chunks, block), block.start),
+      0,
+      block.start,
+      block.end,
+    )
+  }
+}
