@@ -120,6 +120,10 @@ pub fn Block.record_at(self, chunk: [u8], address: Address) -> Record? {
 
 // Reads the record whose header is at the offset `at` in a chunk.
 pub inline fn record_in(chunk: [u8], at: Int, address: Address) -> Record? {
+  require at <= Int.max_value() / 2
+  claim layout.is_read_from(result, chunk, at, address)
+  claim never panics
+
   header = try chunk.slice(at, at + header_size)
   (size, tag) = (header.load_le16(0), header.load_le16(2))
   if size == filler_mark { return none }
@@ -129,6 +133,13 @@ pub inline fn record_in(chunk: [u8], at: Int, address: Address) -> Record? {
 
 // Returns the block that has `address`, among blocks that are in order of address.
 pub fn find(blocks: [Block], address: Address) -> Block? {
+  claim if result is some(block) { blocks.has(block) and block.start <= address < block.end }
+  claim if layout.are_in_order(blocks) {
+    every block in blocks {
+      if block.start <= address < block.end { result == block }
+    }
+  }
+
   block = try blocks.get(blocks.partition_point(block => block.start <= address) - 1)
   if block.has(address) { block } else { none }
 }

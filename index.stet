@@ -1,6 +1,7 @@
 // Finds a batch's records by address, usually without a search.
 
 import ./blocks { Address, Block, Chunk, Record }
+import ./layout
 
 const least_page_bits = 14
 
@@ -22,6 +23,32 @@ data Page {
 // Each page has `1 << page_bits` addresses.
 pub type Index { page_bits: PageBits, pages: List<Page> }
 
+spec fn page_start(number: Int, bits: PageBits) -> Int { number * (1 << bits) }
+
+// Whether each page describes the block that has its first byte.
+spec fn are_pages_of(pages: [Page], bits: PageBits, row: [Block]) -> Bool {
+  every number, page in pages {
+    row.get(page.block) is some(block)
+      and block.start <= page_start(number, bits) < block.end
+      and (page.end, page.shift, page.chunk) == (block.end, block.from - block.start, block.chunk)
+  }
+}
+
+pub spec fn Index.is_for(self, row: [Block]) -> Bool {
+  opaque
+  layout.are_in_order(row)
+    and (every block in row { block.end <= page_start(@pages.size, @page_bits) })
+    and are_pages_of(@pages, @page_bits, row)
+}
+
+// Whether a lookup's answer was read from the block that has the address, or is none if none has.
+pub spec fn is_looked_up(answer: Record?, chunks: [Chunk], row: [Block], address: Int) -> Bool {
+  (answer is none or any block in row { block.start <= address < block.end })
+    and every block in row {
+      if block.start <= address < block.end { layout.is_read_in(answer, chunks, block, address) }
+    }
+}
+
 // Pages are made larger if most of the claimed space is fillers. So the index grows with the bytes
 // that are stored, and not with those that were abandoned or stranded.
 fn page_bits_for(row: [Block]) -> PageBits {
@@ -35,9 +62,21 @@ fn page_bits_for(row: [Block]) -> PageBits {
 
 // The blocks have to cover the region from its start, in order.
 pub fn Index.new(row: [Block]) -> Index {
+  proved require layout.covers(row, layout.end_of(row)), layout.are_in_order(row)
+  proved require every block in row { block.from <= block.to }
+  claim result.is_for(row)
+
+  // It has about a page for each block and for each 8 KB that's stored, at most.
+  claim result.pages.size <= 1 + row.size + row.sum(block => block.to - block.from) / 8192
+
   page_bits = page_bits_for(row)
   var pages = List<Page>()
   for position, block in row {
+    invariant are_pages_of(pages, page_bits, row)
+    invariant page_start(pages.size - 1, page_bits)
+      < layout.end_of(row[..position])
+      <= page_start(pages.size, page_bits)
+
     page = Page {
       end: block.end,
       shift: block.from - block.start,
@@ -52,6 +91,9 @@ pub fn Index.new(row: [Block]) -> Index {
 }
 
 pub inline fn Index.record_at(self, chunks: [Chunk], row: [Block], address: Address) -> Record? {
+  proved require @is_for(row)
+  claim is_looked_up(result, chunks, row, address)
+
   page = try @pages.get(address >> @page_bits)
   if address >= page.end { return @search(chunks, row, address) }
 
@@ -63,6 +105,9 @@ pub inline fn Index.record_at(self, chunks: [Chunk], row: [Block], address: Addr
 
 // Looks through the blocks that start in the address's page.
 fn Index.search(self, chunks: [Chunk], row: [Block], address: Address) -> Record? {
+  proved require @is_for(row)
+  claim is_looked_up(result, chunks, row, address)
+
   number = address >> @page_bits
   end = @pages.get(number + 1).map(next => next.block + 1) else row.size
   block = try blocks.find(row[@pages[number].block..end], address)

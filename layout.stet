@@ -164,3 +164,36 @@ pub spec fn are_laid_out(records: [Stored], start: Int, end: Int) -> Bool {
       and every earlier in 0..at { records[earlier].end() <= record.address }
   }
 }
+
+// Whether the blocks are in order of address, with no overlap.
+pub spec fn are_in_order(row: [Block]) -> Bool {
+  every at, block in row {
+    block.start < block.end and every earlier in 0..at { row[earlier].end <= block.start }
+  }
+}
+
+// Whether a lookup's answer is the record that has this address, if any of these does.
+pub spec fn finds(answer: Record?, records: [Stored], address: Int) -> Bool {
+  every record in records {
+    if record.address == address { answer is some(found) and Stored.of(found) == record }
+  }
+}
+
+// Whether an answer is what the header at `at` in a chunk describes, if that's a record's.
+pub spec fn is_read_from(answer: Record?, chunk: [u8], at: Int, address: Int) -> Bool {
+  opaque
+  size = if size_at(chunk, at) == 0xfffe { chunk.size - at - 8 } else { size_at(chunk, at) }
+  if size_at(chunk, at) < 0xffff and 0 <= at and at + 8 + size <= chunk.size {
+    payload = chunk[at + 8..at + 8 + size]
+    answer is some(found)
+      and Stored.of(found) == Stored { address, tag: tag_at(chunk, at), payload }
+  } else {
+    answer is none
+  }
+}
+
+// The same, for the header that an address has in a block.
+pub spec fn is_read_in(answer: Record?, chunks: [Chunk], block: Block, address: Int) -> Bool {
+  block.chunk < chunks.size
+    and is_read_from(answer, chunks[block.chunk], address - block.start + block.from, address)
+}

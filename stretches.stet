@@ -178,6 +178,7 @@ pub fn Arena.end_batch(edit self) -> Batch fails ThreadLost {
   }
 
   proof layout.row_is_laid_out(chunks, claimed)
+  proof layout.cover_is_in_order(chunks, claimed)
   unclaimed_bytes = @capacity - top
   Batch {
     index: Index.new(claimed),
@@ -195,7 +196,7 @@ pub type Batch {
   index: Index,
   pub readonly figures: Figures,
 }
-  claim layout.are_sound(@chunks, @claimed)
+  claim layout.are_sound(@chunks, @claimed) and @index.is_for(@claimed)
 
 // The records that the batch's memory holds.
 internal spec fn Batch.stored(self) -> [Stored] { layout.records_of(@chunks, @claimed) }
@@ -210,5 +211,11 @@ pub fn Batch.walk(self) -> Walk {
 // Returns the record that was added at `address`, or none if that's beyond the claimed space. The
 // address has to be one from this batch, since any other bytes would be read as a header too.
 pub inline fn Batch.record_at(self, address: Address) -> Record? {
-  @index.record_at(@chunks, @claimed, address)
+  claim layout.finds(result, @stored(), address)
+  claim if address >= layout.end_of(@claimed) { result is none }
+  claim never panics
+
+  found = @index.record_at(@chunks, @claimed, address)
+  proof layout.lookup_is_right(found, @chunks, @claimed, address)
+  found
 }

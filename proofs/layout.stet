@@ -194,3 +194,59 @@ pub proof fn row_is_laid_out(chunks: [Chunk], row: [Block]) {
     )
   }
 }
+
+pub proof fn cover_is_in_order(chunks: [Chunk], row: [Block]) {
+  require are_sound(chunks, row), covers(row, end_of(row))
+  decreases row.size
+  claim are_in_order(row) and every block in row { block.end <= end_of(row) }
+
+  if row.size > 0 {
+    cover_is_in_order(chunks, row[..row.size - 1])
+    block_is_laid_out(chunks, row[row.size - 1])
+  }
+}
+
+proof fn run_has_its_records(bytes: [u8], start: Int, at: Int) {
+  decreases bytes.size - at
+  claim every record in run_records(bytes, start, at) {
+    has_small_record(bytes, record.address - start)
+      and record == small_record(bytes, start, record.address - start)
+  }
+
+  if has_small_record(bytes, at) { run_has_its_records(bytes, start, after(bytes, at)) }
+}
+
+// Reading the header at a record's address gives that record.
+proof fn record_is_read(answer: Record?, chunks: [Chunk], block: Block, address: Int) {
+  spec bytes = bytes_of(chunks, block)
+
+  require is_sound(chunks, block), is_read_in(answer, chunks, block, address)
+
+  claim finds(answer, block_records(bytes, block.start), address)
+
+  run_has_its_records(bytes, block.start, 0)
+  (chunk, at) = (chunks[block.chunk], address - block.start)
+  if 0 <= at <= bytes.size - 8 {
+    prove size_at(chunk, at + block.from) == size_at(bytes, at)
+    prove tag_at(chunk, at + block.from) == tag_at(bytes, at)
+  }
+}
+
+// A lookup only has to read the block that has the address.
+pub proof fn lookup_is_right(answer: Record?, chunks: [Chunk], row: [Block], address: Int) {
+  require are_sound(chunks, row)
+  require every block in row {
+    if block.start <= address < block.end { is_read_in(answer, chunks, block, address) }
+  }
+
+  decreases row.size
+  claim finds(answer, records_of(chunks, row), address)
+
+  if row.size > 0 {
+    block = row[row.size - 1]
+    lookup_is_right(answer, chunks, row[..row.size - 1], address)
+    block_is_laid_out(chunks, block)
+    if block.start <= address < block.end { record_is_read(answer, chunks, block, address) }
+    prove finds(answer, block_records(bytes_of(chunks, block), block.start), address)
+  }
+}
