@@ -123,12 +123,24 @@ pub inline fn Buffer.build(
   address
 }
 
+// This holds as long as each piece of the region came after the one before, which is only tested.
+spec fn Buffer.is_in_order(self) -> Bool {
+  layout.are_in_order(@retired)
+    and layout.are_in_order(@separate)
+    and layout.are_apart(@retired, @separate)
+    and layout.are_apart([@writer.open_block()], @ended())
+}
+
 // Returns a record that this thread added in this batch, or none if it's another thread's. The
 // address has to be a record's, as for `Batch.record_at`.
 pub fn Buffer.record_at(self, address: Address) -> Record? {
-  @writer.record_at(address)
+  claim if @is_in_order() { layout.finds(result, @stored(), address) }
+
+  found = @writer.record_at(address)
     else @writer.record_in(@retired, address)
     else @writer.record_in(@separate, address)
+  proof if @is_in_order() { own_record_is_found(self, found, address) }
+  found
 }
 
 // Whether it has gained a record that's ready to be filled.

@@ -41,14 +41,6 @@ pub spec fn Index.is_for(self, row: [Block]) -> Bool {
     and are_pages_of(@pages, @page_bits, row)
 }
 
-// Whether a lookup's answer was read from the block that has the address, or is none if none has.
-pub spec fn is_looked_up(answer: Record?, chunks: [Chunk], row: [Block], address: Int) -> Bool {
-  (answer is none or any block in row { block.start <= address < block.end })
-    and every block in row {
-      if block.start <= address < block.end { layout.is_read_in(answer, chunks, block, address) }
-    }
-}
-
 // Pages are made larger if most of the claimed space is fillers. So the index grows with the bytes
 // that are stored, and not with those that were abandoned or stranded.
 fn page_bits_for(row: [Block]) -> PageBits {
@@ -92,7 +84,7 @@ pub fn Index.new(row: [Block]) -> Index {
 
 pub inline fn Index.record_at(self, chunks: [Chunk], row: [Block], address: Address) -> Record? {
   proved require @is_for(row)
-  claim is_looked_up(result, chunks, row, address)
+  claim layout.is_looked_up(result, chunks, row, address)
 
   page = try @pages.get(address >> @page_bits)
   if address >= page.end { return @search(chunks, row, address) }
@@ -106,7 +98,7 @@ pub inline fn Index.record_at(self, chunks: [Chunk], row: [Block], address: Addr
 // Looks through the blocks that start in the address's page.
 fn Index.search(self, chunks: [Chunk], row: [Block], address: Address) -> Record? {
   proved require @is_for(row)
-  claim is_looked_up(result, chunks, row, address)
+  claim layout.is_looked_up(result, chunks, row, address)
 
   number = address >> @page_bits
   end = @pages.get(number + 1).map(next => next.block + 1) else row.size

@@ -197,3 +197,18 @@ pub spec fn is_read_in(answer: Record?, chunks: [Chunk], block: Block, address: 
   block.chunk < chunks.size
     and is_read_from(answer, chunks[block.chunk], address - block.start + block.from, address)
 }
+
+// Whether a lookup's answer was read from the block that has the address, or is none if none has.
+pub spec fn is_looked_up(answer: Record?, chunks: [Chunk], row: [Block], address: Int) -> Bool {
+  (answer is none or any block in row { block.start <= address < block.end })
+    and every block in row {
+      if block.start <= address < block.end { is_read_in(answer, chunks, block, address) }
+    }
+}
+
+// Whether no block of one row shares an address with one of the other.
+pub spec fn are_apart(row: [Block], others: [Block]) -> Bool {
+  every block in row {
+    every other in others { block.end <= other.start or other.end <= block.start }
+  }
+}

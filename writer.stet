@@ -147,7 +147,7 @@ pub fn Writer.move_to(edit self, address: Address) {
   @base = address - @used
 }
 
-fn Writer.open_block(self) -> Block {
+pub fn Writer.open_block(self) -> Block {
   Block { start: @base + @from, end: @front(), chunk: @chunk_number else 0, from: @from, to: @used }
 }
 
@@ -238,12 +238,22 @@ pub inline fn Writer.fill_latest(edit self, size: Size, fill: fn(edit [u8])) {
 
 // Reads a record from one of the blocks that were ended, which have to be in order of address.
 pub fn Writer.record_in(self, ended: [Block], address: Address) -> Record? {
+  claim if layout.are_in_order(ended) and @stores_all(ended) {
+    layout.is_looked_up(result, @memory(), ended, address)
+  }
+
   block = try blocks.find(ended, address)
   block.record_at(if block.chunk == @chunk_number { @chunk } else { @chunks[block.chunk] }, address)
 }
 
 // Reads a record from the block that's being written.
 pub fn Writer.record_at(self, address: Address) -> Record? {
+  claim if @from < @used {
+    layout.is_looked_up(result, @memory(), [@open_block()], address)
+  } else {
+    result is none
+  }
+
   block = @open_block()
   if block.has(address) { block.record_at(@chunk, address) } else { none }
 }

@@ -50,3 +50,18 @@ proof fn buffer_is_handed_over(buffer: Buffer, chunks: [Chunk], claimed: [Block]
   prove layout.extent_of(buffer.retired + buffer.separate) == layout.extent_of(buffer.ended())
   prove is_permutation(layout.records_of(memory, buffer.retired + buffer.separate), buffer.stored())
 }
+
+proof fn own_record_is_found(buffer: Buffer, answer: Record?, address: Address) {
+  spec memory = buffer.writer.memory()
+  spec open = buffer.writer.open_block()
+
+  require every block in buffer.ended() + [open] {
+    if block.start <= address < block.end { layout.is_read_in(answer, memory, block, address) }
+  }
+
+  claim layout.finds(answer, buffer.stored(), address)
+
+  writer.open_block_is_sound(buffer.writer)
+  layout.lookup_is_right(answer, memory, buffer.ended(), address)
+  if open.start < open.end { layout.lookup_is_right(answer, memory, [open], address) }
+}

@@ -159,3 +159,13 @@ proof fn lone_record_is_filled(
       + [filled]
       + layout.records_of(now.memory(), row[at + 1..])
 }
+
+// The block that's being written can be read like any other.
+pub proof fn open_block_is_sound(writer: Writer) {
+  spec block = writer.open_block()
+
+  claim if block.start < block.end { layout.are_sound(writer.memory(), [block]) }
+  claim layout.records_of(writer.memory(), [block]) == writer.open_records()
+
+  prove layout.bytes_of(writer.memory(), block) == writer.open_bytes()
+}
