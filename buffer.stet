@@ -54,6 +54,14 @@ internal spec fn Buffer.has_gained(self, record: Stored, earlier: Buffer) -> Boo
 // Adds a record that holds a copy of `payload`.
 pub inline fn Buffer.add(edit self, tag: u16, payload: [u8]) -> ignorable Address fails Full
     uses Region {
+  // As with `build`, only a record that doesn't fit takes the lock, or can be refused.
+  claim if footprint(payload.size) <= (old self).remainder() { Region.reserve never called }
+  claim never uses Region except [Region.reserve]
+  claim if fails {
+    Region.reserve(needed: footprint(payload.size)) returned none
+  }
+
+  // The buffer gains a record with these bytes, and every earlier one stays as it was.
   claim if succeeds {
     @has_gained(Stored { address: result, tag, payload }, old self)
   } else {

@@ -1,6 +1,7 @@
 // This file is only here for its proofs, and the package's users can't import it.
 
-import ./stretches { Address, Buffer, Full }
+import ./layout { Stored }
+import ./stretches { Address, Batch, Buffer, Full, Record }
 
 // Stands for any closure that a caller might give to `build`. A proof knows nothing about what a
 // port's operation does, so it has to allow for any bytes being written.
@@ -12,5 +13,30 @@ pub port AnyFill {
 
 // The claims of a function that takes a closure are proved for the closures that it's given.
 pub fn build_with_any_fill(edit buffer: Buffer, tag: u16, size: Size) -> Address fails Full {
+  // The closure is called once, and the record has the bytes that it left.
+  claim if succeeds {
+    AnyFill.write.calls.size == 1
+      and any AnyFill.write(payload) returned _ {
+        payload.size == size
+          and buffer.has_gained(Stored { address: result, tag, payload }, old buffer)
+      }
+  } else {
+    AnyFill.write never called
+  }
+
   buffer.build(tag, size, (edit bytes) => AnyFill.write(edit bytes))
+}
+
+// A loop over a walk gets just the records that the batch holds.
+pub fn walk_all(batch: Batch) -> List<Record> {
+  claim result.map(record => Stored.of(record)) == batch.stored()
+
+  var records = List<Record>()
+  for record in batch.walk() {
+    invariant records.map(each => Stored.of(each)) + _rest.remaining() == batch.stored()
+
+    records.push(record)
+  }
+
+  records
 }

@@ -63,6 +63,9 @@ data Span { start: Address, size: Size }
 // Everything below `top` has been claimed. A thread's buffer is none while that thread has it.
 pub locked type Arena { capacity: ByteCount, tuning: Tuning, top: Address, buffers: List<Buffer?> }
   where top <= capacity
+  claim every thread, slot in @buffers {
+    if slot is some(buffer) { buffer.thread == thread }
+  }
 
 // The records of the buffers that aren't lent out, in no particular order.
 internal spec fn Arena.stored(self) -> [Stored] { stored_in(@buffers) }
@@ -81,11 +84,25 @@ pub fn Arena.new(capacity: ByteCount, threads: Size, tuning: Tuning = Tuning {})
 
 pub Arena is Region {
   fn check_out(edit self, thread: Int) -> Buffer fails BadThread {
+    // It lends out this thread's buffer whenever it has it, and changes nothing else.
+    claim succeeds == ((old @buffers).get(thread) is some(some(_)))
+    claim if succeeds {
+      identical((old @buffers)[thread], some(result))
+        and identical(@buffers, (old @buffers).with_item_at(thread, none))
+    } else {
+      identical(@buffers, old @buffers)
+    }
+
+    claim @top == old @top
+
     edit slot = @buffers.get(thread) else fail :no_such_thread(thread)
     slot.take() else fail :already_working(thread)
   }
 
   fn check_in(edit self, take buffer: Buffer) {
+    claim identical(@buffers, (old @buffers).with_item_at(buffer.thread, buffer))
+    claim @top == old @top
+
     thread = buffer.thread
     @buffers[thread] = buffer
   }
@@ -97,6 +114,8 @@ pub Arena is Region {
     } else {
       @top == old @top
     }
+
+    claim identical(@buffers, old @buffers)
 
     free = @capacity - @top
     if needed > free { return none }
@@ -111,6 +130,9 @@ pub Arena is Region {
 // in the same stretch. If `body` fails, the records that it had added are kept.
 pub fn work<R: Owned, E>(thread: Int, body: fn(edit Buffer) -> R fails E) -> ignorable R
     fails BadThread | E uses Region {
+  // The buffer goes back to the arena even if `body` fails.
+  claim after Region.check_out returned _ { Region.check_in called } except [body]
+
   var buffer = Region.check_out(thread)
   outcome = body(edit buffer) catch failure {
     Region.check_in(buffer)
