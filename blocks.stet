@@ -150,9 +150,7 @@ pub fn cover_exactly(blocks: [Block], end: Address) -> Bool {
   claim if result { layout.extent_of(blocks) == end }
 
   var next = 0
-  for at, block in blocks {
-    invariant layout.covers(blocks[..at], next) and layout.extent_of(blocks[..at]) == next
-
+  for block in blocks {
     if block.start != next { return false }
     next = block.end
   }

@@ -22,6 +22,7 @@ pub unique type Buffer {
   // A record that fits in the cleared memory fits in the stretch, so one test does for both.
   claim @writer.cleared_end() <= @stretch_end
 
+  // Each block that has ended is still in memory, with headers that cover just its addresses.
   claim @writer.stores_all(@separate + @retired)
 
   // The figures count each record, and each byte of the blocks that have ended.
@@ -127,7 +128,6 @@ pub inline fn Buffer.build(
   spec placed = self
   @writer.fill_latest(size, fill)
   proof placed_record_is_filled(old self, placed, @writer, address, tag, size)
-
   address
 }
 

@@ -32,11 +32,7 @@ pub fn walk_all(batch: Batch) -> List<Record> {
   claim result.map(record => Stored.of(record)) == batch.stored()
 
   var records = List<Record>()
-  for record in batch.walk() {
-    invariant records.map(each => Stored.of(each)) + _rest.remaining() == batch.stored()
-
-    records.push(record)
-  }
+  for record in batch.walk() { records.push(record) }
 
   records
 }

@@ -174,7 +174,6 @@ pub fn Arena.end_batch(edit self) -> Batch fails ThreadLost {
   lost = @buffers.find_where(slot => slot is none)
   var chunks = List<Chunk>(), claimed = List<Block>(), threads = List<Usage>()
   for thread, edit slot in @buffers {
-    invariant layout.are_sound(chunks, claimed)
     invariant is_permutation(
       layout.records_of(chunks, claimed),
       stored_in((old @buffers)[..thread]),
@@ -194,7 +193,6 @@ pub fn Arena.end_batch(edit self) -> Batch fails ThreadLost {
   spec unsorted = claimed
   claimed.sort_by(block => block.start)
   proof layout.order_of_blocks_is_ignored(chunks, claimed, unsorted)
-  proof permutation_sum(claimed, unsorted, block => block.end - block.start)
   if not blocks.cover_exactly(claimed, top) {
     panic("a buffer was used under another arena's `with`")
   }
@@ -218,6 +216,7 @@ pub type Batch {
   index: Index,
   pub readonly figures: Figures,
 }
+  // Each block's headers cover just its addresses, whether it's a filler or has records.
   claim layout.are_sound(@chunks, @claimed) and @index.is_for(@claimed)
 
 // The records that the batch's memory holds.

@@ -46,6 +46,8 @@ pub type Writer {
     and base + chunk.size <= max_capacity
   claim if @chunk_number is some(number) { number < @chunks.size } else { @chunk_limit == 0 }
   claim every at in @used..@chunk.size { @chunk[at] == 0 }
+
+  // The block is a run of whole records, and `last` is where the next one's footprint goes.
   claim if @from == @used {
     @chunk.size == @used
   } else {
@@ -119,6 +121,8 @@ pub fn Writer.add_and_clear(edit self, tag: u16, size: Size, remainder: Size) ->
     layout.run_grows(before, @chunk[@from..@used], @base + @from, 0)
   }
 
+  // Without this step, the proof needs a long search.
+  proof if @base + @chunk.size <= max_capacity { ended_blocks_are_kept(old self, self) }
   @base + at
 }
 

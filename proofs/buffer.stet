@@ -61,7 +61,6 @@ proof fn own_record_is_found(buffer: Buffer, answer: Record?, address: Address) 
 
   claim layout.finds(answer, buffer.stored(), address)
 
-  writer.open_block_is_sound(buffer.writer)
   layout.lookup_is_right(answer, memory, buffer.ended(), address)
   if open.start < open.end { layout.lookup_is_right(answer, memory, [open], address) }
 }

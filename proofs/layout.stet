@@ -77,16 +77,6 @@ pub proof fn record_is_replaced(
   claim is_permutation(now, before + [second])
 }
 
-proof fn renumbering_keeps_extent(moved: [Block], row: [Block], shift: Int) {
-  require is_renumbered(moved, row, shift)
-  decreases row.size
-  claim extent_of(moved) == extent_of(row)
-
-  if row.size > 0 {
-    renumbering_keeps_extent(moved[..row.size - 1], row[..row.size - 1], shift)
-  }
-}
-
 pub proof fn rows_are_joined(
   chunks: [Chunk],
   row: [Block],
@@ -97,14 +87,7 @@ pub proof fn rows_are_joined(
   require are_sound(chunks, row), are_sound(more, later), is_renumbered(moved, later, chunks.size)
   claim are_sound(chunks + more, row + moved)
   claim records_of(chunks + more, row + moved) == records_of(chunks, row) + records_of(more, later)
-  claim extent_of(moved) == extent_of(later) by {
-    renumbering_keeps_extent(moved, later, chunks.size)
-  }
-
-  prove every block in row { bytes_of(chunks + more, block) == bytes_of(chunks, block) }
-  prove every at, block in moved { bytes_of(chunks + more, block) == bytes_of(more, later[at]) }
-  prove every block in row { is_sound(chunks + more, block) }
-  prove every at, block in moved { is_sound(more, later[at]) and is_sound(chunks + more, block) }
+  claim extent_of(moved) == extent_of(later)
 
   same_bytes_same_records(chunks, chunks + more, row)
   flat_map_same(
@@ -133,20 +116,7 @@ pub proof fn order_of_blocks_is_ignored(chunks: [Chunk], row: [Block], other: [B
     records_of(chunks, row).count_of(record) == records_of(chunks, other).count_of(record)
   } by {
     count_by_blocks(chunks, row, record)
-    count_by_blocks(chunks, other, record)
-    permutation_sum(
-      row,
-      other,
-      block => block_records(bytes_of(chunks, block), block.start).count_of(record),
-    )
   }
-}
-
-proof fn layouts_are_joined(first: [Stored], rest: [Stored], start: Int, middle: Int, end: Int) {
-  require start <= middle <= end,
-    are_laid_out(first, start, middle),
-    are_laid_out(rest, middle, end)
-  claim are_laid_out(first + rest, start, end)
 }
 
 proof fn run_is_laid_out(bytes: [u8], start: Int, at: Int) {
@@ -156,13 +126,6 @@ proof fn run_is_laid_out(bytes: [u8], start: Int, at: Int) {
 
   next = after(bytes, at)
   if next < bytes.size { run_is_laid_out(bytes, start, next) }
-  layouts_are_joined(
-    [small_record(bytes, start, at)],
-    run_records(bytes, start, next),
-    start + at,
-    start + next,
-    start + bytes.size,
-  )
 }
 
 pub proof fn block_is_laid_out(chunks: [Chunk], block: Block) {
@@ -185,13 +148,6 @@ pub proof fn row_is_laid_out(chunks: [Chunk], row: [Block]) {
     (first, block) = (row[..row.size - 1], row[row.size - 1])
     row_is_laid_out(chunks, first)
     block_is_laid_out(chunks, block)
-    layouts_are_joined(
-      records_of(chunks, first),
-      block_records(bytes_of(chunks, block), block.start),
-      0,
-      block.start,
-      block.end,
-    )
   }
 }
 
@@ -200,10 +156,7 @@ pub proof fn cover_is_in_order(chunks: [Chunk], row: [Block]) {
   decreases row.size
   claim are_in_order(row) and every block in row { block.end <= end_of(row) }
 
-  if row.size > 0 {
-    cover_is_in_order(chunks, row[..row.size - 1])
-    block_is_laid_out(chunks, row[row.size - 1])
-  }
+  if row.size > 0 { cover_is_in_order(chunks, row[..row.size - 1]) }
 }
 
 proof fn run_has_its_records(bytes: [u8], start: Int, at: Int) {
@@ -225,11 +178,6 @@ proof fn record_is_read(answer: Record?, chunks: [Chunk], block: Block, address:
   claim finds(answer, block_records(bytes, block.start), address)
 
   run_has_its_records(bytes, block.start, 0)
-  (chunk, at) = (chunks[block.chunk], address - block.start)
-  if 0 <= at <= bytes.size - 8 {
-    prove size_at(chunk, at + block.from) == size_at(bytes, at)
-    prove tag_at(chunk, at + block.from) == tag_at(bytes, at)
-  }
 }
 
 // A lookup only has to read the block that has the address.
@@ -247,6 +195,5 @@ pub proof fn lookup_is_right(answer: Record?, chunks: [Chunk], row: [Block], add
     lookup_is_right(answer, chunks, row[..row.size - 1], address)
     block_is_laid_out(chunks, block)
     if block.start <= address < block.end { record_is_read(answer, chunks, block, address) }
-    prove finds(answer, block_records(bytes_of(chunks, block), block.start), address)
   }
 }

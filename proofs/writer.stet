@@ -16,12 +16,6 @@ proof fn ended_blocks_are_kept(before: Writer, now: Writer) {
   require now.chunks == before.chunks, now.chunk_number == before.chunk_number
   require now.from == before.from, every at in 0..now.from { now.chunk[at] == before.chunk[at] }
   claim now.keeps(before)
-
-  prove every block: Block {
-    if before.stores(block) { now.still_has(block, before) }
-  } by {
-    prove layout.bytes_of(now.memory(), block) == layout.bytes_of(before.memory(), block)
-  }
 }
 
 // What a writer does shows in its records, whichever blocks it had ended before.
@@ -65,15 +59,7 @@ pub proof fn lone_record_is_added(
   row_is_kept(before, now, first + rest)
   layout.block_is_inserted(now.memory(), first, block, rest)
   prove now.open_records() == [] and before.open_records() == []
-  prove every other in first + rest { layout.lies_before(other, block) }
   prove now.has_latest_at(row, first.size, block.start, tag, size)
-  prove is_permutation(now.records_with(row), before.records_with(first + rest) + [record])
-  permutation_size(now.records_with(row), before.records_with(first + rest) + [record])
-  permutation_sum(
-    now.records_with(row),
-    before.records_with(first + rest) + [record],
-    each => layout.space_for(each.payload.size),
-  )
 }
 
 // Filling the latest record changes its payload, and nothing else.
@@ -95,7 +81,6 @@ pub proof fn latest_is_filled(
   claim is_permutation(now.records_with(row) + [unfilled], before.records_with(row) + [filled])
 
   if before.from < before.used {
-    prove now.keeps(before)
     row_is_kept(before, now, row)
     layout.run_is_filled(before.open_bytes(), now.open_bytes(), before.base + before.from, 0)
     prove layout.small_record(
@@ -158,14 +143,4 @@ proof fn lone_record_is_filled(
     == layout.records_of(now.memory(), row[..at])
       + [filled]
       + layout.records_of(now.memory(), row[at + 1..])
-}
-
-// The block that's being written can be read like any other.
-pub proof fn open_block_is_sound(writer: Writer) {
-  spec block = writer.open_block()
-
-  claim if block.start < block.end { layout.are_sound(writer.memory(), [block]) }
-  claim layout.records_of(writer.memory(), [block]) == writer.open_records()
-
-  prove layout.bytes_of(writer.memory(), block) == writer.open_bytes()
 }
