@@ -1,7 +1,7 @@
 // A batch whose records can't all be walked must never be returned.
 
 import sim
-import stretches { Arena, Region, ThreadLost }
+import stretches { Arena, Region, ThreadLost, Tuning }
 import tasks
 
 fn stop_during_work(thread: Int) {
@@ -15,7 +15,7 @@ test "whichever threads are stopped during their work, that costs one batch and 
   lost = [0, 1, 2].filter(_ => each(false, true))
   first_lost = lost.first() else return
   sim.allow_panics(lost.size)
-  var arena = Arena.new(1 << 20, 3)
+  var arena = Arena.new(1 << 20, 3, Tuning { min_stretch: 64 })
   with Region = edit arena {
     for thread in 0..3 {
       if lost.has(thread) {
@@ -31,7 +31,8 @@ test "whichever threads are stopped during their work, that costs one batch and 
     [0, 1, 2].map(thread => stretches.work(thread, (edit buffer) => buffer.add(2, "next")))
   }
 
-  expect addresses[0] == 0
+  // Each thread still has the arena's tuning.
+  expect addresses == [0, 80, 160]
   expect arena.end_batch().walk().map(record => (record.address, record.tag))
     == addresses.map(address => (address, u16(2)))
 }
