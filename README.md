@@ -35,7 +35,7 @@ fn main() {
 | `batch.record_at(address)` | Reads one record, so records can link to each other by address. |
 | `batch.figures` | Has refills, separate placements, and abandoned and stranded bytes, for each thread and in `total()`. |
 
-A record takes an 8-byte header, and is padded to a multiple of 8. An address is an offset in the region, and means nothing in another batch. The capacity limits the bytes that one batch claims. Each thread allocates memory as it adds records, in chunks of up to 2 MB, and a record of about 64 KB or more gets its own. Abandoned and stranded space takes only a filler's header.
+A record takes an 8-byte header, and is padded to a multiple of 8. An address is an offset in the region, and means nothing in another batch. The capacity limits the bytes that one batch claims. Each thread allocates memory as it adds records, in chunks of up to 2 MB, and a record of about 64 KB or more gets its own. Abandoned and stranded space takes only a filler's header and a few dozen bytes to keep track of it, however large it is.
 
 For a longer example, in which the stretches adapt over five batches, run `stet build demo/main.stet -o tmp/demo && tmp/demo`.
 
@@ -61,13 +61,31 @@ A walk takes about 1 ns a record.
 bench/load.stet is closer to real work. Four threads with unequal shares add 100 batches of 5 to 10 million records of mixed sizes. Each batch is walked, and one thread's chain of addresses is followed back. That takes 3.9 s in all: 2.4 s to add, 1.0 s to walk and 0.55 s to follow the chains. It peaks at 365 MB, nearly all of which is the largest batch's records. bench/odd_loads.stet times tiny and unusual batches.
 
 ## What's proved, and what's tested
-These are proved for `build` as `add` calls it, and so not for each closure that you might pass:
-- Adding a record gives up none of a remainder unless it's below the thread's waste limit. How the limit is set is only tested.
+The proofs are about calls that return. That a call doesn't panic is proved for a walk and `batch.record_at`, and only tested for the rest. Those about `build` hold whatever bytes your closure writes (proved.stet), but don't cover what else it does, such as taking the lock itself. layout.stet says what the bytes in memory mean, apart from the code that reads and writes them.
+
+**Adding a record,** by `add` or `build`. These are proved:
+- The buffer gains just that record, with the address that's returned, its tag and its bytes. Every earlier record stays as it was.
+- When `build` succeeds, it has called your closure once, on zeros.
 - A record that fits in the stretch is accepted, and doesn't take the lock.
+- None of a remainder is given up unless it's below the thread's waste limit, and the limit is set and raised as "How it decides" says.
 - A record is refused only after the region has refused the space for that record alone, and the buffer is then unchanged.
-
-These are proved too:
 - The region refuses only what it has no room for. Each piece that it gives out starts where the last one ended, and stays within the capacity.
-- Once a record's header is written, reading that place finds a record with its tag and size, and not a filler. Finding the place from an address is only tested.
 
-That a walk visits every record exactly once, with its bytes, is only tested. So are the zeros that `build` starts from, the sizes of stretches, the figures and `record_at`. The tests compare the package with a plain arena, race threads in a simulation, and check millions of records on real threads. That a batch's stretches and separate records cover the claimed space with no gap or overlap is checked each time that one ends.
+**Ending a batch.** These are proved:
+- `end_batch` fails if and only if some thread's buffer hasn't come back, and it names such a thread. Either way, it leaves the arena empty.
+- The batch has each record of the threads' buffers exactly once, and no others.
+- A walk returns each of the batch's records once, with its address, tag and bytes, and then ends.
+- `batch.record_at` returns the record that has an address, and none beyond the claimed space.
+- Each filler's header has the size of the gap that it covers.
+- Each thread's figures have the number of its records, their bytes, and the remainders that it abandoned and stranded.
+- The size of the index for `record_at` is limited by what's stored, however much space was abandoned or stranded.
+
+**Checked each time that a batch ends:** its records and fillers cover the claimed space with no gap or overlap, or else `end_batch` panics. Given that check, it's proved that the walk is in order of address, that no record overlaps another or leaves the region, and that the figures' claimed and unclaimed bytes add up to the capacity. That the check passes whenever buffers are used under their own arena is only tested.
+
+**Only tested:**
+- Threads running together. Each call that lends a buffer or takes one back is proved to leave the others alone, and `work` is proved to give one back even if its body fails. But no proof follows a buffer from one call to the next, and the proofs assume that the lock works.
+- `buffer.record_at`, in part. It's proved to find a thread's record if that thread's pieces of the region are in order and don't overlap. That they are, and that it finds no other thread's record, is tested.
+- Demand and the sizes of stretches, the counts of refills and separate placements, and the figures in `total()` other than `claimed_bytes()`.
+- The memory that a batch takes.
+
+The tests compare the package with a plain arena, race threads in a simulation, and stop threads in the middle of their work. The scripts in test/ check millions of records on real threads, and the peak memory for a few records in the largest region.
