@@ -170,9 +170,13 @@ pub type Walk {
   at: Size = 0,
   step: u32 = 0,
 }
-  claim every block in @later_blocks { layout.is_sound(@chunks, block) }
-  claim @at == @current.bytes.size
-    or (layout.is_run(@current.bytes, @at) and @at + @step == layout.after(@current.bytes, @at))
+
+// Whether it's at a record's header or a block's end, and the blocks that are left are sound.
+internal spec fn Walk.is_sound(self) -> Bool {
+  bytes = @current.bytes
+  (@at == bytes.size or (layout.is_run(bytes, @at) and @at + @step == layout.after(bytes, @at)))
+    and every block in @later_blocks { layout.is_sound(@chunks, block) }
+}
 
 // The records that haven't been visited yet.
 internal spec fn Walk.remaining(self) -> [Stored] {
@@ -181,7 +185,7 @@ internal spec fn Walk.remaining(self) -> [Stored] {
 }
 
 internal fn Walk.new(chunks: [Chunk], blocks: [Block]) -> Walk {
-  proved require layout.are_sound(chunks, blocks)
+  claim if layout.are_sound(chunks, blocks) { result.is_sound() }
   claim result.remaining() == layout.records_of(chunks, blocks)
 
   Walk { chunks, later_blocks: blocks }
@@ -190,17 +194,19 @@ internal fn Walk.new(chunks: [Chunk], blocks: [Block]) -> Walk {
 pub Walk is Iterator {
   inline fn next(edit self) -> Record? {
     // Each call returns the next record, and the walk ends only when none is left.
-    claim if result is some(record) {
-      (old self).remaining() == [Stored.of(record)] + @remaining()
-    } else {
-      (old self).remaining() == [] and @remaining() == []
+    claim if (old self).is_sound() {
+      @is_sound()
+        and if result is some(record) {
+          (old self).remaining() == [Stored.of(record)] + @remaining()
+        } else {
+          (old self).remaining() == [] and @remaining() == []
+        }
     }
 
-    claim never panics
     claim terminates
 
     while @at + header_size > @current.bytes.size {
-      invariant @remaining() == (old self).remaining()
+      invariant if (old self).is_sound() { @is_sound() and @remaining() == (old self).remaining() }
 
       block = try @later_blocks.first()
       @later_blocks = @later_blocks[1..]

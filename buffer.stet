@@ -184,7 +184,7 @@ fn Buffer.place(edit self, tag: u16, size: Size) -> Address fails Full {
 
 // Adds a large record at the front of the remainder.
 fn Buffer.place_large(edit self, tag: u16, size: Size) -> Address {
-  proved require footprint(size) <= @remainder()
+  require footprint(size) <= @remainder()
   claim @has_placed(result, tag, size, old self) and @writer.has_blank_record(size)
   claim result == (old @writer).front() and @writer.front() == result + footprint(size)
 
@@ -270,15 +270,17 @@ spec fn is_usage_of(usage: Usage, buffer: Buffer) -> Bool {
 // Moves this batch's memory to `chunks` and its blocks to `claimed`, returns its figures, and gets
 // ready for the next batch.
 fn Buffer.end_batch(edit self, edit chunks: List<Chunk>, edit claimed: List<Block>) -> Usage {
-  proved require layout.are_sound(chunks, claimed)
-  claim layout.are_sound(chunks, claimed)
-  claim is_permutation(
-    layout.records_of(chunks, claimed),
-    layout.records_of(old chunks, old claimed) + (old self).stored(),
-  )
+  claim if layout.are_sound(old chunks, old claimed) {
+    layout.are_sound(chunks, claimed)
+      and is_permutation(
+        layout.records_of(chunks, claimed),
+        layout.records_of(old chunks, old claimed) + (old self).stored(),
+      )
+      and layout.extent_of(claimed) == layout.extent_of(old claimed) + figures.claimed_by(result)
+  }
+
   claim @stored() == [] and @remainder() == 0 and @waste_limit == 8
   claim is_usage_of(result, old self)
-  claim layout.extent_of(claimed) == layout.extent_of(old claimed) + figures.claimed_by(result)
 
   // The figures are taken first, since the last remainder is stranded and not abandoned.
   @end_block()
@@ -287,7 +289,10 @@ fn Buffer.end_batch(edit self, edit chunks: List<Chunk>, edit claimed: List<Bloc
   spec ended = self
   @retired.append(@separate.take())
   for edit block in @retired { block.chunk += chunks.size }
-  proof buffer_is_handed_over(ended, chunks, claimed, @retired)
+  proof if layout.are_sound(chunks, claimed) {
+    buffer_is_handed_over(ended, chunks, claimed, @retired)
+  }
+
   claimed.append(@retired.take())
   chunks.append(@writer.take_chunks())
 

@@ -54,20 +54,24 @@ fn page_bits_for(row: [Block]) -> PageBits {
 
 // The blocks have to cover the region from its start, in order.
 pub fn Index.new(row: [Block]) -> Index {
-  proved require layout.covers(row, layout.end_of(row)), layout.are_in_order(row)
-  proved require every block in row { block.from <= block.to }
-  claim result.is_for(row)
+  spec is_covered = layout.covers(row, layout.end_of(row)) and layout.are_in_order(row)
+
+  claim if is_covered { result.is_for(row) }
 
   // It has about a page for each block and for each 8 KB that's stored, at most.
-  claim result.pages.size <= 1 + row.size + row.sum(block => block.to - block.from) / 8192
+  claim if is_covered and every block in row { block.from <= block.to } {
+    result.pages.size <= 1 + row.size + row.sum(block => block.to - block.from) / 8192
+  }
 
   page_bits = page_bits_for(row)
   var pages = List<Page>()
   for position, block in row {
-    invariant are_pages_of(pages, page_bits, row)
-    invariant page_start(pages.size - 1, page_bits)
-      < layout.end_of(row[..position])
-      <= page_start(pages.size, page_bits)
+    spec end = layout.end_of(row[..position])
+
+    invariant if is_covered {
+      are_pages_of(pages, page_bits, row)
+        and page_start(pages.size - 1, page_bits) < end <= page_start(pages.size, page_bits)
+    }
 
     page = Page {
       end: block.end,
@@ -83,8 +87,7 @@ pub fn Index.new(row: [Block]) -> Index {
 }
 
 pub inline fn Index.record_at(self, chunks: [Chunk], row: [Block], address: Address) -> Record? {
-  proved require @is_for(row)
-  claim layout.is_looked_up(result, chunks, row, address)
+  claim if @is_for(row) { layout.is_looked_up(result, chunks, row, address) }
 
   page = try @pages.get(address >> @page_bits)
   if address >= page.end { return @search(chunks, row, address) }
@@ -97,8 +100,7 @@ pub inline fn Index.record_at(self, chunks: [Chunk], row: [Block], address: Addr
 
 // Looks through the blocks that start in the address's page.
 fn Index.search(self, chunks: [Chunk], row: [Block], address: Address) -> Record? {
-  proved require @is_for(row)
-  claim layout.is_looked_up(result, chunks, row, address)
+  claim if @is_for(row) { layout.is_looked_up(result, chunks, row, address) }
 
   number = address >> @page_bits
   end = @pages.get(number + 1).map(next => next.block + 1) else row.size

@@ -1,4 +1,7 @@
 // This file is only here for its proofs, and the package's users can't import it.
+//
+// The package has no `proved require`, since each program that imported it would then have to
+// repeat many of its proofs. A helper's claim has a condition instead.
 
 import ./layout { Stored }
 import ./stretches { Address, Batch, Buffer, Full, Record }
@@ -7,12 +10,13 @@ import ./stretches { Address, Batch, Buffer, Full, Record }
 // port's operation does, so it has to allow for any bytes being written.
 pub port AnyFill {
   write(edit bytes: [u8])
-    // It's only ever given zeros.
-    proved require every byte in bytes { byte == 0 }
 }
 
 // The claims of a function that takes a closure are proved for the closures that it's given.
 pub fn build_with_any_fill(edit buffer: Buffer, tag: u16, size: Size) -> Address fails Full {
+  // The closure is only ever given zeros.
+  claim before AnyFill.write(bytes) { bytes == repeated_byte(0, size) }
+
   // The closure is called once, and the record has the bytes that it left.
   claim if succeeds {
     AnyFill.write.calls.size == 1
@@ -30,6 +34,8 @@ pub fn build_with_any_fill(edit buffer: Buffer, tag: u16, size: Size) -> Address
 // A loop over a walk gets just the records that the batch holds.
 pub fn walk_all(batch: Batch) -> List<Record> {
   claim result.map(record => Stored.of(record)) == batch.stored()
+  claim never panics
+  claim terminates
 
   var records = List<Record>()
   for record in batch.walk() { records.push(record) }

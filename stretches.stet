@@ -174,6 +174,7 @@ pub fn Arena.end_batch(edit self) -> Batch fails ThreadLost {
   lost = @buffers.find_where(slot => slot is none)
   var chunks = List<Chunk>(), claimed = List<Block>(), threads = List<Usage>()
   for thread, edit slot in @buffers {
+    invariant layout.are_sound(chunks, claimed)
     invariant is_permutation(
       layout.records_of(chunks, claimed),
       stored_in((old @buffers)[..thread]),
@@ -224,7 +225,7 @@ internal spec fn Batch.stored(self) -> [Stored] { layout.records_of(@chunks, @cl
 
 // Returns each record once, in order of address.
 pub fn Batch.walk(self) -> Walk {
-  claim result.remaining() == @stored()
+  claim result.is_sound() and result.remaining() == @stored()
 
   Walk.new(@chunks, @claimed)
 }

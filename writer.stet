@@ -177,7 +177,7 @@ pub fn Writer.add_alone(edit self, start: Address, tag: u16, size: Size) -> Bloc
 
 // Writes a filler that covers the addresses from `start` to `end`.
 pub fn Writer.add_filler(edit self, start: Address, end: Address) -> Block {
-  proved require start < end
+  require start < end
   claim @follows(old self, [result], []) and @is_idle_at((old self).front())
   claim result.start == start and result.end == end
 
@@ -225,7 +225,7 @@ pub fn Writer.take_chunks(edit self) -> List<Chunk> {
 
 // Has `fill` write the payload of the last record, which has `size` bytes.
 pub inline fn Writer.fill_latest(edit self, size: Size, fill: fn(edit [u8])) {
-  proved require @has_blank_record(size)
+  require @from == @used or @chunk.le16(@last) == u16.of(size)
   claim @is_filled_from(old self, size)
 
   spec before = @open_bytes()
