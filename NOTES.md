@@ -16,7 +16,7 @@
 - A thread can be refused while other threads' stretches still have room, since those are private.
 - A record can't be changed once it has been added, so no caller can damage a header.
 - If the body of `work` fails, its records stay in the batch.
-- If a thread is stopped inside `work`, as by a panic in `tasks.isolated`, `end_batch` discards the whole batch and fails with `ThreadLost`. The arena can then be used again.
+- If a thread is stopped inside `work`, as by a panic in `tasks.isolated`, `end_batch` discards the whole batch and fails with `ThreadLost`, which names the lowest such thread. The arena can then be used again.
 - A buffer has to be used under its own arena's `with`. If it claims space from another, `end_batch` panics.
 - A batch in which a thread adds nothing counts as a demand of 0, and records that were refused don't count toward demand.
 - `record_at` trusts that its address is a record's. For any other, it returns none or a meaningless record.
