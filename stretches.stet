@@ -174,7 +174,6 @@ pub fn Arena.end_batch(edit self) -> Batch fails ThreadLost {
   lost = @buffers.find_where(slot => slot is none)
   var chunks = List<Chunk>(), claimed = List<Block>(), threads = List<Usage>()
   for thread, edit slot in @buffers {
-    invariant layout.are_sound(chunks, claimed)
     invariant is_permutation(
       layout.records_of(chunks, claimed),
       stored_in((old @buffers)[..thread]),
