@@ -2,8 +2,12 @@
 // job is stopped if the records of earlier jobs are copied to its heap, since it has no room for
 // them. Only a built program shows this, as the test runner makes copies of its own.
 
-import stretches { Arena, Region }
+import cores
+import random
+import stretches { Address, Arena, Buffer, Record, Region, Tuning }
 import tasks
+
+const thread_numbers: List<Int> = [0, 1]
 
 // Runs 40 jobs that each add a megabyte, and may use 16.
 fn run_equal_jobs() {
@@ -23,4 +27,79 @@ fn run_equal_jobs() {
   if arena.end_batch().walk().count() != 40_000 { panic("records were lost") }
 }
 
-fn main() { run_equal_jobs() }
+// A record whose bytes are all the low byte of its tag. It's irregular if it was large, or didn't
+// fit in its stretch.
+data Added { address: Address, tag: u16, size: Size, is_irregular: Bool }
+
+fn Added.expect_in(self, found: Record?) {
+  payload = List.filled(@size, u8.wrap(@tag))
+  if found != Record { address: @address, tag: @tag, payload } { panic("a record has changed") }
+}
+
+fn add_record(edit buffer: Buffer, tag: u16, size: Size) -> Added {
+  is_irregular = size >= 65_000 or 8 + size > buffer.remainder()
+  address = buffer.build(tag, size, (edit payload) => payload.fill(u8.wrap(tag)))
+  Added { address, tag, size, is_irregular }
+}
+
+// Returns a number below a power of two that's drawn too, so that every scale is as likely.
+fn draw_up_to(edit rng: random.Rng, most_bits: Size) -> Size {
+  rng.below(1 << rng.below(most_bits + 1))
+}
+
+// Runs jobs until they've added 40 MB. Each also reads back a record of an earlier one.
+fn run_drawn_jobs(thread: Int, seed: Int, size_bits: Size) -> List<Added> {
+  var rng = random.new(u64(seed)), added = List<Added>(), bytes = 0, irregular = 0
+  while bytes < 40 << 20 {
+    sizes = List.filled_by(rng.below(1 << (21 - size_bits)), _ => draw_up_to(edit rng, size_bits))
+    tag = u16(rng.below(1 << 16))
+    earlier = copy rng.choice(added)
+
+    // A job has room for its own records and a few chunks. Of all that came before it, only the
+    // irregular records may cost it anything.
+    memory = 2 * sizes.sum() + 512 * sizes.size + (8 << 20) + 256 * irregular
+    latest = tasks.isolated(limits: tasks.Limits { memory }, () => {
+      stretches.work(thread, (edit buffer) => {
+        if earlier is some(record) { record.expect_in(buffer.record_at(record.address)) }
+        sizes.map(size => add_record(edit buffer, tag, size))
+      })
+    })
+
+    bytes += latest.sum(record => 8 + record.size)
+    irregular += latest.count(record => record.is_irregular)
+    added.append(latest)
+  }
+
+  added
+}
+
+fn run_drawn_batches(size_bits: Size) {
+  var rng = random.new(u64(size_bits))
+  tuning = Tuning {
+    target_refills: 1 + draw_up_to(edit rng, 12),
+    min_stretch: draw_up_to(edit rng, 26),
+    waste_divisor: 1 + draw_up_to(edit rng, 10),
+    waste_step: draw_up_to(edit rng, 10),
+  }
+
+  var arena = Arena.new(1 << 40, thread_numbers.size, tuning)
+  for _ in 0..2 {
+    seed = rng.below(1 << 32)
+    added = with Region = edit arena {
+      cores.map(thread_numbers, thread => run_drawn_jobs(thread, seed + thread, size_bits))
+    }
+
+    batch = arena.end_batch()
+    var walk = batch.walk()
+    for record in added.flatten().sorted_by(record => record.address) {
+      record.expect_in(walk.next())
+    }
+
+    if walk.next() is not none { panic("the walk has a record that wasn't added") }
+  }
+}
+
+fn main() {
+  for size_bits in 8..=20 { run_drawn_batches(size_bits) }
+  run_equal_jobs()
+}
