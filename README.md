@@ -37,6 +37,8 @@ fn main() {
 
 A record takes an 8-byte header, and is padded to a multiple of 8. An address is an offset in the region, and means nothing in another batch. The capacity limits the bytes that one batch claims. Each thread allocates memory as it adds records, in chunks of up to 2 MB, and a record of about 64 KB or more gets its own. Abandoned and stranded space takes only a filler's header and a few dozen bytes to keep track of it, however large it is.
 
+`work` takes the lock as it starts and as it ends, so add many records in each call. That matters most in a task that has a heap of its own, as in `tasks.isolated` or a pool. There each call copies the thread's unfinished chunk in and out, along with a few dozen bytes for each of its chunks, refills and separate records. That typically takes 0.1 ms, and the task's memory limit needs about 8 MB to spare.
+
 For a longer example, in which the stretches adapt over five batches, run `stet build demo/main.stet -o tmp/demo && tmp/demo`.
 
 ## How it decides
@@ -83,9 +85,9 @@ The proofs are about calls that return. That a call doesn't panic is proved for 
 **Checked each time that a batch ends:** its records and fillers cover the claimed space with no gap or overlap, or else `end_batch` panics. Given that check, it's proved that the walk is in order of address, that no record overlaps another or leaves the region, and that the figures' claimed and unclaimed bytes add up to the capacity. That the check passes whenever buffers are used under their own arena is only tested.
 
 **Only tested:**
-- Threads running together. Each call that lends a buffer or takes one back is proved to leave the others alone, and `work` is proved to give one back even if its body fails. But no proof follows a buffer from one call to the next, and the proofs assume that the lock works.
+- Threads running together. Each call that lends a buffer or takes one back is proved to keep its records and leave the others alone, and `work` is proved to give one back even if its body fails. But no proof follows a buffer from one call to the next, and the proofs assume that the lock works.
 - `buffer.record_at`, in part. It's proved to find a thread's record if that thread's pieces of the region are in order and don't overlap. That they are, and that it finds no other thread's record, is tested.
 - Demand and the sizes of stretches, the counts of refills and separate placements, and the figures in `total()` other than `claimed_bytes()`.
-- The memory that a batch takes.
+- The memory that a batch takes, and what an isolated task copies.
 
-The tests compare the package with a plain arena, race threads in a simulation, and stop threads in the middle of their work. The scripts in test/ check millions of records on real threads, and the peak memory for a few records in the largest region.
+The tests compare the package with a plain arena, race threads in a simulation, and stop threads in the middle of their work. The scripts in test/ check millions of records on real threads, the peak memory for a few records in the largest region, and that isolated jobs stay within their memory limits however large the batch grows.

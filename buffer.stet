@@ -52,6 +52,20 @@ internal spec fn Buffer.has_gained(self, record: Stored, earlier: Buffer) -> Boo
   is_permutation(@stored(), earlier.stored() + [record])
 }
 
+// Whether this is an earlier buffer, apart from which of its chunks are frozen.
+spec fn Buffer.is_same_as(self, earlier: Buffer) -> Bool {
+  identical(self, Buffer { ..earlier, writer: @writer })
+    and @writer.is_same_as(earlier.writer)
+    and @stored() == earlier.stored()
+}
+
+// Gets it ready to be lent, perhaps to a task that has a heap of its own.
+fn Buffer.freeze(edit self) {
+  claim @is_same_as(old self)
+
+  @writer.freeze()
+}
+
 // Adds a record that holds a copy of `payload`.
 pub inline fn Buffer.add(edit self, tag: u16, payload: [u8]) -> ignorable Address fails Full
     uses Region {
@@ -69,7 +83,9 @@ pub inline fn Buffer.add(edit self, tag: u16, payload: [u8]) -> ignorable Addres
     identical(self, old self)
   }
 
-  @build(tag, payload.size, (edit bytes) => blocks.copy_payload(edit bytes, payload))
+  address = @build(tag, payload.size, (edit bytes) => blocks.copy_payload(edit bytes, payload))
+  prove @writer.latest_payload(payload.size) == payload
+  address
 }
 
 // Adds a record of `size` bytes, which start as zeros, and has `fill` write them in place.
@@ -294,7 +310,7 @@ fn Buffer.end_batch(edit self, edit chunks: List<Chunk>, edit claimed: List<Bloc
   }
 
   claimed.append(@retired.take())
-  chunks.append(@writer.take_chunks())
+  chunks.append(@writer.take_shelf().into_chunks())
 
   demand = @tuning.smoothed(@demand, usage.record_bytes)
   (@demand, @writer, @waste_limit, @usage) = (demand, Writer.new(demand), alignment, Usage {})

@@ -87,7 +87,8 @@ pub Arena is Region {
     // It lends out this thread's buffer whenever it has it, and changes nothing else.
     claim succeeds == ((old @buffers).get(thread) is some(some(_)))
     claim if succeeds {
-      identical((old @buffers)[thread], some(result))
+      (old @buffers)[thread] is some(buffer)
+        and result.is_same_as(buffer)
         and identical(@buffers, (old @buffers).with_item_at(thread, none))
     } else {
       identical(@buffers, old @buffers)
@@ -96,7 +97,9 @@ pub Arena is Region {
     claim @top == old @top
 
     edit slot = @buffers.get(thread) else fail :no_such_thread(thread)
-    slot.take() else fail :already_working(thread)
+    var buffer = slot.take() else fail :already_working(thread)
+    buffer.freeze()
+    buffer
   }
 
   fn check_in(edit self, take buffer: Buffer) {

@@ -8,6 +8,7 @@ part proofs/writer_terms, proofs/writer
 
 import ./blocks { Address, Block, Chunk, Record, footprint, header_size, max_capacity }
 import ./layout { Stored }
+import ./shelf { Shelf }
 
 // Chunks start at the thread's demand, and double until they have the largest size. Stet's
 // allocator keeps smaller ones in a cache for each thread, which holds on to memory that the others
@@ -32,10 +33,10 @@ pub type Writer {
   base: Base = 0,
   // How many records that block has.
   pub readonly records: Offset = 0,
-  // How far `chunk` can grow, and which of `chunks` is standing in for it.
+  // How far `chunk` can grow, and which chunk on the shelf is standing in for it.
   chunk_limit: Offset = 0,
   chunk_number: Size? = none,
-  chunks: List<Chunk> = [],
+  shelf: Shelf = Shelf.new(),
   next_chunk_size: Offset = smallest_chunk,
 }
   where from <= used <= chunk.size <= chunk_limit
@@ -44,7 +45,11 @@ pub type Writer {
     and records <= used
     and 0 <= base + from
     and base + chunk.size <= max_capacity
-  claim if @chunk_number is some(number) { number < @chunks.size } else { @chunk_limit == 0 }
+  claim if @chunk_number is some(number) {
+    number < @shelf.chunks().size
+  } else {
+    @chunk_limit == 0
+  }
   claim every at in @used..@chunk.size { @chunk[at] == 0 }
 
   // The block is a run of whole records, and `last` is where the next one's footprint goes.
@@ -170,8 +175,8 @@ pub fn Writer.add_alone(edit self, start: Address, tag: u16, size: Size) -> Bloc
   }
 
   chunk = blocks.large_chunk(tag, size)
-  block = Block { start, end, chunk: @chunks.size, from: 0, to: chunk.size }
-  @chunks.push(chunk)
+  block = Block { start, end, chunk: @shelf.count(), from: 0, to: chunk.size }
+  @shelf.push(chunk)
   block
 }
 
@@ -205,22 +210,29 @@ pub fn Writer.start_chunk(edit self, needed: Size) {
   claim @follows(old self, [], []) and @is_idle_at((old self).front())
 
   (front, size) = (@front(), max(@next_chunk_size, needed))
-  var chunks = @take_chunks(), chunk = Chunk()
+  var shelf = @take_shelf(), chunk = Chunk()
   chunk.reserve_exact(size)
-  chunk_number = chunks.size
-  chunks.push([])
+  chunk_number = shelf.count()
+  shelf.push([])
   next_chunk_size = min(2 * size, largest_chunk)
-  self = Writer { chunk, base: front, chunk_limit: size, chunk_number, chunks, next_chunk_size }
+  self = Writer { chunk, base: front, chunk_limit: size, chunk_number, shelf, next_chunk_size }
 }
 
 // Returns all of the chunks, and leaves the writer as a new one.
-pub fn Writer.take_chunks(edit self) -> List<Chunk> {
-  claim result == (old self).memory()
+pub fn Writer.take_shelf(edit self) -> Shelf {
+  claim result.chunks() == (old self).memory()
 
-  Writer { chunk, chunk_number, chunks, .. } = replace(edit self, Writer {})
-  var all = chunks
-  if chunk_number is some(number) { all[number] = chunk }
+  Writer { chunk, chunk_number, shelf, .. } = replace(edit self, Writer {})
+  var all = shelf
+  if chunk_number is some(number) { all.put(number, chunk) }
   all
+}
+
+// Freezes the finished chunks, so that they aren't copied along with the writer.
+pub fn Writer.freeze(edit self) {
+  claim @is_same_as(old self)
+
+  @shelf.freeze()
 }
 
 // Has `fill` write the payload of the last record, which has `size` bytes.
@@ -230,7 +242,7 @@ pub inline fn Writer.fill_latest(edit self, size: Size, fill: fn(edit [u8])) {
 
   spec before = @open_bytes()
   if blocks.is_large(size) {
-    fill(edit @chunks[@chunks.size - 1][header_size..header_size + size])
+    @shelf.fill_last(header_size, header_size + size, fill)
   } else {
     at = @used - footprint(size) + header_size
     fill(edit @chunk[at..at + size])
@@ -247,7 +259,8 @@ pub fn Writer.record_in(self, ended: [Block], address: Address) -> Record? {
   }
 
   block = try blocks.find(ended, address)
-  block.record_at(if block.chunk == @chunk_number { @chunk } else { @chunks[block.chunk] }, address)
+  chunk = if block.chunk == @chunk_number { @chunk[..] } else { @shelf.chunk(block.chunk) }
+  block.record_at(chunk, address)
 }
 
 // Reads a record from the block that's being written.

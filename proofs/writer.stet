@@ -13,7 +13,7 @@ proof fn row_is_kept(before: Writer, now: Writer, row: [Block]) {
 
 // Writing to the open block leaves those that have ended alone.
 proof fn ended_blocks_are_kept(before: Writer, now: Writer) {
-  require now.chunks == before.chunks, now.chunk_number == before.chunk_number
+  require now.shelf.chunks() == before.shelf.chunks(), now.chunk_number == before.chunk_number
   require now.from == before.from, every at in 0..now.from { now.chunk[at] == before.chunk[at] }
   claim now.keeps(before)
 }

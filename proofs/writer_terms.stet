@@ -5,10 +5,10 @@ part of writer
 // All of the chunks, each at its number.
 pub spec fn Writer.memory(self) -> [Chunk] {
   opaque
-  if @chunk_number is some(number) and number < @chunks.size {
-    @chunks.with_item_at(number, @chunk)
+  if @chunk_number is some(number) and number < @shelf.chunks().size {
+    @shelf.chunks().with_item_at(number, @chunk)
   } else {
-    @chunks
+    @shelf.chunks()
   }
 }
 
@@ -60,6 +60,11 @@ pub spec fn Writer.follows(self, earlier: Writer, ended: [Block], added: [Stored
   @keeps(earlier) and @stores_all(ended) and @records_with(ended) == earlier.open_records() + added
 }
 
+// Whether this is an earlier writer, apart from which of its chunks are frozen.
+pub spec fn Writer.is_same_as(self, earlier: Writer) -> Bool {
+  identical(self, Writer { ..earlier, shelf: @shelf }) and @shelf.chunks() == earlier.shelf.chunks()
+}
+
 // Whether the block that's being written is empty, and has this address.
 pub spec fn Writer.is_idle_at(self, address: Int) -> Bool {
   @from == @used == @chunk.size and @records == 0 and @base + @used == address
@@ -102,7 +107,7 @@ pub spec fn Writer.latest_payload(self, size: Int) -> [u8] {
   opaque
   at = @used - layout.space_for(size) + 8
   if size >= 0xfffe {
-    if @chunks.last() is some(chunk) and chunk.size >= 8 { chunk[8..] } else { [] }
+    if @shelf.chunks().last() is some(chunk) and chunk.size >= 8 { chunk[8..] } else { [] }
   } else {
     if 0 <= at <= at + size <= @chunk.size { @chunk[at..at + size] } else { [] }
   }
@@ -131,7 +136,7 @@ pub spec fn Writer.is_latest(self, block: Block, tag: Int, size: Int) -> Bool {
   bytes = layout.bytes_of(@memory(), block)
   layout.tag_at(bytes, 0) == tag
     and if size >= 0xfffe {
-      block.chunk + 1 == @chunks.size
+      block.chunk + 1 == @shelf.chunks().size
         and block.from == 0
         and layout.is_large_record(bytes)
         and bytes.size == 8 + size
@@ -171,18 +176,19 @@ pub spec fn Writer.has_latest_at(
 pub spec fn Writer.is_filled_from(self, earlier: Writer, size: Int) -> Bool {
   opaque
   at = @used - layout.space_for(size) + 8
-  identical(self, Writer { ..earlier, chunk: @chunk, chunks: @chunks })
+  identical(self, Writer { ..earlier, chunk: @chunk, shelf: @shelf })
     and if size >= 0xfffe {
       @chunk == earlier.chunk
-        and @chunks.size == earlier.chunks.size
-        and every number, chunk in @chunks {
-          if number + 1 < @chunks.size {
-            chunk == earlier.chunks[number]
+        and @shelf.chunks().size == earlier.shelf.chunks().size
+        and every number, chunk in @shelf.chunks() {
+          if number + 1 < @shelf.chunks().size {
+            chunk == earlier.shelf.chunks()[number]
           } else {
-            layout.differs_only_in(chunk, earlier.chunks[number], 8, 8 + size)
+            layout.differs_only_in(chunk, earlier.shelf.chunks()[number], 8, 8 + size)
           }
         }
     } else {
-      @chunks == earlier.chunks and layout.differs_only_in(@chunk, earlier.chunk, at, at + size)
+      @shelf.chunks() == earlier.shelf.chunks()
+        and layout.differs_only_in(@chunk, earlier.chunk, at, at + size)
     }
 }

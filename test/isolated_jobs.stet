@@ -9,14 +9,16 @@ import tasks
 
 const thread_numbers: List<Int> = [0, 1]
 
-// Runs 40 jobs that each add a megabyte, and may use 16.
-fn run_equal_jobs() {
+// It adds this many records of 1,000 bytes, and has this limit on its memory.
+data Job { records: Size, memory: Size }
+
+fn run_jobs(jobs: [Job]) {
   var arena = Arena.new(1 << 30, 1)
   with Region = edit arena {
-    for _ in 0..40 {
-      tasks.isolated(limits: tasks.Limits { memory: 16 << 20 }, () => {
+    for job in jobs {
+      tasks.isolated(limits: tasks.Limits { memory: job.memory }, () => {
         stretches.work(0, (edit buffer) => {
-          for _ in 0..1000 {
+          for _ in 0..job.records {
             buffer.build(0, 1000, (edit _) => {})
           }
         })
@@ -24,7 +26,7 @@ fn run_equal_jobs() {
     }
   }
 
-  if arena.end_batch().walk().count() != 40_000 { panic("records were lost") }
+  if arena.end_batch().walk().count() != jobs.sum(job => job.records) { panic("records were lost") }
 }
 
 // A record whose bytes are all the low byte of its tag. It's irregular if it was large, or didn't
@@ -101,5 +103,8 @@ fn run_drawn_batches(size_bits: Size) {
 
 fn main() {
   for size_bits in 8..=20 { run_drawn_batches(size_bits) }
-  run_equal_jobs()
+  run_jobs(List.filled(40, Job { records: 1000, memory: 16 << 20 }))
+
+  // Freezing a large job's chunks isn't charged to the job that comes next.
+  run_jobs([Job { records: 100_000, memory: 1 << 30 }, Job { records: 1, memory: 8 << 20 }])
 }
