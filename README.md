@@ -71,7 +71,7 @@ The proofs are about calls that return. That a call doesn't panic is proved for 
 - A record that fits in the stretch is accepted, and doesn't take the lock.
 - None of a remainder is given up unless it's below the thread's waste limit, and the limit is set and raised as "How it decides" says.
 - A record is refused only after the region has refused the space for that record alone, and the buffer is then unchanged.
-- The region refuses only what it has no room for. Each piece that it gives out starts where the last one ended, and stays within the capacity.
+- The region refuses only what it has no room for. Each piece that it gives out starts where the last one ended, and stays within the capacity that the arena was made with.
 
 **Ending a batch.** These are proved:
 - `end_batch` fails if and only if some thread's buffer hasn't come back, and it names such a thread. Either way, it leaves the arena empty.

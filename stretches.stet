@@ -67,6 +67,9 @@ pub locked type Arena { capacity: ByteCount, tuning: Tuning, top: Address, buffe
     if slot is some(buffer) { buffer.thread == thread }
   }
 
+  // The region always has the capacity that it was made with.
+  claim every method { @capacity == old @capacity }
+
 // The records of the buffers that aren't lent out, in no particular order.
 internal spec fn Arena.stored(self) -> [Stored] { stored_in(@buffers) }
 
@@ -76,7 +79,11 @@ spec fn stored_in(slots: [Buffer?]) -> [Stored] {
 
 // Returns an empty arena of `capacity` bytes, for threads that are numbered from 0.
 pub fn Arena.new(capacity: ByteCount, threads: Size, tuning: Tuning = Tuning {}) -> Arena {
-  claim result.stored() == []
+  claim result.stored() == [] and result.top == 0 and result.capacity == capacity
+
+  // Each of the threads can work, and has this tuning.
+  claim result.buffers.size == threads
+  claim every slot in result.buffers { slot is some(buffer) and buffer.tuning == tuning }
 
   buffers = List.filled_by(threads, thread => some(Buffer { thread, tuning }))
   Arena { capacity, tuning, top: 0, buffers }
