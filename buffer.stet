@@ -66,6 +66,38 @@ fn Buffer.freeze(edit self) {
   @writer.freeze()
 }
 
+// The next five say what a payload of `size` bytes does to a buffer's remainder.
+spec fn Buffer.fits(self, size: Size) -> Bool { footprint(size) <= @remainder() }
+
+spec fn Buffer.may_abandon(self, size: Size) -> Bool {
+  not @fits(size) and @remainder() < @waste_limit
+}
+
+// Whether all of the remainder was used or kept, unless it was below the waste limit.
+spec fn Buffer.spares_remainder(self, size: Size, earlier: Buffer) -> Bool {
+  used = if earlier.fits(size) { footprint(size) } else { 0 }
+  earlier.may_abandon(size)
+    or (@stretch_end == earlier.stretch_end and @remainder() == earlier.remainder() - used)
+}
+
+// The figures count a remainder as abandoned if it's given up, and not otherwise.
+spec fn Buffer.has_counted_waste(self, size: Size, earlier: Buffer) -> Bool {
+  abandoned = if earlier.may_abandon(size) { earlier.remainder() } else { 0 }
+  @usage.abandoned_bytes == earlier.usage.abandoned_bytes + abandoned
+}
+
+// A new stretch sets the waste limit, and each record that's placed separately raises it.
+spec fn Buffer.has_set_waste_limit(self, size: Size, earlier: Buffer) -> Bool {
+  @waste_limit
+    == if earlier.fits(size) {
+      earlier.waste_limit
+    } else if earlier.may_abandon(size) {
+      max((footprint(size) + @remainder()) / @tuning.waste_divisor, 8)
+    } else {
+      earlier.waste_limit + @tuning.waste_step
+    }
+}
+
 // Adds a record that holds a copy of `payload`.
 pub inline fn Buffer.add(edit self, tag: u16, payload: [u8]) -> ignorable Address fails Full
     uses Region {
@@ -74,6 +106,12 @@ pub inline fn Buffer.add(edit self, tag: u16, payload: [u8]) -> ignorable Addres
   claim never uses Region except [Region.reserve]
   claim if fails {
     Region.reserve(needed: footprint(payload.size)) returned none
+  }
+
+  // It treats the remainder and the waste limit as `build` does.
+  claim @spares_remainder(payload.size, old self)
+  claim if succeeds {
+    @has_counted_waste(payload.size, old self) and @has_set_waste_limit(payload.size, old self)
   }
 
   // The buffer gains a record with these bytes, and every earlier one stays as it was.
@@ -95,7 +133,7 @@ pub inline fn Buffer.build(
   size: Size,
   fill: fn(edit [u8]),
 ) -> ignorable Address fails Full uses Region {
-  spec fits = footprint(size) <= (old self).remainder()
+  spec fits = (old self).fits(size)
 
   // A record that fits goes at the front of the remainder, without the lock.
   claim if fits { succeeds and result == (old @writer).front() }
@@ -103,29 +141,9 @@ pub inline fn Buffer.build(
   claim never uses Region except [Region.reserve, fill]
 
   // None of a remainder is given up unless it's below the waste limit.
-  claim if fits or (old self).remainder() >= old @waste_limit {
-    @stretch_end == old @stretch_end
-      and @remainder() == (old self).remainder() - if fits { footprint(size) } else { 0 }
-  }
-
-  // The figures count a remainder as abandoned if it's given up, and not otherwise.
-  spec abandons = not fits and (old self).remainder() < old @waste_limit
-
+  claim @spares_remainder(size, old self)
   claim if succeeds {
-    @usage.abandoned_bytes
-      == old @usage.abandoned_bytes + if abandons { (old self).remainder() } else { 0 }
-  }
-
-  // A new stretch sets the waste limit, and each record that's placed separately raises it.
-  claim if succeeds {
-    @waste_limit
-      == if fits {
-        old @waste_limit
-      } else if abandons {
-        max((footprint(size) + @remainder()) / @tuning.waste_divisor, 8)
-      } else {
-        old @waste_limit + @tuning.waste_step
-      }
+    @has_counted_waste(size, old self) and @has_set_waste_limit(size, old self)
   }
 
   // A record is refused only if the region has no room for it alone, and then nothing is lost.
