@@ -69,6 +69,20 @@ fn PlainArena.end_batch(edit self) -> (List<PlainRecord>, List<Usage>) {
   (@records.take().sorted_by(record => record.address), usages)
 }
 
+fn total_of(usages: [Usage]) -> Usage {
+  var total = Usage {}
+  for usage in usages {
+    total.records += usage.records
+    total.record_bytes += usage.record_bytes
+    total.refills += usage.refills
+    total.placed_separately += usage.placed_separately
+    total.abandoned_bytes += usage.abandoned_bytes
+    total.stranded_bytes += usage.stranded_bytes
+  }
+
+  total
+}
+
 type Thread = Int where 0 <= it < 3
 type Count = Int where 1 <= it <= 12
 
@@ -137,6 +151,7 @@ fn end_both(edit arena: Arena, edit plain: PlainArena) {
   expect walked == records
   expect batch.walk().all(record => batch.record_at(record.address) == record)
   expect batch.figures.threads == usages
+  expect batch.figures.total() == total_of(usages)
   expect batch.figures.total().claimed_bytes() + batch.figures.unclaimed_bytes == plain.capacity
 
   // Whatever the rules for placing them are, no record may overlap the next or leave the region.
