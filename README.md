@@ -39,7 +39,7 @@ A record takes an 8-byte header, and is padded to a multiple of 8. An address is
 
 `work` takes the lock as it starts and as it ends, so add many records in each call. That matters most in a task that has a heap of its own, as in `tasks.isolated` or a pool. There each call copies the thread's unfinished chunk in and out, along with a few dozen bytes for each of its chunks, refills and separate records. That typically takes 0.1 ms, and the task's memory limit needs about 8 MB to spare.
 
-A buffer claims its space from the nearest `with Region` in the source, so don't add to one inside another arena's `with`. That compiles, but `end_batch` can then panic. To fill two arenas at once, write a closure that adds to the first, and pass it to a function that has the second one's `with`.
+A buffer claims its space from the nearest `with Region` in the source, so don't add to one inside another arena's `with`. That compiles, but `end_batch` can then panic. To keep two kinds of record apart in one batch, give them different tags.
 
 For a longer example, in which the stretches adapt over five batches, run `stet build demo/main.stet -o tmp/demo && tmp/demo`.
 

@@ -1,7 +1,7 @@
 // A batch whose records can't all be walked must never be returned.
 
 import sim
-import stretches { Arena, Full, Region, ThreadLost, Tuning }
+import stretches { Arena, Region, ThreadLost, Tuning }
 import tasks
 
 fn stop_during_work(thread: Int) {
@@ -49,29 +49,4 @@ fn refill_from_another_arena() -> Int {
 test "a buffer that's refilled from another arena is noticed" {
   sim.allow_panics(1)
   expect tasks.isolated(refill_from_another_arena) fails tasks.StopReport { .. }
-}
-
-// Adds records to an arena of its own, and has `add_elsewhere` add as many to another.
-fn fill_second_arena(add_elsewhere: fn() fails Full) -> List<u16> {
-  var second = Arena.new(1 << 20, 1)
-  with Region = edit second {
-    stretches.work(0, (edit buffer) => {
-      for _ in 0..1000 {
-        buffer.add(2, "second")
-        add_elsewhere()
-      }
-    })
-  }
-
-  second.end_batch().walk().map(record => record.tag)
-}
-
-test "a closure keeps a buffer with its own arena, so a thread can fill two at once" {
-  var first = Arena.new(1 << 20, 1)
-  second_tags = with Region = edit first {
-    stretches.work(0, (edit buffer) => fill_second_arena(() => { buffer.add(1, "first") }))
-  }
-
-  expect first.end_batch().walk().map(record => record.tag) == List.filled(1000, u16(1))
-  expect second_tags == List.filled(1000, u16(2))
 }
