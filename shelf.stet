@@ -45,7 +45,12 @@ pub fn Shelf.put(edit self, number: Size, take chunk: Chunk) {
 
 // Has `fill` write some bytes of the last chunk, which mustn't have been frozen yet.
 pub inline fn Shelf.fill_last(edit self, from: Size, to: Size, fill: fn(edit [u8])) {
+  claim @chunks().size == (old self).chunks().size
+
   fill(edit @recent[@recent.size - 1][from..to])
+
+  // Without this step, the proofs about a large record's bytes need a long search.
+  prove @chunks().last() is some(chunk) and chunk == @recent[@recent.size - 1]
 }
 
 pub fn Shelf.freeze(edit self) {
