@@ -92,6 +92,9 @@ pub inline fn Writer.bump(edit self, tag: u16, size: Size, fill: fn(edit [u8])) 
   blocks.write_header(edit @chunk, at, tag, size)
   @last = at
   fill(edit @chunk[at + header_size..at + header_size + size])
+
+  // This step and the one in `fill_latest` tie the record's bytes to those that `fill` wrote.
+  prove @latest_payload(size) == @chunk[at + header_size..at + header_size + size]
   proof layout.run_grows(before, @chunk[@from..@used], @base + @from, 0)
   proof ended_blocks_are_kept(old self, self)
   prove @open_records()
@@ -246,6 +249,7 @@ pub inline fn Writer.fill_latest(edit self, size: Size, fill: fn(edit [u8])) {
   } else {
     at = @used - footprint(size) + header_size
     fill(edit @chunk[at..at + size])
+    prove @latest_payload(size) == @chunk[at..at + size]
     proof if before.size > 0 {
       layout.run_is_filled(before, @chunk[@from..@used], @base + @from, 0)
     }
