@@ -1,0 +1,102 @@
+// A buffer gets space only from the arena that lent it, and only that arena can refuse it.
+
+import runtime
+import sim
+import stretches { Address, Arena, Buffer, Region, ThreadLost }
+import tasks
+
+const wrong_with = "a buffer was used under another arena's `with`"
+
+// Returns the message that `f` panics with, if it does.
+fn panic_of<E: Copy>(f: concurrent fn() fails E) -> Text? {
+  tasks.isolated(f) catch tasks.StopReport(_) { return runtime.last_stop()?.message }
+  none
+}
+
+// What the other arena is doing when the buffer is used under its `with`.
+type Other = idle | working | full
+
+// Adds a record under the nearest `with`, and then `count` more under another arena's.
+fn add_astray(state: Other, count: Size) -> List<Address> {
+  var other = Arena.new(if state == :full { 16 } else { 1 << 20 }, 1)
+  stretches.work(0, (edit buffer) => {
+    expect buffer.add(0, "first") == 0 and buffer.remainder() == 2048
+    with Region = edit other {
+      if state == :full { stretches.work(0, (edit own) => own.add(0, "filling")) }
+      if state == :working {
+        stretches.work(0, (edit _) => List.filled_by(count, _ => buffer.add(0, "result")))
+      } else {
+        List.filled_by(count, _ => buffer.add(0, "result"))
+      }
+    }
+  })
+}
+
+test "under another arena's `with`, the records that fit are added, and the next one panics" {
+  sim.allow_panics(1)
+  state = each(Other.all)
+  var arena = Arena.new(1 << 20, 1)
+  addresses = with Region = edit arena { add_astray(state, 128) }
+  expect addresses == List.filled_by(128, at => 16 + 16 * at)
+  expect arena.end_batch().walk().count() == 129
+
+  with Region = edit arena {
+    expect panic_of(() => { _ = add_astray(state, 129) }) == wrong_with
+  }
+}
+
+test "a record that would be placed separately in another arena panics before it's filled" {
+  sim.allow_panics(1)
+  expect panic_of(() => {
+    var own = Arena.new(1 << 20, 1), other = Arena.new(1 << 20, 1)
+    with Region = edit own {
+      stretches.work(0, (edit buffer) => {
+        buffer.add(0, "first")
+        with Region = edit other {
+          buffer.build(0, 3000, (edit payload) => if payload.size > 0 { panic("it was filled") })
+        }
+      })
+    }
+  }) == wrong_with
+}
+
+test "a thread that was lost to the mistake can work again, and is still kept to its arena" {
+  sim.allow_panics(2)
+  var arena = Arena.new(1 << 20, 1)
+  with Region = edit arena {
+    expect panic_of(() => { _ = add_astray(:idle, 129) }) == wrong_with
+  }
+
+  expect arena.end_batch() fails ThreadLost { thread: 0 }
+  with Region = edit arena {
+    stretches.work(0, (edit buffer) => {
+      for _ in 0..1000 { buffer.add(0, "result") }
+    })
+  }
+
+  expect arena.end_batch().walk().count() == 1000
+  with Region = edit arena {
+    expect panic_of(() => { _ = add_astray(:idle, 129) }) == wrong_with
+  }
+}
+
+test "a scratch arena can be filled and emptied inside another arena's work" {
+  var results = Arena.new(1 << 20, 1), scratch = Arena.new(1 << 20, 1)
+  with Region = edit results {
+    stretches.work(0, (edit buffer) => {
+      for _ in 0..3 {
+        with Region = edit scratch {
+          stretches.work(0, (edit working) => {
+            for _ in 0..1000 { working.add(0, "working") }
+          })
+        }
+
+        batch = scratch.end_batch()
+        for record in batch.walk() { buffer.add(record.tag, record.payload) }
+      }
+    })
+  }
+
+  total = results.end_batch().figures.total()
+  expect (total.records, total.refills, total.stranded_bytes) == (3000, 24, 1536)
+}
