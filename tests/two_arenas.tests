@@ -2,7 +2,7 @@
 
 import runtime
 import sim
-import stretches { Address, Arena, Buffer, Region, ThreadLost }
+import stretches { Address, Arena, Buffer, Full, Region, ThreadLost, Tuning }
 import tasks
 
 const wrong_with = "a buffer was used under another arena's `with`"
@@ -99,4 +99,106 @@ test "a scratch arena can be filled and emptied inside another arena's work" {
 
   total = results.end_batch().figures.total()
   expect (total.records, total.refills, total.stranded_bytes) == (3000, 24, 1536)
+}
+
+data Drawn { thread: Int where 0 <= it < 2, size: u8 }
+
+// Adds those of the records that there's room for, under the arena's own `with`.
+fn add_properly(edit arena: Arena, records: [Drawn]) {
+  with Region = edit arena {
+    for Drawn { thread, size } in records {
+      stretches.work(thread, (edit buffer) => {
+        _ = buffer.build(0, size, (edit _) => {}) catch Full(_) {}
+      })
+    }
+  }
+}
+
+// Adds a record under the `with Region` that's around this port's own `with`.
+port Outer {
+  add(edit buffer: Buffer, size: Size) fails Full
+}
+
+type Adder {}
+
+Adder is Outer {
+  fn add(self, edit buffer: Buffer, size: Size) fails Full {
+    buffer.build(0, size, (edit _) => {})
+  }
+}
+
+// Adds a record to a buffer of `own`, under the other's `with`, and returns any panic's message.
+// Both arenas outlive the panic.
+fn add_under(edit other: Arena, edit own: Arena, record: Drawn) -> Text? {
+  with Region = edit other {
+    with Outer = Adder {} {
+      with Region = edit own {
+        panic_of(
+          () => stretches.work(record.thread, (edit buffer) => Outer.add(edit buffer, record.size))
+        )
+      }
+    }
+  }
+}
+
+// Each arena has a twin that's only used properly, and says what its batch should be.
+test "whatever two arenas hold, a record that's added astray stays in its stretch or panics" (
+  capacity: u16,
+  tuning: Tuning,
+  other_arguments: (u16, Tuning)?,
+  earlier: List<Drawn>,
+  others: List<Drawn>,
+  astray: List<Drawn>,
+) {
+  sim.allow_panics(1)
+  (other_capacity, other_tuning) = other_arguments else (capacity, tuning)
+  var own = Arena.new(capacity, 2, tuning), other = Arena.new(other_capacity, 2, other_tuning)
+  var own_twin = Arena.new(capacity, 2, tuning)
+  var other_twin = Arena.new(other_capacity, 2, other_tuning)
+  add_properly(edit own, earlier)
+  add_properly(edit own_twin, earlier)
+  add_properly(edit other, others)
+  add_properly(edit other_twin, others)
+
+  var is_lost = false
+  for Drawn { thread, size } in astray {
+    remainder = with Region = edit own {
+      stretches.work(thread, (edit buffer) => buffer.remainder())
+    }
+
+    message = add_under(edit other, edit own, Drawn { thread, size })
+    is_lost = 8 + Int(size) > remainder
+    if is_lost {
+      expect message == wrong_with and own.end_batch() fails ThreadLost { thread }
+      break
+    }
+
+    expect message is none
+    add_properly(edit own_twin, [Drawn { thread, size }])
+  }
+
+  if not is_lost { expect_same_batch(edit own, edit own_twin) }
+  expect_same_batch(edit other, edit other_twin)
+}
+
+fn expect_same_batch(edit arena: Arena, edit twin: Arena) {
+  (batch, expected) = (arena.end_batch(), twin.end_batch())
+  expect batch.walk().list() == expected.walk().list() and batch.figures == expected.figures
+}
+
+// Otherwise the arena would go on to lend a buffer with another's stretch.
+test "an arena doesn't take back another's buffer in place of its own" {
+  sim.allow_panics(1)
+  var arena = Arena.new(1 << 20, 1)
+  message = with Region = edit arena {
+    panic_of(() => stretches.work(0, (edit buffer) => {
+      var other = Arena.new(1 << 20, 1)
+      with Region = edit other {
+        stretches.work(0, (edit others) => swap(edit buffer, edit others))
+      }
+    }))
+  }
+
+  expect message == "a buffer was swapped for another arena's"
+  expect arena.end_batch() fails ThreadLost { thread: 0 }
 }
