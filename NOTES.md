@@ -3,7 +3,6 @@
 ## Open questions
 - **Must the region be one piece of memory?** We took it to be one range of addresses with one capacity, and each thread keeps its records' bytes in memory of its own. Stet doesn't let two threads write to one list, so the alternative is to copy each full stretch into such a list under the lock. In a trial on four cores, that took over twice as long.
 - **Is a thread's last remainder "abandoned"?** We took it not to be. It's the space that SPEC.md calls stranded at the end, so it may be above the waste limit, and the figures count it separately.
-- **Should a thread be able to fill two arenas side by side?** A buffer claims space from the nearest `with Region`, whichever arena lent it. So under two nested ones, the outer buffer works until its stretch runs out, and then goes wrong as described below. The alternatives are to give each arena an identity, so that the mistake panics at the first wrong claim, or to change the interface so that a buffer carries its arena.
 - **Should one stopped thread cost the whole batch?** We took it that a batch with records missing is worse than none. The alternative is to return the other threads' records, with fillers over the lost thread's space.
 - **May a record be refused while there's room for it in two pieces?** It is today. In a region of 4,096 bytes with one thread, a first empty record leaves 2,040 bytes in the stretch and 2,048 unclaimed, and then 2,100 are refused. The alternative is to extend a stretch that ends where the unclaimed space starts.
 - **Will programs run many tiny jobs, each in a task with a heap of its own?** Each such call of `work` copies the unfinished chunk, so 40,000 jobs of 100 records take 4.7 s, against 0.04 s without isolation. It also copies the lists of blocks and chunks, which grow with the batch, so 8,000 jobs of one 70 KB record take 1.4 s, and twice as many take four times as long. The alternative is for the arena to keep all that earlier calls wrote, and `buffer.record_at` would then need the lock to read it.
@@ -16,12 +15,13 @@
 4. No part of the region is given out twice, and no more is given out than the region has.
 5. A record is refused only if it fits neither in its thread's stretch nor in the unclaimed part of the region, and a refusal loses nothing.
 6. A batch's figures account for every byte of the region.
+7. A buffer gets space only from the arena that lent it, and only that arena can refuse it.
 
 ## Other rules
 - A thread can be refused while other threads' stretches still have room, since those are private.
 - A record can't be changed once it has been added, so no caller can damage a header.
 - If the body of `work` fails, its records stay in the batch.
 - If a thread is stopped inside `work`, as by a panic in `tasks.isolated`, `end_batch` discards the whole batch and fails with `ThreadLost`, which names the lowest such thread. The arena can then be used again. A lost thread starts again with no demand, and the discarded batch counts toward the others'.
-- A buffer has to be used under its own arena's `with`. Under another's, it gets that arena's addresses, which may repeat its own, and is refused when that arena is full. `end_batch` then panics in both, unless their pieces happen to cover just what each arena gave out, or a thread was lost.
+- `work` panics if its body has swapped the buffer for another arena's, and the thread is then lost.
 - A batch in which a thread adds nothing counts as a demand of 0, and records that were refused don't count toward demand.
 - `record_at` trusts that its address is a record's. For any other, it returns none or a meaningless record.

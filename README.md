@@ -1,7 +1,7 @@
 # stretches
 A shared arena for threads that build millions of small records in a batch, and then discard them all together. Each thread bumps through a private stretch of one region, and goes to the lock only when a record doesn't fit. Its stretches are sized from its recent appetite, which balances trips to the lock against space that's stranded at the end.
 
-Add it to a program with `stet add DIR local/stretches`, where DIR is this folder.
+Add it to a program with `stet add DIR local/stretches`, where DIR is this folder. Then put `may use Random` below its entry in package.stet, since each arena draws an id that tells it from the others.
 
 ```stet
 import cores
@@ -39,7 +39,7 @@ A record takes an 8-byte header, and is padded to a multiple of 8. An address is
 
 `work` takes the lock as it starts and as it ends, so add many records in each call. That matters most in a task that has a heap of its own, as in `tasks.isolated` or a pool. There each call copies the thread's unfinished chunk in and out, along with a few dozen bytes for each of its chunks, refills and separate records. That typically takes 0.1 ms, and the task's memory limit needs about 8 MB to spare.
 
-A buffer claims its space from the nearest `with Region` in the source, so don't add to one inside another arena's `with`. That compiles, but `end_batch` can then panic. To keep two kinds of record apart in one batch, give them different tags.
+A buffer asks the nearest `with Region` in the source for space, so don't add to one inside another arena's `with`. That compiles, and the records that fit in the stretch are accepted. But the first `add` or `build` that doesn't fit panics with "a buffer was used under another arena's `with`", and takes nothing from that arena. To use a scratch arena inside `work`, leave its `with` before you add to your own buffer. To keep two kinds of record apart in one batch, give them different tags.
 
 For a longer example, in which the stretches adapt over five batches, run `stet build demo/main.stet -o tmp/demo && tmp/demo`.
 

@@ -1,4 +1,4 @@
-// One thread's side of the arena. Only `refill` and `place_separately` go to the shared lock.
+// One thread's side of the arena. Only `reserve` goes to the shared lock.
 
 part of stretches
 
@@ -16,6 +16,8 @@ pub unique type Buffer {
   usage: Usage = Usage {},
   // The bytes that this thread uses in a batch, smoothed over the batches that have ended.
   demand: Size? = none,
+  // The arena that it belongs to, and so the only one that can give it space.
+  lender: ArenaId,
   thread: Size,
   tuning: Tuning,
 }
@@ -35,6 +37,8 @@ pub unique type Buffer {
   claim every pub method {
     (old self).remainder() < old @waste_limit or @stretch_end == old @stretch_end
   }
+
+  claim every pub method { @lender == old @lender }
 
 // Returns how many bytes are left in this thread's stretch.
 pub fn Buffer.remainder(self) -> Size { @stretch_end - @writer.front() }
@@ -108,6 +112,10 @@ pub inline fn Buffer.add(edit self, tag: u16, payload: [u8]) -> ignorable Addres
     Region.reserve(needed: footprint(payload.size)) returned none
   }
 
+  // It's only accepted or refused once the buffer's own arena has answered.
+  claim before Region.reserve(lender, _, _) { lender == (old self).lender }
+  claim if not (old self).fits(payload.size) { Region.reserve returned _ }
+
   // It treats the remainder and the waste limit as `build` does.
   claim @spares_remainder(payload.size, old self)
   claim if succeeds {
@@ -139,6 +147,10 @@ pub inline fn Buffer.build(
   claim if fits { succeeds and result == (old @writer).front() }
   claim if fits { Region.reserve never called } except [fill]
   claim never uses Region except [Region.reserve, fill]
+
+  // Any other is only accepted or refused once the buffer's own arena has answered.
+  claim before Region.reserve(lender, _, _) { lender == (old self).lender } except [fill]
+  claim if not fits { Region.reserve returned _ } except [fill]
 
   // None of a remainder is given up unless it's below the waste limit.
   claim @spares_remainder(size, old self)
@@ -239,7 +251,7 @@ fn Buffer.refill(edit self, size: Size) fails Full {
   claim if succeeds { footprint(size) <= @remainder() }
 
   room = @tuning.wanted_room(@demand, @usage.record_bytes + @writer.block_size())
-  span = Region.reserve(footprint(size), room) else fail Full { size }
+  span = @reserve(size, room)
   @usage.refills += 1
   @replace_stretch(span)
   @waste_limit = @tuning.first_waste_limit(span.size)
@@ -249,7 +261,7 @@ fn Buffer.place_separately(edit self, tag: u16, size: Size) -> Address fails Ful
   claim if succeeds { @has_placed(result, tag, size, old self) } else { identical(self, old self) }
   claim if succeeds { @writer.has_blank_record(size) }
 
-  span = Region.reserve(footprint(size), 0) else fail Full { size }
+  span = @reserve(size, 0)
   @end_block()
   spec before = @writer
   block = @writer.add_alone(span.start, tag, size)
@@ -259,6 +271,15 @@ fn Buffer.place_separately(edit self, tag: u16, size: Size) -> Address fails Ful
   @usage.placed_separately += 1
   @waste_limit += @tuning.waste_step
   span.start
+}
+
+// Claims the space for a record of `size` bytes, and up to `room` more.
+fn Buffer.reserve(self, size: Size, room: Size) -> Span fails Full {
+  granted = Region.reserve(@lender, footprint(size), room) catch WrongArena(_) {
+    panic("a buffer was used under another arena's `with`")
+  }
+
+  granted else fail Full { size }
 }
 
 fn count_record(edit usage: Usage, size: Size) {

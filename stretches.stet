@@ -7,6 +7,7 @@ pub module
 
 part buffer, proofs/buffer
 
+import clock
 import ./blocks { Block, Chunk, alignment, footprint }
 import ./figures
 import ./index { Index }
@@ -50,25 +51,38 @@ pub ThreadLost is Shown {
   }
 }
 
+// Tells arenas apart, even those that were made with the same arguments. It's drawn at random, as
+// they share nothing that could count them.
+type ArenaId = Int
+
+// The Region isn't the arena that lent the buffer. The caller panics, and not the arena, since a
+// panic while the lock is held would end the whole program and not just that task.
+data WrongArena {}
+
 // How threads reach their Arena. Each call takes the shared lock.
 pub port Region {
   internal check_out(thread: Int) -> Buffer fails BadThread
-  internal check_in(take buffer: Buffer)
-  internal reserve(needed: Int, room: Size) -> Span?
-    claim if result is some(span) { span.size >= needed }
+  internal check_in(take buffer: Buffer) fails WrongArena
+  internal reserve(lender: ArenaId, needed: Int, room: Size) -> Span? fails WrongArena
+    claim if succeeds and result is some(span) { span.size >= needed }
 }
 
 data Span { start: Address, size: Size }
 
 // Everything below `top` has been claimed. A thread's buffer is none while that thread has it.
-pub locked type Arena { capacity: ByteCount, tuning: Tuning, top: Address, buffers: List<Buffer?> }
-  where top <= capacity
+pub locked type Arena {
+  id: ArenaId,
+  capacity: ByteCount,
+  tuning: Tuning,
+  top: Address,
+  buffers: List<Buffer?>,
+} where top <= capacity
   claim every thread, slot in @buffers {
-    if slot is some(buffer) { buffer.thread == thread }
+    if slot is some(buffer) { buffer.thread == thread and buffer.lender == @id }
   }
 
-  // The region always has the capacity that it was made with.
-  claim every method { @capacity == old @capacity }
+  // The region always has the id and the capacity that it was made with.
+  claim every method { @id == old @id and @capacity == old @capacity }
 
 // The records of the buffers that aren't lent out, in no particular order.
 internal spec fn Arena.stored(self) -> [Stored] { stored_in(@buffers) }
@@ -78,15 +92,17 @@ spec fn stored_in(slots: [Buffer?]) -> [Stored] {
 }
 
 // Returns an empty arena of `capacity` bytes, for threads that are numbered from 0.
-pub fn Arena.new(capacity: ByteCount, threads: Size, tuning: Tuning = Tuning {}) -> Arena {
+pub fn Arena.new(capacity: ByteCount, threads: Size, tuning: Tuning = Tuning {}) -> Arena
+    uses Random {
   claim result.stored() == [] and result.top == 0 and result.capacity == capacity
 
   // Each of the threads can work, and has this tuning.
   claim result.buffers.size == threads
   claim every slot in result.buffers { slot is some(buffer) and buffer.tuning == tuning }
 
-  buffers = List.filled_by(threads, thread => some(Buffer { thread, tuning }))
-  Arena { capacity, tuning, top: 0, buffers }
+  id = clock.random_id(Int.max_value())
+  buffers = List.filled_by(threads, thread => some(Buffer { lender: id, thread, tuning }))
+  Arena { id, capacity, tuning, top: 0, buffers }
 }
 
 pub Arena is Region {
@@ -109,17 +125,27 @@ pub Arena is Region {
     buffer
   }
 
-  fn check_in(edit self, take buffer: Buffer) {
-    claim identical(@buffers, (old @buffers).with_item_at(buffer.thread, buffer))
+  fn check_in(edit self, take buffer: Buffer) fails WrongArena {
+    claim succeeds == (buffer.lender == @id)
+    claim if succeeds {
+      identical(@buffers, (old @buffers).with_item_at(buffer.thread, buffer))
+    } else {
+      identical(@buffers, old @buffers)
+    }
+
     claim @top == old @top
 
+    if buffer.lender != @id { fail WrongArena {} }
     thread = buffer.thread
     @buffers[thread] = buffer
   }
 
-  fn reserve(edit self, needed: Int, room: Size) -> Span? {
-    claim (result is none) == (old @top + needed > @capacity)
-    claim if result is some(span) {
+  fn reserve(edit self, lender: ArenaId, needed: Int, room: Size) -> Span? fails WrongArena {
+    // Another arena's buffer gets neither space nor a refusal.
+    claim succeeds == (lender == @id)
+
+    claim if succeeds { (result is none) == (old @top + needed > @capacity) }
+    claim if succeeds and result is some(span) {
       span.start == old @top and span.size >= needed and span.start + span.size == @top <= @capacity
     } else {
       @top == old @top
@@ -127,6 +153,7 @@ pub Arena is Region {
 
     claim identical(@buffers, old @buffers)
 
+    if lender != @id { fail WrongArena {} }
     free = @capacity - @top
     if needed > free { return none }
     granted = sizing.granted_room(room, free - needed, @buffers.size)
@@ -145,12 +172,16 @@ pub fn work<R: Owned, E>(thread: Int, body: fn(edit Buffer) -> R fails E) -> ign
 
   var buffer = Region.check_out(thread)
   outcome = body(edit buffer) catch failure {
-    Region.check_in(buffer)
+    give_back(buffer)
     fail failure
   }
 
-  Region.check_in(buffer)
+  give_back(buffer)
   outcome
+}
+
+fn give_back(take buffer: Buffer) {
+  Region.check_in(buffer) catch WrongArena(_) { panic("a buffer was swapped for another arena's") }
 }
 
 // Returns the batch's records and figures, and leaves the arena empty for the next batch. An arena
@@ -193,7 +224,7 @@ pub fn Arena.end_batch(edit self) -> Batch fails ThreadLost {
     if edit slot is some(buffer) {
       threads.push(buffer.end_batch(edit chunks, edit claimed))
     } else {
-      slot = Buffer { thread, tuning: @tuning }
+      slot = Buffer { lender: @id, thread, tuning: @tuning }
     }
   }
 
@@ -204,7 +235,7 @@ pub fn Arena.end_batch(edit self) -> Batch fails ThreadLost {
   claimed.sort_by(block => block.start)
   proof layout.order_of_blocks_is_ignored(chunks, claimed, unsorted)
   if not blocks.cover_exactly(claimed, top) {
-    panic("a buffer was used under another arena's `with`")
+    panic("the records and fillers don't cover the claimed space")
   }
 
   proof layout.row_is_laid_out(chunks, claimed)
