@@ -1,0 +1,72 @@
+// Runs long batches of isolated jobs whose records are large or placed separately, and checks that
+// the late jobs cost no more than the early ones.
+
+import stretches { Arena, Region, Tuning }
+import tasks
+
+const large_jobs = 32_000
+
+fn add_large_record() {
+  stretches.work(0, (edit buffer) => buffer.build(0, 70_000, (edit _) => {}))
+}
+
+fn median(times: [Duration]) -> Duration { times.sorted()[times.size / 2] }
+
+// Returns the median time of the first quarter of the jobs, and that of the last. A median isn't
+// upset by whatever else the machine is doing.
+fn time_large_jobs(is_isolated: Bool) -> (Duration, Duration) {
+  var arena = Arena.new(1 << 40, 1)
+  times = with Region = edit arena {
+    List.filled_by(large_jobs, _ => {
+      start = Clock.monotonic()
+      if is_isolated { tasks.isolated(add_large_record) } else { add_large_record() }
+      Clock.monotonic() - start
+    })
+  }
+
+  total = arena.end_batch().figures.total()
+  if (total.records, total.refills, total.placed_separately) != (large_jobs, 127, 2770) {
+    panic("the batch has {total}")
+  }
+
+  (median(times.first_items(large_jobs / 4)), median(times.last_items(large_jobs / 4)))
+}
+
+fn run_large_jobs() {
+  (plain_early, plain_late) = time_large_jobs(false)
+  (early, late) = time_large_jobs(true)
+  Console.print(
+    "early jobs take {early} ({plain_early} plain), and late ones {late} ({plain_late})"
+  )
+  if late - plain_late > early - plain_early + 100us { panic("late jobs are slower") }
+}
+
+fn run_separate_jobs() {
+  var arena = Arena.new(1 << 40, 1, Tuning { waste_step: 0 })
+  with Region = edit arena {
+    first = stretches.work(0, (edit buffer) => buffer.add(0, "8 bytes!"))
+    stretches.work(0, (edit buffer) => buffer.build(0, 2000, (edit _) => {}))
+    for _ in 0..1000 {
+      tasks.isolated(limits: tasks.Limits { memory: 16 << 20 }, () => {
+        stretches.work(0, (edit buffer) => {
+          for _ in 0..1000 {
+            buffer.build(0, 64, (edit _) => {})
+          }
+
+          if buffer.record_at(first)?.payload != "8 bytes!".bytes { panic("a record has changed") }
+        })
+      })
+    }
+  }
+
+  batch = arena.end_batch()
+  if batch.walk().count() != 1_000_002 { panic("records were lost") }
+  if batch.figures.total().placed_separately != 1_000_000 {
+    panic("too few were placed separately")
+  }
+}
+
+fn main() {
+  run_large_jobs()
+  run_separate_jobs()
+}
