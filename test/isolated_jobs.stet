@@ -29,9 +29,8 @@ fn run_jobs(jobs: [Job]) {
   if arena.end_batch().walk().count() != jobs.sum(job => job.records) { panic("records were lost") }
 }
 
-// A record whose bytes are all the low byte of its tag. It's irregular if it was large, or didn't
-// fit in its stretch.
-data Added { address: Address, tag: u16, size: Size, is_irregular: Bool }
+// A record whose bytes are all the low byte of its tag.
+data Added { address: Address, tag: u16, size: Size }
 
 fn Added.expect_in(self, found: Record?) {
   payload = List.filled(@size, u8.wrap(@tag))
@@ -39,9 +38,8 @@ fn Added.expect_in(self, found: Record?) {
 }
 
 fn add_record(edit buffer: Buffer, tag: u16, size: Size) -> Added {
-  is_irregular = size >= 65_000 or 8 + size > buffer.remainder()
   address = buffer.build(tag, size, (edit payload) => payload.fill(u8.wrap(tag)))
-  Added { address, tag, size, is_irregular }
+  Added { address, tag, size }
 }
 
 // Returns a number below a power of two that's drawn too, so that every scale is as likely.
@@ -51,15 +49,14 @@ fn draw_up_to(edit rng: random.Rng, most_bits: Size) -> Size {
 
 // Runs jobs until they've added 40 MB. Each also reads back a record of an earlier one.
 fn run_drawn_jobs(thread: Int, seed: Int, size_bits: Size) -> List<Added> {
-  var rng = random.new(u64(seed)), added = List<Added>(), bytes = 0, irregular = 0
+  var rng = random.new(u64(seed)), added = List<Added>(), bytes = 0
   while bytes < 40 << 20 {
     sizes = List.filled_by(rng.below(1 << (21 - size_bits)), _ => draw_up_to(edit rng, size_bits))
     tag = u16(rng.below(1 << 16))
     earlier = copy rng.choice(added)
 
-    // A job has room for its own records and a few chunks. Of all that came before it, only the
-    // irregular records may cost it anything.
-    memory = 2 * sizes.sum() + 512 * sizes.size + (8 << 20) + 256 * irregular
+    // A job has room for its own records and a few chunks, and for nothing that came before it.
+    memory = 2 * sizes.sum() + 512 * sizes.size + (8 << 20)
     latest = tasks.isolated(limits: tasks.Limits { memory }, () => {
       stretches.work(thread, (edit buffer) => {
         if earlier is some(record) { record.expect_in(buffer.record_at(record.address)) }
@@ -68,22 +65,28 @@ fn run_drawn_jobs(thread: Int, seed: Int, size_bits: Size) -> List<Added> {
     })
 
     bytes += latest.sum(record => 8 + record.size)
-    irregular += latest.count(record => record.is_irregular)
     added.append(latest)
   }
 
   added
 }
 
-fn run_drawn_batches(size_bits: Size) {
-  var rng = random.new(u64(size_bits))
-  tuning = Tuning {
+fn draw_tuning(edit rng: random.Rng) -> Tuning {
+  Tuning {
     target_refills: 1 + draw_up_to(edit rng, 12),
     min_stretch: draw_up_to(edit rng, 26),
     waste_divisor: 1 + draw_up_to(edit rng, 10),
     waste_step: draw_up_to(edit rng, 10),
   }
+}
 
+// Under these, nearly every record is a refill or a separate placement, as few drawn ones are.
+const extreme_tunings: List<Tuning> = [
+  Tuning { target_refills: 1 << 40, min_stretch: 0 },
+  Tuning { target_refills: 1 << 40, min_stretch: 16, waste_step: 0 },
+]
+
+fn run_drawn_batches(edit rng: random.Rng, tuning: Tuning, size_bits: Size) {
   var arena = Arena.new(1 << 40, thread_numbers.size, tuning)
   for _ in 0..2 {
     seed = rng.below(1 << 32)
@@ -101,10 +104,25 @@ fn run_drawn_batches(size_bits: Size) {
   }
 }
 
-fn main() {
-  for size_bits in 8..=20 { run_drawn_batches(size_bits) }
+fn run_all() {
+  for size_bits in 8..=20 {
+    var rng = random.new(u64(size_bits))
+    tuning = draw_tuning(edit rng)
+    run_drawn_batches(edit rng, tuning, size_bits)
+  }
+
+  var rng = random.new(0)
+  for tuning in extreme_tunings { run_drawn_batches(edit rng, tuning, 10) }
   run_jobs(List.filled(40, Job { records: 1000, memory: 16 << 20 }))
 
   // Freezing a large job's chunks isn't charged to the job that comes next.
   run_jobs([Job { records: 100_000, memory: 1 << 30 }, Job { records: 1, memory: 8 << 20 }])
+}
+
+fn main() {
+  run_all()
+
+  // An arena in a server's request is in an isolated task itself, where a Frozen is edited by
+  // copying.
+  tasks.isolated(run_all)
 }
