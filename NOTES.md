@@ -5,7 +5,6 @@
 - **Is a thread's last remainder "abandoned"?** We took it not to be. It's the space that SPEC.md calls stranded at the end, so it may be above the waste limit, and the figures count it separately.
 - **Should one stopped thread cost the whole batch?** We took it that a batch with records missing is worse than none. The alternative is to return the other threads' records, with fillers over the lost thread's space.
 - **May a record be refused while there's room for it in two pieces?** It is today. In a region of 4,096 bytes with one thread, a first empty record leaves 2,040 bytes in the stretch and 2,048 unclaimed, and then 2,100 are refused. The alternative is to extend a stretch that ends where the unclaimed space starts.
-- **Will programs run many tiny jobs, each in a task with a heap of its own?** Each such call of `work` copies the unfinished chunk, so 40,000 jobs of 100 records take 4.7 s, against 0.04 s without isolation. It also copies the lists of blocks and chunks, which grow with the batch, so 8,000 jobs of one 70 KB record take 1.4 s, and twice as many take four times as long. The alternative is for the arena to keep all that earlier calls wrote, and `buffer.record_at` would then need the lock to read it.
 - **Should `record_at` reject an address that isn't a record's,** such as one from an earlier batch? It doesn't. That would take a bit for every 8 bytes, or a search of the block.
 
 ## Rules that must always hold
@@ -16,6 +15,7 @@
 5. A record is refused only if it fits neither in its thread's stretch nor in the unclaimed part of the region, and a refusal loses nothing.
 6. A batch's figures account for every byte of the region.
 7. A buffer gets space only from the arena that lent it, and only that arena can refuse it.
+8. A job doesn't pay for the records that came before it, in time or against its memory limit, and `buffer.record_at` still reads them without the lock.
 
 ## Other rules
 - A thread can be refused while other threads' stretches still have room, since those are private.

@@ -37,7 +37,7 @@ fn main() {
 
 A record takes an 8-byte header, and is padded to a multiple of 8. An address is an offset in the region, and means nothing in another batch. The capacity limits the bytes that one batch claims. Each thread allocates memory as it adds records, in chunks of up to 2 MB, and a record of about 64 KB or more gets its own. Abandoned and stranded space takes only a filler's header and a few dozen bytes to keep track of it, however large it is.
 
-`work` takes the lock as it starts and as it ends, so add many records in each call. That matters most in a task that has a heap of its own, as in `tasks.isolated` or a pool. There each call copies the thread's unfinished chunk in and out, along with a few dozen bytes for each of its chunks, refills and separate records. That typically takes 0.1 ms, and the task's memory limit needs about 8 MB to spare.
+`work` takes the lock as it starts and as it ends, so add many records in each call. That matters most in a task that has a heap of its own, as in `tasks.isolated` or a pool. There each call copies the thread's unfinished chunk in and out, and up to 90 KB of notes on its latest records. That typically takes 0.1 ms, and the task's memory limit needs about 8 MB to spare, however many records came before. If the arena itself is in such a task, a call also takes the time to copy the chunks that the call just before it finished.
 
 A buffer asks the nearest `with Region` in the source for space, so don't add to one inside another arena's `with`. That compiles, and the records that fit in the stretch are accepted. But the first `add` or `build` that doesn't fit panics with "a buffer was used under another arena's `with`", and takes nothing from that arena. To use a scratch arena inside `work`, leave its `with` before you add to your own buffer. To keep two kinds of record apart in one batch, give them different tags.
 

@@ -14,6 +14,7 @@
 // another. As a header tells it about the next record, it can have two of them under way at once.
 
 import ./layout { Stored }
+import ./pile { Pile }
 
 // Every entry starts at a multiple of this, so any gap has room for a filler's header.
 pub const alignment = 8
@@ -142,6 +143,25 @@ pub fn find(blocks: [Block], address: Address) -> Block? {
 
   block = try blocks.get(blocks.partition_point(block => block.start <= address) - 1)
   if block.has(address) { block } else { none }
+}
+
+// The same for a pile, by first finding the one page that could have it.
+pub inline fn find_in_pile(row: Pile<Block>, address: Address) -> Block? {
+  claim if result is some(block) { row.items.has(block) and block.start <= address < block.end }
+  claim if layout.are_in_order(row.items) {
+    every block in row.items {
+      if block.start <= address < block.end { result == block }
+    }
+  }
+
+  var low = 0, high = row.full_pages
+  while low < high {
+    middle = (low + high) >> 1
+    end = row.page(middle)[pile.page_size - 1].end
+    if address < end { high = middle } else { low = middle + 1 }
+  }
+
+  find(row.page(low), address)
 }
 
 // Whether the blocks follow one another from address 0 to `end`, with no gap or overlap.

@@ -10,8 +10,8 @@ pub unique type Buffer {
   stretch_end: Address = 0,
   pub readonly waste_limit: Size = alignment,
   // Both of these are in order of address.
-  retired: List<Block> = [],
-  separate: List<Block> = [],
+  retired: Pile<Block> = Pile.new(),
+  separate: Pile<Block> = Pile.new(),
   // The records of the writer's block aren't counted here until it ends.
   usage: Usage = Usage {},
   // The bytes that this thread uses in a batch, smoothed over the batches that have ended.
@@ -25,13 +25,15 @@ pub unique type Buffer {
   claim @writer.cleared_end() <= @stretch_end
 
   // Each block that has ended is still in memory, with headers that cover just its addresses.
-  claim @writer.stores_all(@separate + @retired)
+  claim @writer.stores_all(@separate.items + @retired.items)
 
   // The figures count each record, and each byte of the blocks that have ended.
-  claim @usage.records + @writer.records == @writer.records_with(@separate + @retired).size
+  claim @usage.records + @writer.records
+    == @writer.records_with(@separate.items + @retired.items).size
   claim @usage.record_bytes + @writer.block_size()
-    == layout.space_of(@writer.records_with(@separate + @retired))
-  claim @usage.record_bytes + @usage.abandoned_bytes == layout.extent_of(@separate + @retired)
+    == layout.space_of(@writer.records_with(@separate.items + @retired.items))
+  claim @usage.record_bytes + @usage.abandoned_bytes
+    == layout.extent_of(@separate.items + @retired.items)
 
   // A thread keeps its stretch unless the remainder was below its waste limit.
   claim every pub method {
@@ -45,7 +47,7 @@ pub fn Buffer.remainder(self) -> Size { @stretch_end - @writer.front() }
 
 spec fn Buffer.records(self) -> Int { @usage.records + @writer.records }
 
-spec fn Buffer.ended(self) -> [Block] { @separate + @retired }
+spec fn Buffer.ended(self) -> [Block] { @separate.items + @retired.items }
 
 // The records that this thread's memory holds, in no particular order.
 internal spec fn Buffer.stored(self) -> [Stored] { @writer.records_with(@ended()) }
@@ -179,9 +181,9 @@ pub inline fn Buffer.build(
 
 // This holds as long as each piece of the region came after the one before, which is only tested.
 spec fn Buffer.is_in_order(self) -> Bool {
-  layout.are_in_order(@retired)
-    and layout.are_in_order(@separate)
-    and layout.are_apart(@retired, @separate)
+  layout.are_in_order(@retired.items)
+    and layout.are_in_order(@separate.items)
+    and layout.are_apart(@retired.items, @separate.items)
     and layout.are_apart([@writer.open_block()], @ended())
 }
 
@@ -239,7 +241,15 @@ fn Buffer.place_large(edit self, tag: u16, size: Size) -> Address {
   @writer.move_to(address + footprint(size))
   spec before = @writer
   block = @writer.add_alone(address, tag, size)
-  proof writer.lone_record_is_added(before, @writer, @separate + @retired, block, [], tag, size)
+  proof writer.lone_record_is_added(
+    before,
+    @writer,
+    @separate.items + @retired.items,
+    block,
+    [],
+    tag,
+    size,
+  )
   @retired.push(block)
   count_record(edit @usage, size)
   address
@@ -265,7 +275,9 @@ fn Buffer.place_separately(edit self, tag: u16, size: Size) -> Address fails Ful
   @end_block()
   spec before = @writer
   block = @writer.add_alone(span.start, tag, size)
-  proof writer.lone_record_is_added(before, @writer, @separate, block, @retired, tag, size)
+  proof writer.lone_record_is_added(
+    before, @writer, @separate.items, block, @retired.items, tag, size,
+  )
   @separate.push(block)
   count_record(edit @usage, size)
   @usage.placed_separately += 1
@@ -342,13 +354,14 @@ fn Buffer.end_batch(edit self, edit chunks: List<Chunk>, edit claimed: List<Bloc
   usage = Usage { ..@usage, stranded_bytes: @remainder() }
   @replace_stretch(Span { start: 0, size: 0 })
   spec ended = self
-  @retired.append(@separate.take())
-  for edit block in @retired { block.chunk += chunks.size }
+  var moved = replace(edit @retired, Pile.new()).into_list()
+  moved.append(replace(edit @separate, Pile.new()).into_list())
+  for edit block in moved { block.chunk += chunks.size }
   proof if layout.are_sound(chunks, claimed) {
-    buffer_is_handed_over(ended, chunks, claimed, @retired)
+    buffer_is_handed_over(ended, chunks, claimed, moved)
   }
 
-  claimed.append(@retired.take())
+  claimed.append(moved)
   chunks.append(@writer.take_shelf().into_chunks())
 
   demand = @tuning.smoothed(@demand, usage.record_bytes)

@@ -1,30 +1,34 @@
 // The chunks that a thread has finished writing, each at its number.
 //
-// A task in `tasks.isolated` or a pool has a heap of its own, so a buffer is copied each time that
-// it's lent to one, and again as it comes back. A Frozen isn't, so chunks are frozen before that.
+// They're frozen before a buffer is lent again, so that they aren't copied with it (pile.stet).
 
 import ./blocks { Chunk }
+import ./pile { Pile }
 
 // The frozen chunks have the lower numbers.
-pub type Shelf { frozen: List<Frozen<Chunk>> = [], recent: List<Chunk> = [] }
+pub type Shelf { frozen: Pile<Frozen<Chunk>> = Pile.new(), recent: List<Chunk> = [] }
 
 pub fn Shelf.new() -> Shelf { Shelf {} }
 
 pub spec fn Shelf.chunks(self) -> [Chunk] {
   opaque
-  @frozen.map(chunk => chunk.value) + @recent
+  @frozen.items.map(chunk => chunk.value) + @recent
 }
 
 pub fn Shelf.count(self) -> Size {
   claim result == @chunks().size
 
-  @frozen.size + @recent.size
+  @frozen.count() + @recent.size
 }
 
 pub fn Shelf.chunk(self, number: Size) -> [u8] {
   claim number < @chunks().size and result == @chunks()[number]
 
-  if number < @frozen.size { @frozen[number].value } else { @recent[number - @frozen.size] }
+  if number < @frozen.count() {
+    @frozen.item(number).value
+  } else {
+    @recent[number - @frozen.count()]
+  }
 }
 
 pub fn Shelf.push(edit self, take chunk: Chunk) {
@@ -36,10 +40,10 @@ pub fn Shelf.push(edit self, take chunk: Chunk) {
 pub fn Shelf.put(edit self, number: Size, take chunk: Chunk) {
   claim @chunks() == (old self).chunks().with_item_at(number, chunk)
 
-  if number < @frozen.size {
-    @frozen[number] = Frozen.of(chunk)
+  if number < @frozen.count() {
+    @frozen.put(number, Frozen.of(chunk))
   } else {
-    @recent[number - @frozen.size] = chunk
+    @recent[number - @frozen.count()] = chunk
   }
 }
 
@@ -63,9 +67,9 @@ pub fn Shelf.into_chunks(take self) -> List<Chunk> {
   claim result == @chunks()
 
   Shelf { frozen, recent } = take self
-  if frozen.is_empty() { return recent }
+  if frozen.count() == 0 { return recent }
   var all = List<Chunk>()
-  for chunk in take frozen { all.push(chunk.into_owned()) }
+  for chunk in take frozen.into_list() { all.push(chunk.into_owned()) }
   all.append(recent)
   all
 }

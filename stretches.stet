@@ -12,6 +12,7 @@ import ./blocks { Block, Chunk, alignment, footprint }
 import ./figures
 import ./index { Index }
 import ./layout { Stored }
+import ./pile { Pile }
 import ./sizing
 import ./writer { Writer }
 

@@ -8,6 +8,7 @@ part proofs/writer_terms, proofs/writer
 
 import ./blocks { Address, Block, Chunk, Record, footprint, header_size, max_capacity }
 import ./layout { Stored }
+import ./pile { Pile }
 import ./shelf { Shelf }
 
 // Chunks start at the thread's demand, and double until they have the largest size. Stet's
@@ -257,12 +258,12 @@ pub inline fn Writer.fill_latest(edit self, size: Size, fill: fn(edit [u8])) {
 }
 
 // Reads a record from one of the blocks that were ended, which have to be in order of address.
-pub fn Writer.record_in(self, ended: [Block], address: Address) -> Record? {
-  claim if layout.are_in_order(ended) and @stores_all(ended) {
-    layout.is_looked_up(result, @memory(), ended, address)
+pub fn Writer.record_in(self, ended: Pile<Block>, address: Address) -> Record? {
+  claim if layout.are_in_order(ended.items) and @stores_all(ended.items) {
+    layout.is_looked_up(result, @memory(), ended.items, address)
   }
 
-  block = try blocks.find(ended, address)
+  block = try blocks.find_in_pile(ended, address)
   chunk = if block.chunk == @chunk_number { @chunk[..] } else { @shelf.chunk(block.chunk) }
   block.record_at(chunk, address)
 }

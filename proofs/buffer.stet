@@ -36,7 +36,7 @@ proof fn buffer_is_handed_over(buffer: Buffer, chunks: [Chunk], claimed: [Block]
   spec memory = buffer.writer.memory()
 
   require layout.are_sound(chunks, claimed), buffer.writer.open_records() == []
-  require layout.is_renumbered(moved, buffer.retired + buffer.separate, chunks.size)
+  require layout.is_renumbered(moved, buffer.retired.items + buffer.separate.items, chunks.size)
 
   claim layout.are_sound(chunks + memory, claimed + moved)
   claim is_permutation(
@@ -45,10 +45,20 @@ proof fn buffer_is_handed_over(buffer: Buffer, chunks: [Chunk], claimed: [Block]
   )
   claim layout.extent_of(moved) == layout.extent_of(buffer.ended())
 
-  prove layout.are_sound(memory, buffer.retired + buffer.separate)
-  layout.rows_are_joined(chunks, claimed, memory, buffer.retired + buffer.separate, moved)
-  prove layout.extent_of(buffer.retired + buffer.separate) == layout.extent_of(buffer.ended())
-  prove is_permutation(layout.records_of(memory, buffer.retired + buffer.separate), buffer.stored())
+  prove layout.are_sound(memory, buffer.retired.items + buffer.separate.items)
+  layout.rows_are_joined(
+    chunks,
+    claimed,
+    memory,
+    buffer.retired.items + buffer.separate.items,
+    moved,
+  )
+  prove layout.extent_of(buffer.retired.items + buffer.separate.items)
+    == layout.extent_of(buffer.ended())
+  prove is_permutation(
+    layout.records_of(memory, buffer.retired.items + buffer.separate.items),
+    buffer.stored(),
+  )
 }
 
 proof fn own_record_is_found(buffer: Buffer, answer: Record?, address: Address) {

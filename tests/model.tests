@@ -224,3 +224,9 @@ test "it agrees with the plain arena where records become large, in a stretch or
     65_533 + Int(drawn) / 2
   })
 }
+
+test "it agrees with the plain arena over thousands of refills and separate placements" {
+  tuning = Tuning { target_refills: 1 << 30, min_stretch: 16, waste_step: 8 }
+  steps = List.filled_by(400, number => Step.add(0, u8(number % 40), 12))
+  compare(1 << 20, tuning, steps, drawn => drawn)
+}
