@@ -261,6 +261,27 @@ test "a thread whose appetite jumps catches up within the batch" {
   expect run_batch(edit arena, [20_000]).total().refills < 250
 }
 
+test "a thread that outruns its demand moves on to chunks that double, up to 2 MB" {
+  set_time_limit(120s)
+  var arena = Arena.new(1 << 40, 1)
+  with Region = edit arena {
+    work(0, (edit buffer) => {
+      for _ in 0..10_000_000 {
+        buffer.build(0, 24, (edit _) => {})
+      }
+    })
+  }
+
+  sizes = arena.end_batch().chunks.map(chunk => chunk.size)
+  expect sizes.size < 200 and sizes.all(size => size <= 2 << 20)
+
+  // A chunk ends when the next record, of 32 bytes, doesn't fit.
+  for number, size in sizes[..sizes.size - 1] {
+    limit = 1024 << min(number, 11)
+    expect limit - 32 < size <= limit
+  }
+}
+
 test "stretches shrink as the region fills" {
   var arena = Arena.new(1032, 1, Tuning { min_stretch: 1 << 20 }), rooms = List<Int>()
   with Region = edit arena {

@@ -213,6 +213,10 @@ pub fn Writer.start_chunk(edit self, needed: Size) {
   require @from == @used
   claim @follows(old self, [], []) and @is_idle_at((old self).front())
 
+  // Each chunk is at least twice the size of the one before, until they reach 2 MB.
+  claim old @next_chunk_size <= @chunk_limit <= 2 << 20
+  claim @next_chunk_size == min(2 * @chunk_limit, 2 << 20)
+
   (front, size) = (@front(), max(@next_chunk_size, needed))
   var shelf = @take_shelf(), chunk = Chunk()
   chunk.reserve_exact(size)
