@@ -1,11 +1,7 @@
 # Notes
 
 ## Open questions
-- **Must the region be one piece of memory?** We took it to be one range of addresses with one capacity, and each thread keeps its records' bytes in memory of its own. Stet doesn't let two threads write to one list, so the alternative is to copy each full stretch into such a list under the lock. In a trial on four cores, that took over twice as long.
-- **Is a thread's last remainder "abandoned"?** We took it not to be. It's the space that SPEC.md calls stranded at the end, so it may be above the waste limit, and the figures count it separately.
-- **Should one stopped thread cost the whole batch?** We took it that a batch with records missing is worse than none. The alternative is to return the other threads' records, with fillers over the lost thread's space.
-- **May a record be refused while there's room for it in two pieces?** It is today. In a region of 4,096 bytes with one thread, a first empty record leaves 2,040 bytes in the stretch and 2,048 unclaimed, and then 2,100 are refused. The alternative is to extend a stretch that ends where the unclaimed space starts.
-- **Should `record_at` reject an address that isn't a record's,** such as one from an earlier batch? It doesn't. That would take a bit for every 8 bytes, or a search of the block.
+None.
 
 ## Rules that must always hold
 1. A remainder is abandoned only when it's below that thread's current waste limit.
@@ -16,12 +12,16 @@
 6. A batch's figures account for every byte of the region.
 7. A buffer gets space only from the arena that lent it, and only that arena can refuse it.
 8. A job doesn't pay for the records that came before it, in time or against its memory limit, and `buffer.record_at` still reads them without the lock.
+9. Ordinary adds, walks and lookups stay as fast as they are, which bench/ measures.
 
 ## Other rules
+- The region is one range of addresses with one capacity, and needn't be one piece of memory.
+- A thread's last remainder is stranded, not abandoned. So it may be above the waste limit, and the figures count it separately.
+- A record may be refused when there's room for it only in two pieces, even if its thread's stretch ends where the unclaimed space starts.
 - A thread can be refused while other threads' stretches still have room, since those are private.
 - A record can't be changed once it has been added, so no caller can damage a header.
 - If the body of `work` fails, its records stay in the batch.
-- If a thread is stopped inside `work`, as by a panic in `tasks.isolated`, `end_batch` discards the whole batch and fails with `ThreadLost`, which names the lowest such thread. The arena can then be used again. A lost thread starts again with no demand, and the discarded batch counts toward the others'.
+- One stopped thread costs the whole batch. If a thread is stopped inside `work`, as by a panic in `tasks.isolated`, `end_batch` discards the whole batch and fails with `ThreadLost`, which names the lowest such thread. The arena can then be used again. A lost thread starts again with no demand, and the discarded batch counts toward the others'.
 - `work` panics if its body has swapped the buffer for another arena's, and the thread is then lost.
 - A batch in which a thread adds nothing counts as a demand of 0, and records that were refused don't count toward demand.
 - `record_at` trusts that its address is a record's. For any other, it returns none or a meaningless record.
