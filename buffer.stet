@@ -214,6 +214,17 @@ fn Buffer.place(edit self, tag: u16, size: Size) -> Address fails Full {
   claim if fails { Region.reserve(needed: footprint(size)) returned none }
   claim if footprint(size) <= (old self).remainder() { Region.reserve never called }
 
+  // With these, the proofs of `add` and `build` needn't search this function.
+  claim before Region.reserve(lender, _, _) { lender == (old self).lender }
+  claim if not (old self).fits(size) { Region.reserve returned _ }
+  claim if (old self).fits(size) { succeeds and result == (old @writer).front() }
+  claim @spares_remainder(size, old self) and @lender == old @lender
+  claim if succeeds {
+    @has_counted_waste(size, old self)
+      and @has_set_waste_limit(size, old self)
+      and @records() == (old self).records() + 1
+  }
+
   if footprint(size) > @remainder() {
     match sizing.on_overflow(@remainder(), @waste_limit) {
       :abandon_remainder => @refill(size)

@@ -54,7 +54,9 @@ pub inline fn Shelf.fill_last(edit self, from: Size, to: Size, fill: fn(edit [u8
   fill(edit @recent[@recent.size - 1][from..to])
 
   // Without this step, the proofs about a large record's bytes need a long search.
-  prove @chunks().last() is some(chunk) and chunk == @recent[@recent.size - 1]
+  prove @chunks().last() is some(chunk)
+    and chunk == @recent[@recent.size - 1]
+    and chunk[from..to] == @recent[@recent.size - 1][from..to]
 }
 
 pub fn Shelf.freeze(edit self) {
