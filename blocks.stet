@@ -156,7 +156,6 @@ pub inline fn find_in_pile(row: Pile<Block>, address: Address) -> Block? {
 
   var low = 0, high = row.full_pages
   while low < high {
-    invariant 0 <= low <= high <= row.full_pages
     invariant if layout.are_in_order(row.items) {
       every at, block in row.items {
         if block.start <= address < block.end { low <= at / pile.page_size <= high }
@@ -165,17 +164,10 @@ pub inline fn find_in_pile(row: Pile<Block>, address: Address) -> Block? {
 
     middle = (low + high) >> 1
     end = row.page(middle)[pile.page_size - 1].end
-    prove end == row.items[(middle + 1) * pile.page_size - 1].end
     if address < end { high = middle } else { low = middle + 1 }
   }
 
-  page = row.page(low)
-  prove every at, block in row.items {
-    if at / pile.page_size == low { page[at - low * pile.page_size] == block }
-  }
-
-  prove if layout.are_in_order(row.items) { layout.are_in_order(page) }
-  find(page, address)
+  find(row.page(low), address)
 }
 
 // Whether the blocks follow one another from address 0 to `end`, with no gap or overlap.

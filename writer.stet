@@ -251,6 +251,8 @@ pub inline fn Writer.fill_latest(edit self, size: Size, fill: fn(edit [u8])) {
   spec before = @open_bytes()
   if blocks.is_large(size) {
     @shelf.fill_last(header_size, header_size + size, fill)
+
+    // Each of these steps ties the record's bytes to those that `fill` wrote.
     prove if @shelf.chunks().last() is some(chunk) and @latest_payload(size).size == size {
       chunk.size == header_size + size
         and @latest_payload(size) == chunk[header_size..header_size + size]
