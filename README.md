@@ -73,6 +73,7 @@ The proofs are about calls that return. That a call doesn't panic is proved for 
 - A record that fits in the stretch is accepted, and doesn't take the lock.
 - None of a remainder is given up unless it's below the thread's waste limit, and the limit is set and raised as "How it decides" says.
 - A record is refused only after the region has refused the space for that record alone, and the buffer is then unchanged.
+- A record that doesn't fit in the stretch is accepted or refused only once the region has answered a request with its buffer's id. An arena answers only requests with its own id, and any other takes none of its space. It holds and lends only buffers with that id.
 - The region refuses only what it has no room for. Each piece that it gives out starts where the last one ended, and stays within the capacity that the arena was made with.
 
 **Ending a batch.** These are proved:
@@ -84,12 +85,13 @@ The proofs are about calls that return. That a call doesn't panic is proved for 
 - Each thread's figures have the number of its records, their bytes, and the remainders that it abandoned and stranded.
 - The size of the index for `record_at` is limited by what's stored, however much space was abandoned or stranded.
 
-**Checked each time that a batch ends:** its records and fillers cover the claimed space with no gap or overlap, or else `end_batch` panics. Given that check, it's proved that the walk is in order of address, that no record overlaps another or leaves the region, and that the figures' claimed and unclaimed bytes add up to the capacity. That the check passes whenever buffers are used under their own arena is only tested.
+**Checked each time that a batch ends:** its records and fillers cover the claimed space with no gap or overlap, or else `end_batch` panics. Given that check, it's proved that the walk is in order of address, that no record overlaps another or leaves the region, and that the figures' claimed and unclaimed bytes add up to the capacity. That the check always passes is only tested.
 
 **Only tested:**
 - Threads running together. Each call that lends a buffer or takes one back is proved to keep its records and leave the others alone, and `work` is proved to give one back even if its body fails. But no proof follows a buffer from one call to the next, and the proofs assume that the lock works.
 - `buffer.record_at`, in part. It's proved to find a thread's record if that thread's pieces of the region are in order and don't overlap. That they are, and that it finds no other thread's record, is tested.
+- That a buffer under another arena's `with` ends in a panic, with that message, before your closure is called. Ids are random, so two arenas have the same one with a chance of 1 in 2^63.
 - Demand and the sizes of stretches, the counts of refills and separate placements, and the figures in `total()` other than `claimed_bytes()`.
-- The memory that a batch takes, and what an isolated task copies.
+- The memory that a batch takes, and what an isolated task copies. Starting a chunk is proved to double the size of the next, up to 2 MB, but how many chunks a batch ends up with is tested.
 
-The tests compare the package with a plain arena, race threads in a simulation, and stop threads in the middle of their work. The scripts in test/ check millions of records on real threads, the peak memory for a few records in the largest region, and that isolated jobs stay within their memory limits however large the batch grows.
+The tests compare the package with a plain arena, race threads in a simulation, stop threads in the middle of their work, and use buffers under the wrong arena. The scripts in test/ check millions of records on real threads, the peak memory for a few records in the largest region, and that isolated jobs stay within their memory limits and don't slow down, however large the batch grows.
