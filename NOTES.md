@@ -5,14 +5,18 @@ None.
 
 ## Rules that must always hold
 1. A remainder is abandoned only when it's below that thread's current waste limit.
-2. Once the threads have stopped, a walk from the start visits every record exactly once, with the bytes that it was given.
+2. Once the threads have stopped, a walk from the start visits every record that wasn't taken back exactly once, with the bytes that it was given.
 3. Allocation within a private stretch never takes the shared lock.
-4. No part of the region is given out twice, and no more is given out than the region has.
-5. A record is refused only if it fits neither in its thread's stretch nor in the unclaimed part of the region, and a refusal loses nothing.
-6. A batch's figures account for every byte of the region.
+4. The arena gives no part of the region out twice, and no more than the region has. Only a taken-back record's address can go to another record.
+5. A record is refused only if it fits neither in its thread's stretch nor in the unclaimed part of the region, and a refusal loses nothing unless it makes a group fail.
+6. Every byte of the region is in just one of a batch's figures.
 7. A buffer gets space only from the arena that lent it, and only that arena can refuse it.
 8. A job doesn't pay for the records that came before it, in time or against its memory limit, and `buffer.record_at` still reads them without the lock.
 9. Ordinary adds, walks and lookups stay as fast as they are, which bench/ measures.
+10. A batch has all of a group's records or none: none if it or a group around it failed, and otherwise each exactly once, with its bytes.
+11. Taking a group back changes no other record.
+12. Starting, keeping and taking back a group never take the shared lock, and their time doesn't noticeably depend on the records that came before it, also in isolated jobs.
+13. Taken-back records' memory is freed or used again, and a forfeited piece costs about what an abandoned one does, however large it is.
 
 ## Other rules
 - The region is one range of addresses with one capacity, and needn't be one piece of memory.
@@ -20,8 +24,14 @@ None.
 - A record may be refused when there's room for it only in two pieces, even if its thread's stretch ends where the unclaimed space starts.
 - A thread can be refused while other threads' stretches still have room, since those are private.
 - A record can't be changed once it has been added, so no caller can damage a header.
-- If the body of `work` fails, its records stay in the batch.
+- If the body of `work` fails, its records stay in the batch, apart from those of groups that failed.
+- A group that succeeds leaves the addresses and figures just as they'd be without it. One that fails passes on the same failure.
+- A taken-back record in the thread's current stretch gives its space back to the remainder. If that stretch was claimed during the group, the thread keeps it, and goes on from its start. Any other is forfeited for the rest of the batch, and nothing goes back to the unclaimed space.
+- Taking back leaves the waste limit, and the counts of refills, separate placements and abandoned bytes, as they stand.
+- Forfeited bytes count as claimed, as wasted, and as used, both in this batch and toward demand. Bytes that went back to the remainder don't count as used.
+- The line of figures names forfeited bytes and taken-back records only if a record was taken back.
+- A group panics if its body ends with another buffer swapped in, and the thread is then lost.
 - One stopped thread costs the whole batch. If a thread is stopped inside `work`, as by a panic in `tasks.isolated`, `end_batch` discards the whole batch and fails with `ThreadLost`, which names the lowest such thread. The arena can then be used again. A lost thread starts again with no demand, and the discarded batch counts toward the others'.
 - `work` panics if its body has swapped the buffer for another arena's, and the thread is then lost.
 - A batch in which a thread adds nothing counts as a demand of 0, and records that were refused don't count toward demand.
-- `record_at` trusts that its address is a record's. For any other, it returns none or a meaningless record.
+- `record_at` trusts that its address is a record's. For any other, such as a taken-back record's, it returns none or a meaningless record.
