@@ -1,4 +1,4 @@
-// A list that only grows, and costs little to copy however long it is.
+// A list that grows and shrinks at its end, and costs little to copy however long it is.
 //
 // A task in `tasks.isolated` or a pool has a heap of its own, so a buffer is copied each time that
 // it's lent to one, and again as it comes back. A Frozen isn't. So a pile freezes each page of
@@ -92,6 +92,29 @@ pub fn Pile.put(edit self, at: Size, take item: T) {
     @volumes[number / volume_size].edit_value(pages => {
       pages[number % volume_size].edit_value(page => page[at % page_size] = item)
     })
+  }
+}
+
+// Keeps just the first `count` items, which copies a page and a volume at most.
+pub inline fn Pile.truncate(edit self, count: Size) {
+  require count <= @count()
+  claim identical(@items[..], (old @items)[..count])
+
+  number = count / page_size
+  if number < @full_pages {
+    @last_page = copy @page(number)
+    keep_pages(edit @volumes, number)
+    @full_pages = number
+  }
+
+  @last_page.truncate(count % page_size)
+  @items = proof_only(@items[..count])
+}
+
+fn keep_pages<T: Copy + Owned>(edit volumes: List<Volume<T>>, count: Size) {
+  volumes.truncate(count.ceil_div(volume_size))
+  if edit volumes.get(count / volume_size) is some(volume) {
+    volume.edit_value(pages => pages.truncate(count % volume_size))
   }
 }
 

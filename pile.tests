@@ -20,3 +20,18 @@ test "it agrees with a plain list, on either side of a page's or a volume's end"
   expect List.filled_by(plain.size, at => copy pile.item(at)) == plain
   expect pile.into_list() == plain and earlier.into_list() == earlier_plain
 }
+
+test "it can be cut back to either side of a page's or a volume's end, and grow again" {
+  volume = volume_size * page_size
+  kept = each(1, page_size, volume, volume + page_size) + each(-1, 0, 1)
+  count = kept + each(0, 1, 2 * page_size, volume)
+  var pile = Pile<Int>.new()
+  for item in 0..count { pile.push(item) }
+
+  earlier = copy pile
+  pile.truncate(kept)
+  expect pile.count() == kept
+  for item in kept..count { pile.push(-item) }
+  expect pile.into_list() == List.filled_by(count, at => if at < kept { at } else { -at })
+  expect earlier.into_list() == List.filled_by(count, at => at)
+}

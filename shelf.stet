@@ -47,6 +47,15 @@ pub fn Shelf.put(edit self, number: Size, take chunk: Chunk) {
   }
 }
 
+// Drops all but the first `count` chunks.
+pub fn Shelf.truncate(edit self, count: Size) {
+  require count <= @count()
+  claim @chunks() == (old self).chunks()[..count]
+
+  if count < @frozen.count() { @frozen.truncate(count) }
+  @recent.truncate(count - @frozen.count())
+}
+
 // Has `fill` write some bytes of the last chunk, which mustn't have been frozen yet.
 pub inline fn Shelf.fill_last(edit self, from: Size, to: Size, fill: fn(edit [u8])) {
   claim @chunks().size == (old self).chunks().size
