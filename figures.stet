@@ -1,10 +1,10 @@
 // What a batch cost in trips to the lock and in wasted space.
 
 // The figures for one thread, or their totals. Each byte that was claimed from the region is in
-// just one of `record_bytes`, `abandoned_bytes` and `stranded_bytes`.
+// just one of `record_bytes`, `abandoned_bytes`, `stranded_bytes` and `forfeited_bytes`.
 pub data Usage {
+  // These two count only the records that were kept. The bytes include headers and padding.
   records: Size = 0,
-  // This includes headers and padding.
   record_bytes: Size = 0,
   // The stretches that were claimed, including the first.
   refills: Size = 0,
@@ -13,9 +13,13 @@ pub data Usage {
   abandoned_bytes: Size = 0,
   // What was left of the last stretch when the batch ended.
   stranded_bytes: Size = 0,
+  // The records of groups that failed.
+  taken_back: Size = 0,
+  // The space of those that weren't in the current stretch, with their headers and padding.
+  forfeited_bytes: Size = 0,
 }
 
-pub fn Usage.wasted_bytes(self) -> Size { @abandoned_bytes + @stranded_bytes }
+pub fn Usage.wasted_bytes(self) -> Size { @abandoned_bytes + @stranded_bytes + @forfeited_bytes }
 
 pub fn Usage.claimed_bytes(self) -> Size {
   claim result == claimed_by(self)
@@ -24,7 +28,7 @@ pub fn Usage.claimed_bytes(self) -> Size {
 }
 
 internal spec fn claimed_by(usage: Usage) -> Int {
-  usage.record_bytes + usage.abandoned_bytes + usage.stranded_bytes
+  usage.record_bytes + usage.abandoned_bytes + usage.stranded_bytes + usage.forfeited_bytes
 }
 
 internal spec fn claimed_by_all(threads: [Usage]) -> Int { threads.sum(usage => claimed_by(usage)) }
@@ -37,9 +41,11 @@ pub Usage is Shown {
       100.0 * F64(@wasted_bytes()) / F64(@claimed_bytes())
     }
 
-    "{@records.with_noun("record", "records")}, {@refills.with_noun("refill", "refills")}, "
+    line = "{@records.with_noun("record", "records")}, {@refills.with_noun("refill", "refills")}, "
       + "{@placed_separately} placed separately, {percent.to_fixed(2)}% wasted "
-      + "({@abandoned_bytes} bytes abandoned, {@stranded_bytes} stranded)"
+      + "({@abandoned_bytes} bytes abandoned, {@stranded_bytes} stranded"
+    if @taken_back == 0 { return "{line})" }
+    "{line}, {@forfeited_bytes} forfeited), {@taken_back} taken back"
   }
 }
 
@@ -56,5 +62,7 @@ pub fn Figures.total(self) -> Usage {
     placed_separately: @threads.sum(usage => usage.placed_separately),
     abandoned_bytes: @threads.sum(usage => usage.abandoned_bytes),
     stranded_bytes: @threads.sum(usage => usage.stranded_bytes),
+    taken_back: @threads.sum(usage => usage.taken_back),
+    forfeited_bytes: @threads.sum(usage => usage.forfeited_bytes),
   }
 }
