@@ -23,6 +23,18 @@ const clearing_step = 8 << 10
 type Offset = Int where 0 <= it <= largest_chunk
 type Base = Int where -largest_chunk <= it <= max_capacity
 
+// Where a writer stood, so that it can go back there. Most of the fields are copies of its own.
+data Mark {
+  chunks: Size,
+  chunk_number: Size?,
+  chunk_limit: Offset,
+  from: Offset,
+  used: Offset,
+  last: Offset,
+  base: Base,
+  records: Offset,
+}
+
 // The block that's being written is `chunk[from..used]`, and what follows it in `chunk` is zeros.
 pub type Writer {
   chunk: Chunk = [],
@@ -39,6 +51,8 @@ pub type Writer {
   chunk_number: Size? = none,
   shelf: Shelf = Shelf.new(),
   next_chunk_size: Offset = smallest_chunk,
+  // The places that it may go back to, with the latest last.
+  marks: List<Mark> = [],
 }
   where from <= used <= chunk.size <= chunk_limit
     and chunk.size <= used + clearing_step
@@ -218,12 +232,21 @@ pub fn Writer.start_chunk(edit self, needed: Size) {
   claim @next_chunk_size == min(2 * @chunk_limit, 2 << 20)
 
   (front, size) = (@front(), max(@next_chunk_size, needed))
+  marks = @marks.take()
   var shelf = @take_shelf(), chunk = Chunk()
   chunk.reserve_exact(size)
   chunk_number = shelf.count()
   shelf.push([])
   next_chunk_size = min(2 * size, largest_chunk)
-  self = Writer { chunk, base: front, chunk_limit: size, chunk_number, shelf, next_chunk_size }
+  self = Writer {
+    chunk,
+    base: front,
+    chunk_limit: size,
+    chunk_number,
+    shelf,
+    next_chunk_size,
+    marks,
+  }
 }
 
 // Returns all of the chunks, and leaves the writer as a new one.
@@ -241,6 +264,44 @@ pub fn Writer.freeze(edit self) {
   claim @is_same_as(old self)
 
   @shelf.freeze()
+}
+
+// Notes where it stands, until `drop_mark` or `rewind`. The block that's being written goes on.
+pub fn Writer.mark(edit self) {
+  @marks.push(Mark {
+    chunks: @shelf.count(),
+    chunk_number: @chunk_number,
+    chunk_limit: @chunk_limit,
+    from: @from,
+    used: @used,
+    last: @last,
+    base: @base,
+    records: @records,
+  })
+}
+
+pub fn Writer.drop_mark(edit self) { @marks.truncate(@marks.size - 1) }
+
+// Drops all that was written since the latest mark, and takes up the block that it was writing
+// then. Returns whether it had moved on to another chunk.
+pub fn Writer.rewind(edit self) -> Bool {
+  mark = @marks.pop() else panic("a writer has no mark to go back to")
+  has_moved_on = @chunk_number != mark.chunk_number
+  @shelf.truncate(mark.chunks)
+  if has_moved_on {
+    // The copy has no spare capacity, so the rest of the old chunk is freed along with the new one.
+    @chunk = []
+    if mark.chunk_number is some(number) {
+      @chunk = copy @shelf.chunk(number)[..mark.used]
+      @shelf.put(number, [])
+    }
+  } else {
+    @chunk.truncate(mark.used)
+  }
+
+  (@chunk_number, @chunk_limit, @base) = (mark.chunk_number, mark.chunk_limit, mark.base)
+  (@from, @used, @last, @records) = (mark.from, mark.used, mark.last, mark.records)
+  has_moved_on
 }
 
 // Has `fill` write the payload of the last record, which has `size` bytes.
