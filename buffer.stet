@@ -7,6 +7,7 @@ part of stretches
 pub unique type Buffer {
   // The remainder runs from the writer's front to `stretch_end`.
   writer: Writer = Writer.new(0),
+  stretch_start: Address = 0,
   stretch_end: Address = 0,
   pub readonly waste_limit: Size = alignment,
   // Both of these are in order of address.
@@ -14,6 +15,8 @@ pub unique type Buffer {
   separate: Pile<Block> = Pile.new(),
   // The records of the writer's block aren't counted here until it ends.
   usage: Usage = Usage {},
+  // The groups that are running, with the innermost last. The writer has a mark for each.
+  groups: List<Group> = [],
   // The bytes that this thread uses in a batch, smoothed over the batches that have ended.
   demand: Size? = none,
   // The arena that it belongs to, and so the only one that can give it space.
@@ -32,7 +35,7 @@ pub unique type Buffer {
     == @writer.records_with(@separate.items + @retired.items).size
   claim @usage.record_bytes + @writer.block_size()
     == layout.space_of(@writer.records_with(@separate.items + @retired.items))
-  claim @usage.record_bytes + @usage.abandoned_bytes
+  claim @usage.record_bytes + @usage.abandoned_bytes + @usage.forfeited_bytes
     == layout.extent_of(@separate.items + @retired.items)
 
   // A thread keeps its stretch unless the remainder was below its waste limit.
@@ -271,7 +274,7 @@ fn Buffer.refill(edit self, size: Size) fails Full {
   claim if succeeds { @stored() == (old self).stored() } else { identical(self, old self) }
   claim if succeeds { footprint(size) <= @remainder() }
 
-  room = @tuning.wanted_room(@demand, @usage.record_bytes + @writer.block_size())
+  room = @tuning.wanted_room(@demand, @usage.used_bytes() + @writer.block_size())
   span = @reserve(size, room)
   @usage.refills += 1
   @replace_stretch(span)
@@ -334,7 +337,7 @@ fn Buffer.replace_stretch(edit self, span: Span) {
   }
 
   @writer.move_to(span.start)
-  @stretch_end = span.start + span.size
+  (@stretch_start, @stretch_end) = (span.start, span.start + span.size)
 }
 
 // Whether these are the figures of a buffer whose batch ends now.
@@ -364,6 +367,9 @@ fn Buffer.end_batch(edit self, edit chunks: List<Chunk>, edit claimed: List<Bloc
   @end_block()
   usage = Usage { ..@usage, stranded_bytes: @remainder() }
   @replace_stretch(Span { start: 0, size: 0 })
+
+  // A group is only left here if the buffer was swapped out of it, which costs the batch.
+  @groups.clear()
   spec ended = self
   var moved = replace(edit @retired, Pile.new()).into_list()
   moved.append(replace(edit @separate, Pile.new()).into_list())
@@ -375,7 +381,7 @@ fn Buffer.end_batch(edit self, edit chunks: List<Chunk>, edit claimed: List<Bloc
   claimed.append(moved)
   chunks.append(@writer.take_shelf().into_chunks())
 
-  demand = @tuning.smoothed(@demand, usage.record_bytes)
+  demand = @tuning.smoothed(@demand, usage.used_bytes())
   (@demand, @writer, @waste_limit, @usage) = (demand, Writer.new(demand), alignment, Usage {})
   usage
 }

@@ -5,7 +5,7 @@
 
 pub module
 
-part buffer, proofs/buffer
+part buffer, group, proofs/buffer
 
 import clock
 import ./blocks { Block, Chunk, alignment, footprint }
