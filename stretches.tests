@@ -126,6 +126,45 @@ test "a filler's header covers just what was abandoned or stranded" {
   expect arena.end_batch().fillers() == [(80, 16), (128, 64), (200, 64)]
 }
 
+test "each forfeited piece takes one filler, and none of its records' memory" {
+  var arena = Arena.new(1 << 30, 2, Tuning { min_stretch: 1 << 20, waste_divisor: 2 })
+  with Region = edit arena {
+    work(0, (edit buffer) => {
+      buffer.occupy(16)
+      expect buffer.group((edit group) => {
+        // Two are placed separately, and the rest fill the stretch, where three are large.
+        for bytes in [2 << 20, 2 << 20, 1 << 18, 1 << 18, 1 << 18] { group.occupy(bytes) }
+        for _ in 0..1024 { group.occupy(256) }
+        work(1, (edit other) => other.occupy(8))
+        group.occupy(8)
+        group.occupy(1 << 30)
+      }) fails Full { .. }
+    })
+  }
+
+  batch = arena.end_batch()
+  expect batch.fillers()[..2] == [(16, 1 << 20), (16 + (1 << 20), 4 << 20)]
+  expect batch.chunks.sum(chunk => chunk.size) == 16 + 8 + 4 * 8
+}
+
+test "groups within a stretch leave no blocks behind, whether they fail or not" {
+  var arena = Arena.new(1 << 20, 1)
+  with Region = edit arena {
+    work(0, (edit buffer) => {
+      buffer.occupy(8)
+      for _ in 0..100 {
+        buffer.group((edit group) => group.occupy(8))
+        expect buffer.group((edit group) => {
+          group.occupy(16)
+          group.occupy(1 << 30)
+        }) fails Full { .. }
+      }
+    })
+  }
+
+  expect arena.end_batch().claimed.map(block => block.end) == [808, 2056]
+}
+
 test "a refusal keeps the remainder for a record that fits" {
   var arena = Arena.new(100, 1, Tuning { ..small, waste_divisor: 1 })
   with Region = edit arena {

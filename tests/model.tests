@@ -6,6 +6,7 @@ import stretches { Arena, Buffer, Full, Record, Region, Tuning, Usage }
 data PlainRecord { address: Int, tag: u16, payload: List<u8> }
 
 data PlainThread {
+  start: Int = 0,
   next: Int = 0,
   end: Int = 0,
   waste_limit: Int = 8,
@@ -37,11 +38,12 @@ fn PlainArena.add(edit self, number: Int, tag: u16, payload: [u8]) -> Int? {
     thread.waste_limit += @tuning.waste_step
     thread.usage.placed_separately += 1
   } else {
-    appetite = max(thread.demand else 0, thread.usage.record_bytes)
+    appetite = max(thread.demand else 0, thread.usage.record_bytes + thread.usage.forfeited_bytes)
     wanted = max(appetite / @tuning.target_refills, @tuning.min_stretch)
     share = (@capacity - @top - needed) / thread_count / 2
     size = needed + min(wanted, share) / 8 * 8
     @top += size
+    thread.start = address
     thread.next = address + needed
     thread.end = @top
     thread.waste_limit = max(size / @tuning.waste_divisor, 8)
@@ -55,12 +57,28 @@ fn PlainArena.add(edit self, number: Int, tag: u16, payload: [u8]) -> Int? {
   address
 }
 
+// Takes back a thread's records one by one, until `kept` are left.
+fn PlainArena.take_back(edit self, number: Int, kept: Size) {
+  edit thread = @threads[number]
+  for record in @records.split_off(kept) {
+    space = 8 + record.payload.size.round_up(8)
+    thread.usage.records -= 1
+    thread.usage.record_bytes -= space
+    thread.usage.taken_back += 1
+    if thread.start <= record.address < thread.end {
+      thread.next -= space
+    } else {
+      thread.usage.forfeited_bytes += space
+    }
+  }
+}
+
 fn PlainArena.end_batch(edit self) -> (List<PlainRecord>, List<Usage>) {
   var usages = List<Usage>()
   weight = @tuning.latest_weight
   for edit thread in @threads {
     usages.push(Usage { ..thread.usage, stranded_bytes: thread.end - thread.next })
-    latest = thread.usage.record_bytes
+    latest = thread.usage.record_bytes + thread.usage.forfeited_bytes
     earlier = thread.demand else latest
     thread = PlainThread { demand: (earlier * (100 - weight) + latest * weight) / 100 }
   }
@@ -78,6 +96,8 @@ fn total_of(usages: [Usage]) -> Usage {
     total.placed_separately += usage.placed_separately
     total.abandoned_bytes += usage.abandoned_bytes
     total.stranded_bytes += usage.stranded_bytes
+    total.taken_back += usage.taken_back
+    total.forfeited_bytes += usage.forfeited_bytes
   }
 
   total
@@ -86,8 +106,13 @@ fn total_of(usages: [Usage]) -> Usage {
 type Thread = Int where 0 <= it < 3
 type Count = Int where 1 <= it <= 12
 
-// `add` has a thread add a run of records of one size.
-type Step = add(Thread, u8, Count) | end_batch
+// `add` has a thread add a run of records of one size, and `act` has it work with groups.
+type Step = add(Thread, u8, Count) | act(Thread, Actions) | end_batch
+
+// `open` starts a group, which lasts until its `succeed` or `give_up`, and fails if it has neither.
+type Action = add(u8, Count) | open | succeed | give_up
+type Actions = List<Action> where it.size <= 16
+data GaveUp {}
 
 // Returns bytes that differ from place to place, and from one record to the next.
 fn payload_of(number: Int, size: Size) -> List<u8> {
@@ -122,6 +147,42 @@ fn add_to_both(edit buffer: Buffer, edit plain: PlainArena, thread: Thread, size
 
   // If the remainder wasn't used or kept, it was abandoned.
   if 8 + size > remainder and buffer.remainder() != remainder { expect remainder < waste_limit }
+}
+
+// Carries out actions until one ends the group that they're in, and returns whether that succeeds.
+fn act_on_both(
+  edit buffer: Buffer,
+  edit plain: PlainArena,
+  thread: Thread,
+  edit actions: Deque<Action>,
+  size_of: fn(u8) -> Size,
+) -> Bool {
+  while actions.pop_front() is some(action) {
+    match action {
+      :add(drawn, count) => for _ in 0..count {
+        add_to_both(edit buffer, edit plain, thread, size_of(drawn))
+      }
+      :open => {
+        kept = plain.records.size
+        var trips = 0
+        buffer.group((edit group) => {
+          is_kept = act_on_both(edit group, edit plain, thread, edit actions, size_of)
+          trips = Region.reserve.calls.size
+          if not is_kept { fail GaveUp {} }
+        }) catch GaveUp(_) {
+          plain.take_back(thread, kept)
+        }
+
+        expect Region.reserve.calls.size == trips
+        expect buffer.remainder() == plain.threads[thread].end - plain.threads[thread].next
+        expect buffer.waste_limit == plain.threads[thread].waste_limit
+      }
+      :succeed => return true
+      :give_up => return false
+    }
+  }
+
+  false
 }
 
 // Each record can be read back by one thread, wherever in its memory the record lies by now.
@@ -171,6 +232,15 @@ fn compare(capacity: Size, tuning: Tuning, steps: [Step], size_of: fn(u8) -> Siz
         stretches.work(thread, (edit buffer) => {
           for _ in 0..count { add_to_both(edit buffer, edit plain, thread, size_of(drawn)) }
         })
+      }
+      :act(thread, actions) => with Region = edit arena {
+        var left = Deque<Action>()
+        for action in actions { left.push_back(action) }
+        while not left.is_empty() {
+          stretches.work(thread, (edit buffer) => {
+            act_on_both(edit buffer, edit plain, thread, edit left, size_of)
+          })
+        }
       }
       :end_batch => end_both(edit arena, edit plain)
     }
@@ -228,5 +298,27 @@ test "it agrees with the plain arena where records become large, in a stretch or
 test "it agrees with the plain arena over thousands of refills and separate placements" {
   tuning = Tuning { target_refills: 1 << 30, min_stretch: 16, waste_step: 8 }
   steps = List.filled_by(400, number => Step.add(0, u8(number % 40), 12))
+  compare(1 << 20, tuning, steps, drawn => drawn)
+}
+
+test "it agrees with the plain arena for every way that two groups can mix small and large records" {
+  set_time_limit(120s)
+  tuning = Tuning { min_stretch: each(64, 1 << 18), waste_divisor: 2 }
+  adds = List.filled_by(3, _ => Action.add(each(0, 1, 2), 2))
+  (inner, outer) = (each(Action.succeed, Action.give_up), each(Action.succeed, Action.give_up))
+  actions: Actions = [adds[0], :open, adds[1], :open, adds[2], inner, adds[0], outer, adds[1]]
+  compare(1 << 22, tuning, [:act(0, actions), :act(1, actions), :act(0, actions)], drawn => {
+    [24, 700, 70_000][drawn]
+  })
+}
+
+test "it agrees with the plain arena where groups take back blocks across a pile's pages" {
+  set_time_limit(120s)
+  tuning = Tuning { target_refills: 1 << 30, min_stretch: 16, waste_step: 8 }
+  steps = List.filled_by(400, number => {
+    add = Action.add(u8(number % 40), 12)
+    Step.act(number % 7 / 6, [add, :open, add, :open, add, :give_up, add, :give_up])
+  })
+
   compare(1 << 20, tuning, steps, drawn => drawn)
 }
