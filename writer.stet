@@ -20,6 +20,10 @@ const largest_chunk = 2 << 20
 // A chunk is cleared only this far ahead, so that it's still in the cache when it's written.
 const clearing_step = 8 << 10
 
+// A rewind drops what was cleared, and another may soon follow. So the step starts again from this,
+// and doubles.
+const least_clearing_step = 256
+
 type Offset = Int where 0 <= it <= largest_chunk
 type Base = Int where -largest_chunk <= it <= max_capacity
 
@@ -51,6 +55,7 @@ pub type Writer {
   chunk_number: Size? = none,
   shelf: Shelf = Shelf.new(),
   next_chunk_size: Offset = smallest_chunk,
+  clear_ahead: Int where 0 <= it <= clearing_step = clearing_step,
   // The places that it may go back to, with the latest last.
   marks: List<Mark> = [],
 }
@@ -133,7 +138,8 @@ pub fn Writer.add_and_clear(edit self, tag: u16, size: Size, remainder: Size) ->
 
   spec before = @open_bytes()
   (at, end) = (@used, @used + footprint(size))
-  @chunk.grow_to(min(min(end + clearing_step, at + remainder), @chunk_limit), 0)
+  @chunk.grow_to(min(min(end + @clear_ahead, at + remainder), @chunk_limit), 0)
+  @clear_ahead = min(2 * @clear_ahead, clearing_step)
   if @from < at {
     blocks.set_next_footprint(edit @chunk, @last, u32(footprint(size)))
   }
@@ -301,6 +307,7 @@ pub fn Writer.rewind(edit self) -> Bool {
 
   (@chunk_number, @chunk_limit, @base) = (mark.chunk_number, mark.chunk_limit, mark.base)
   (@from, @used, @last, @records) = (mark.from, mark.used, mark.last, mark.records)
+  @clear_ahead = least_clearing_step
   has_moved_on
 }
 

@@ -45,3 +45,16 @@ test "a writer goes back to the latest mark that it hasn't dropped" {
   expect writer.rewind() and writer.front() == 0
   expect writer.take_shelf().count() == 0
 }
+
+test "a rewound writer clears little at first, and soon as much as before" {
+  var writer = Writer.new(1 << 20)
+  writer.write(1, 8)
+  writer.mark()
+  _ = writer.rewind()
+  cleared = List.filled_by(7, _ => {
+    writer.write(1, 8)
+    writer.cleared_end() - writer.front()
+  })
+
+  expect cleared == [256, 512, 1024, 2048, 4096, 8192, 8192]
+}
