@@ -5,7 +5,7 @@
 
 part of stretches
 
-// What a buffer had as a group started.
+// What a buffer had as a group started. These figures count the writer's block too.
 data Group { front: Address, retired: Size, separate: Size, usage: Usage }
 
 // Runs `body` with this buffer, and returns its result. If it fails, every record that it added is
@@ -44,7 +44,11 @@ fn Buffer.start_group(edit self) {
     front: @writer.front(),
     retired: @retired.count(),
     separate: @separate.count(),
-    usage: @usage,
+    usage: Usage {
+      ..@usage,
+      records: @usage.records + @writer.records,
+      record_bytes: @usage.record_bytes + @writer.block_size(),
+    },
   })
 
   @writer.mark()
@@ -87,21 +91,17 @@ fn Buffer.take_back(edit self) {
 // Ends the innermost group, and goes back to the blocks and the memory that it started with.
 fn Buffer.rewind(edit self) {
   group = @groups.pop() else panic("no group is running")
-  records = @usage.records + @writer.records
+  added = @usage.records + @writer.records - group.usage.records
   @retired.truncate(group.retired)
   @separate.truncate(group.separate)
-  has_moved_on = @writer.rewind()
+  if @writer.rewind() is some(block) { @retired.push(block) }
   @usage = Usage {
     ..group.usage,
+    records: group.usage.records - @writer.records,
+    record_bytes: group.usage.record_bytes - @writer.block_size(),
     refills: @usage.refills,
     placed_separately: @usage.placed_separately,
-    taken_back: @usage.taken_back + records - group.usage.records - @writer.records,
-  }
-
-  // Otherwise each later group might outgrow that chunk too, and copy it again as it failed.
-  if has_moved_on {
-    @end_block()
-    @writer.start_chunk(0)
+    taken_back: @usage.taken_back + added,
   }
 }
 

@@ -56,6 +56,12 @@ pub fn Shelf.truncate(edit self, count: Size) {
   @recent.truncate(count - @frozen.count())
 }
 
+// Frees what follows a chunk's first `size` bytes. That means copying them, so it's only done if it
+// saves over a sixteenth as many.
+pub fn Shelf.trim(edit self, number: Size, size: Size) {
+  if @chunk(number).size - size > size / 16 { @put(number, copy @chunk(number)[..size]) }
+}
+
 // Has `fill` write some bytes of the last chunk, which mustn't have been frozen yet.
 pub inline fn Shelf.fill_last(edit self, from: Size, to: Size, fill: fn(edit [u8])) {
   claim @chunks().size == (old self).chunks().size

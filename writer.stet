@@ -31,7 +31,6 @@ type Base = Int where -largest_chunk <= it <= max_capacity
 data Mark {
   chunks: Size,
   chunk_number: Size?,
-  chunk_limit: Offset,
   from: Offset,
   used: Offset,
   last: Offset,
@@ -277,7 +276,6 @@ pub fn Writer.mark(edit self) {
   @marks.push(Mark {
     chunks: @shelf.count(),
     chunk_number: @chunk_number,
-    chunk_limit: @chunk_limit,
     from: @from,
     used: @used,
     last: @last,
@@ -289,26 +287,33 @@ pub fn Writer.mark(edit self) {
 pub fn Writer.drop_mark(edit self) { @marks.truncate(@marks.size - 1) }
 
 // Drops all that was written since the latest mark, and takes up the block that it was writing
-// then. Returns whether it had moved on to another chunk.
-pub fn Writer.rewind(edit self) -> Bool {
+// then. If it has left that block's chunk, it returns the block instead, and starts an empty one
+// after it. Going back to that chunk would have each later group outgrow it too.
+pub fn Writer.rewind(edit self) -> Block? {
   mark = @marks.pop() else panic("a writer has no mark to go back to")
-  has_moved_on = @chunk_number != mark.chunk_number
   @shelf.truncate(mark.chunks)
-  if has_moved_on {
-    // The copy has no spare capacity, so the rest of the old chunk is freed along with the new one.
-    @chunk = []
-    if mark.chunk_number is some(number) {
-      @chunk = copy @shelf.chunk(number)[..mark.used]
-      @shelf.put(number, [])
-    }
-  } else {
+  if @chunk_number == mark.chunk_number {
     @chunk.truncate(mark.used)
+    (@from, @used, @last) = (mark.from, mark.used, mark.last)
+    (@base, @records, @clear_ahead) = (mark.base, mark.records, least_clearing_step)
+    return none
   }
 
-  (@chunk_number, @chunk_limit, @base) = (mark.chunk_number, mark.chunk_limit, mark.base)
-  (@from, @used, @last, @records) = (mark.from, mark.used, mark.last, mark.records)
-  @clear_ahead = least_clearing_step
-  has_moved_on
+  (@chunk, @chunk_number, @chunk_limit) = ([], none, 0)
+  (@from, @used, @last, @base, @records) = (0, 0, 0, mark.base + mark.used, 0)
+  if mark.chunk_number is some(number) { @shelf.trim(number, mark.used) }
+  @start_chunk(0)
+  if mark.from < mark.used { mark.open_block() } else { none }
+}
+
+fn Mark.open_block(self) -> Block {
+  Block {
+    start: @base + @from,
+    end: @base + @used,
+    chunk: @chunk_number else 0,
+    from: @from,
+    to: @used,
+  }
 }
 
 // Has `fill` write the payload of the last record, which has `size` bytes.

@@ -14,7 +14,7 @@ fn Writer.write(edit self, byte: u8, size: Size) -> ignorable Address {
   address
 }
 
-test "a rewound writer goes on with the block that it was writing, over zeros" {
+test "a rewound writer goes on from its mark, over zeros, and keeps nothing that came after" {
   var writer = Writer.new(0)
   writer.write(1, 8)
   writer.mark()
@@ -22,12 +22,14 @@ test "a rewound writer goes on with the block that it was writing, over zeros" {
   for _ in 0..count { writer.write(0xff, 40) }
   if each(false, true) { writer.freeze() }
 
-  expect writer.rewind() == (count == 100)
+  var row = List<Block>()
+  if writer.rewind() is some(block) { row.push(block) }
   expect writer.write(2, 3) == 16
-  block = writer.end_block()
+  row.push(writer.end_block())
   chunks = writer.take_shelf().into_chunks()
-  expect chunks.map(chunk => chunk.size) == [32]
-  expect blocks.Walk.new(chunks, [block]).list() == [
+  expect chunks.map(chunk => chunk.size) == if count == 100 { [16, 16] } else { [32] }
+  expect row.size == chunks.size
+  expect blocks.Walk.new(chunks, row).list() == [
     Record { address: 0, tag: 0, payload: [1; 8] },
     Record { address: 16, tag: 0, payload: [2; 3] },
   ]
@@ -40,10 +42,10 @@ test "a writer goes back to the latest mark that it hasn't dropped" {
     writer.write(1, 8)
   }
 
-  expect not writer.rewind() and writer.front() == 32
+  expect writer.rewind() is none and writer.front() == 32
   writer.drop_mark()
-  expect writer.rewind() and writer.front() == 0
-  expect writer.take_shelf().count() == 0
+  expect writer.rewind() is none and writer.front() == 0
+  expect writer.take_shelf().into_chunks().flatten() == []
 }
 
 test "a rewound writer clears little at first, and soon as much as before" {
