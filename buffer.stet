@@ -26,6 +26,7 @@ pub unique type Buffer {
 }
   // A record that fits in the cleared memory fits in the stretch, so one test does for both.
   claim @writer.cleared_end() <= @stretch_end
+  claim @stretch_start <= @stretch_end
 
   // Each block that has ended is still in memory, with headers that cover just its addresses.
   claim @writer.stores_all(@separate.items + @retired.items)
@@ -38,11 +39,16 @@ pub unique type Buffer {
   claim @usage.record_bytes + @usage.abandoned_bytes + @usage.forfeited_bytes
     == layout.extent_of(@separate.items + @retired.items)
 
-  // A thread keeps its stretch unless the remainder was below its waste limit.
-  claim every pub method {
+  // It can go back to where each of its groups started.
+  claim are_marked(@groups, @writer.marks, @separate.items, @retired.items)
+
+  // A thread keeps its stretch unless the remainder was below its waste limit. A group's body can
+  // make any number of calls, so `group` has claims of its own (proved.stet).
+  claim every pub method except [group] {
     (old self).remainder() < old @waste_limit or @stretch_end == old @stretch_end
   }
 
+  claim every pub method except [group] { @has_groups_of(old self) }
   claim every pub method { @lender == old @lender }
 
 // Returns how many bytes are left in this thread's stretch.
@@ -345,6 +351,8 @@ spec fn is_usage_of(usage: Usage, buffer: Buffer) -> Bool {
   usage.records == buffer.stored().size
     and usage.record_bytes == layout.space_of(buffer.stored())
     and usage.abandoned_bytes == buffer.usage.abandoned_bytes
+    and (usage.taken_back, usage.forfeited_bytes)
+      == (buffer.usage.taken_back, buffer.usage.forfeited_bytes)
     and usage.stranded_bytes == buffer.remainder()
 }
 
@@ -367,9 +375,6 @@ fn Buffer.end_batch(edit self, edit chunks: List<Chunk>, edit claimed: List<Bloc
   @end_block()
   usage = Usage { ..@usage, stranded_bytes: @remainder() }
   @replace_stretch(Span { start: 0, size: 0 })
-
-  // A group is only left here if the buffer was swapped out of it, which costs the batch.
-  @groups.clear()
   spec ended = self
   var moved = replace(edit @retired, Pile.new()).into_list()
   moved.append(replace(edit @separate, Pile.new()).into_list())
@@ -383,5 +388,8 @@ fn Buffer.end_batch(edit self, edit chunks: List<Chunk>, edit claimed: List<Bloc
 
   demand = @tuning.smoothed(@demand, usage.used_bytes())
   (@demand, @writer, @waste_limit, @usage) = (demand, Writer.new(demand), alignment, Usage {})
+
+  // A group is only left here if the buffer was swapped out of it, which costs the batch.
+  @groups.clear()
   usage
 }

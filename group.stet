@@ -6,7 +6,21 @@
 part of stretches
 
 // What a buffer had as a group started. These figures count the writer's block too.
-data Group { front: Address, retired: Size, separate: Size, usage: Usage }
+data Group {
+  front: Address,
+  retired: Size,
+  separate: Size,
+  usage: Usage,
+  earlier: ProofOnly<Earlier>,
+}
+
+// The records that it had.
+spec data Earlier { stored: [Stored] }
+
+// Whether the same groups are running as in an earlier buffer.
+internal spec fn Buffer.has_groups_of(self, earlier: Buffer) -> Bool {
+  identical(@groups, earlier.groups)
+}
 
 // Runs `body` with this buffer, and returns its result. If it fails, every record that it added is
 // taken back, including those of groups inside it, and the failure is passed on.
@@ -39,7 +53,29 @@ fn Buffer.expect_in_group(self, outside: Identity) {
   }
 }
 
-fn Buffer.start_group(edit self) {
+// Whether this is an earlier buffer, apart from which groups are running.
+spec fn Buffer.is_apart_from_groups(self, earlier: Buffer) -> Bool {
+  identical(self, Buffer { ..earlier, groups: @groups, writer: @writer })
+    and @writer.is_apart_from_marks(earlier.writer)
+    and @stored() == earlier.stored()
+}
+
+// Whether it has ended an earlier buffer's innermost group, and has just the records from before
+// it.
+spec fn Buffer.has_taken_back(self, earlier: Buffer) -> Bool {
+  earlier.groups.last() is some(group)
+    and identical(@groups[..], earlier.groups[..earlier.groups.size - 1])
+    and @stored() == group.earlier.stored
+    and @usage.taken_back == earlier.usage.taken_back + earlier.stored().size - @stored().size
+}
+
+fn Buffer.start_group(edit self) uses nothing {
+  claim @is_apart_from_groups(old self)
+  claim @groups.last() is some(group)
+    and identical(@groups, old @groups + [group])
+    and group.earlier.stored == @stored()
+    and group.front == @writer.front()
+
   @groups.push(Group {
     front: @writer.front(),
     retired: @retired.count(),
@@ -49,18 +85,33 @@ fn Buffer.start_group(edit self) {
       records: @usage.records + @writer.records,
       record_bytes: @usage.record_bytes + @writer.block_size(),
     },
+    earlier: proof_only(Earlier { stored: @stored() }),
   })
 
   @writer.mark()
 }
 
-fn Buffer.keep_group(edit self) {
+fn Buffer.keep_group(edit self) uses nothing {
+  claim @is_apart_from_groups(old self)
+  claim identical(@groups[..], (old @groups)[..old @groups.size - 1])
+
   @groups.truncate(@groups.size - 1)
   @writer.drop_mark()
 }
 
 // Ends the innermost group, and takes back its records.
-fn Buffer.take_back(edit self) {
+fn Buffer.take_back(edit self) uses nothing {
+  claim @has_taken_back(old self)
+
+  // The thread keeps its stretch, and has all of it back from where the group started in it.
+  claim (@stretch_start, @stretch_end) == (old @stretch_start, old @stretch_end)
+  claim (old @groups).last() is some(group) and @writer.front() == max(group.front, @stretch_start)
+
+  // What happened in the group stays counted.
+  claim @waste_limit == old @waste_limit and @usage.abandoned_bytes == old @usage.abandoned_bytes
+  claim @usage.refills == old @usage.refills
+    and @usage.placed_separately == old @usage.placed_separately
+
   group = copy @groups[@groups.size - 1]
   abandoned = @usage.abandoned_bytes - group.usage.abandoned_bytes
   in_earlier_stretches = spans_of(@retired, group.retired, group.front, @stretch_start)
@@ -73,15 +124,8 @@ fn Buffer.take_back(edit self) {
     @writer.move_to(@stretch_start)
   }
 
-  for span in in_earlier_stretches {
-    filler = @forfeit(span)
-    @retired.push(filler)
-  }
-
-  for span in placed_separately {
-    filler = @forfeit(span)
-    @separate.push(filler)
-  }
+  for span in in_earlier_stretches { @forfeit(span, was_separate: false) }
+  for span in placed_separately { @forfeit(span, was_separate: true) }
 
   // Those fillers also cover the remainders that were abandoned during the group.
   @usage.forfeited_bytes -= abandoned
@@ -90,6 +134,12 @@ fn Buffer.take_back(edit self) {
 
 // Ends the innermost group, and goes back to the blocks and the memory that it started with.
 fn Buffer.rewind(edit self) {
+  require @groups[@groups.size - 1].front <= @stretch_end
+  claim @has_taken_back(old self)
+  claim (old @groups).last() is some(group)
+    and @writer.front() == group.front
+    and @usage.abandoned_bytes == group.usage.abandoned_bytes
+
   group = @groups.pop() else panic("no group is running")
   added = @usage.records + @writer.records - group.usage.records
   @retired.truncate(group.retired)
@@ -105,11 +155,16 @@ fn Buffer.rewind(edit self) {
   }
 }
 
-// Writes a filler for space that won't be used again, and counts it.
-fn Buffer.forfeit(edit self, span: Span) -> Block {
+// Covers space that won't be used again with a filler.
+fn Buffer.forfeit(edit self, span: Span, was_separate: Bool) {
+  claim @stored() == (old self).stored() and @writer.front() == (old @writer).front()
+
   @end_block()
+  spec before = @writer
+  filler = @writer.add_filler(span.start, span.start + span.size)
+  proof writer.filler_is_added(before, @writer, @separate.items, filler, @retired.items)
+  if was_separate { @separate.push(filler) } else { @retired.push(filler) }
   @usage.forfeited_bytes += span.size
-  @writer.add_filler(span.start, span.start + span.size)
 }
 
 // Returns the space between two addresses that a row's blocks have, from the one at `first` on.

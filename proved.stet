@@ -31,6 +31,36 @@ pub fn build_with_any_fill(edit buffer: Buffer, tag: u16, size: Size) -> Address
   buffer.build(tag, size, (edit bytes) => AnyFill.write(edit bytes))
 }
 
+pub data AnyFailure { number: Int }
+
+// Stands for any code that a caller might run in a group. It may do anything to the buffer, so long
+// as it ends the groups that it starts, as `add`, `build` and `group` are all proved to.
+pub port AnyBody {
+  run(edit buffer: Buffer) -> Int fails AnyFailure
+    claim buffer.has_groups_of(old buffer)
+}
+
+pub fn group_with_any_body(edit buffer: Buffer) -> Int fails AnyFailure {
+  // The body runs once, with the records as they were, and the caller gets its result or failure.
+  claim AnyBody.run.calls.size == 1
+  claim before AnyBody.run(given) { given.stored() == (old buffer).stored() }
+  claim if succeeds { AnyBody.run returned result }
+  claim if fails AnyFailure { number } { AnyBody.run failed AnyFailure { number } }
+
+  // If it succeeds, the buffer has the records that it left. Otherwise it has just the earlier
+  // ones.
+  claim if succeeds {
+    any AnyBody.run(left) returned _ { buffer.stored() == left.stored() }
+  } else {
+    buffer.stored() == (old buffer).stored()
+  }
+
+  claim buffer.has_groups_of(old buffer)
+  claim never uses stretches.Region
+
+  buffer.group((edit lent) => AnyBody.run(edit lent))
+}
+
 // A loop over a walk gets just the records that the batch holds.
 pub fn walk_all(batch: Batch) -> List<Record> {
   claim result.map(record => Stored.of(record)) == batch.stored()

@@ -59,6 +59,11 @@ pub fn Shelf.truncate(edit self, count: Size) {
 // Frees what follows a chunk's first `size` bytes. That means copying them, so it's only done if it
 // saves over a sixteenth as many.
 pub fn Shelf.trim(edit self, number: Size, size: Size) {
+  spec chunk = (old self).chunks()[number]
+
+  claim @chunks() == (old self).chunks()
+    or (size <= chunk.size and @chunks() == (old self).chunks().with_item_at(number, chunk[..size]))
+
   if @chunk(number).size - size > size / 16 { @put(number, copy @chunk(number)[..size]) }
 }
 

@@ -5,7 +5,7 @@
 
 pub module
 
-part buffer, group, proofs/buffer
+part buffer, group, proofs/buffer, proofs/group
 
 import clock
 import ./blocks { Block, Chunk, alignment, footprint }

@@ -4,7 +4,7 @@
 // abandoned or stranded takes no memory, and a busy thread's chunks are all of one size, which lets
 // a batch reuse the memory of the last one however its stretches differ.
 
-part proofs/writer_terms, proofs/writer
+part proofs/writer_terms, proofs/writer, proofs/marks
 
 import ./blocks { Address, Block, Chunk, Record, footprint, header_size, max_capacity }
 import ./layout { Stored }
@@ -28,7 +28,7 @@ type Offset = Int where 0 <= it <= largest_chunk
 type Base = Int where -largest_chunk <= it <= max_capacity
 
 // Where a writer stood, so that it can go back there. Most of the fields are copies of its own.
-data Mark {
+pub type Mark {
   chunks: Size,
   chunk_number: Size?,
   from: Offset,
@@ -36,7 +36,11 @@ data Mark {
   last: Offset,
   base: Base,
   records: Offset,
+  pub readonly writer: ProofOnly<Writer>,
 }
+  claim @chunks == @writer.memory().size and @chunk_number == @writer.chunk_number
+  claim (@from, @used, @last) == (@writer.from, @writer.used, @writer.last)
+  claim (@base, @records) == (@writer.base, @writer.records)
 
 // The block that's being written is `chunk[from..used]`, and what follows it in `chunk` is zeros.
 pub type Writer {
@@ -56,7 +60,7 @@ pub type Writer {
   next_chunk_size: Offset = smallest_chunk,
   clear_ahead: Int where 0 <= it <= clearing_step = clearing_step,
   // The places that it may go back to, with the latest last.
-  marks: List<Mark> = [],
+  pub readonly marks: List<Mark> = [],
 }
   where from <= used <= chunk.size <= chunk_limit
     and chunk.size <= used + clearing_step
@@ -79,6 +83,9 @@ pub type Writer {
   }
 
   claim @records == @open_records().size
+
+  // What had been written at each mark is still there.
+  claim lead_to(@marks, @state())
 
 pub fn Writer.new(demand: Size) -> Writer {
   Writer { next_chunk_size: demand.clamp(smallest_chunk, largest_chunk) }
@@ -115,6 +122,7 @@ pub inline fn Writer.bump(edit self, tag: u16, size: Size, fill: fn(edit [u8])) 
   // This step and the one in `fill_latest` tie the record's bytes to those that `fill` wrote.
   prove @latest_payload(size) == @chunk[at + header_size..at + header_size + size]
   proof layout.run_grows(before, @chunk[@from..@used], @base + @from, 0)
+  proof marks_are_kept(@marks, (old self).state(), @state())
   proof ended_blocks_are_kept(old self, self)
   prove @open_records()
     == (old self).open_records()
@@ -149,6 +157,8 @@ pub fn Writer.add_and_clear(edit self, tag: u16, size: Size, remainder: Size) ->
     layout.run_grows(before, @chunk[@from..@used], @base + @from, 0)
   }
 
+  proof marks_are_kept(@marks, (old self).state(), @state())
+
   // Without this step, the proof needs a long search.
   proof if @base + @chunk.size <= max_capacity { ended_blocks_are_kept(old self, self) }
   @base + at
@@ -168,6 +178,7 @@ pub fn Writer.end_block(edit self) -> Block {
   block = @open_block()
   @chunk.truncate(@used)
   (@from, @records) = (@used, 0)
+  proof marks_are_kept(@marks, (old self).state(), @state())
   block
 }
 
@@ -194,12 +205,14 @@ pub fn Writer.add_alone(edit self, start: Address, tag: u16, size: Size) -> Bloc
   if not blocks.is_large(size) {
     block = @store(start, end, footprint(size))
     blocks.write_header(edit @chunk, block.from, tag, size)
+    proof marks_are_kept(@marks, (old self).state(), @state())
     return block
   }
 
   chunk = blocks.large_chunk(tag, size)
   block = Block { start, end, chunk: @shelf.count(), from: 0, to: chunk.size }
   @shelf.push(chunk)
+  proof marks_are_kept(@marks, (old self).state(), @state())
   block
 }
 
@@ -211,6 +224,7 @@ pub fn Writer.add_filler(edit self, start: Address, end: Address) -> Block {
 
   block = @store(start, end, header_size)
   @chunk.store_le64(block.from, blocks.filler_header(end - start))
+  proof marks_are_kept(@marks, (old self).state(), @state())
   block
 }
 
@@ -224,6 +238,7 @@ fn Writer.store(edit self, start: Address, end: Address, size: Size) -> Block {
   (from, to, front) = (@used, @used + size, @front())
   @chunk.grow_to(to, 0)
   (@from, @used, @base) = (to, to, front - to)
+  proof marks_are_kept(@marks, (old self).state(), @state())
   Block { start, end, chunk: @chunk_number else 0, from, to }
 }
 
@@ -231,6 +246,8 @@ fn Writer.store(edit self, start: Address, end: Address, size: Size) -> Block {
 pub fn Writer.start_chunk(edit self, needed: Size) {
   require @from == @used
   claim @follows(old self, [], []) and @is_idle_at((old self).front())
+
+  claim (old self).state().leads_to(@state()) and identical(@marks, old @marks)
 
   // Each chunk is at least twice the size of the one before, until they reach 2 MB.
   claim old @next_chunk_size <= @chunk_limit <= 2 << 20
@@ -243,15 +260,9 @@ pub fn Writer.start_chunk(edit self, needed: Size) {
   chunk_number = shelf.count()
   shelf.push([])
   next_chunk_size = min(2 * size, largest_chunk)
-  self = Writer {
-    chunk,
-    base: front,
-    chunk_limit: size,
-    chunk_number,
-    shelf,
-    next_chunk_size,
-    marks,
-  }
+  self = Writer { chunk, base: front, chunk_limit: size, chunk_number, shelf, next_chunk_size }
+  @marks = marks
+  proof marks_are_kept(@marks, (old self).state(), @state())
 }
 
 // Returns all of the chunks, and leaves the writer as a new one.
@@ -273,6 +284,11 @@ pub fn Writer.freeze(edit self) {
 
 // Notes where it stands, until `drop_mark` or `rewind`. The block that's being written goes on.
 pub fn Writer.mark(edit self) {
+  claim @is_apart_from_marks(old self) and @follows(old self, [], [])
+  claim @marks.last() is some(mark)
+    and identical(mark.writer, old self)
+    and identical(@marks, old @marks + [mark])
+
   @marks.push(Mark {
     chunks: @shelf.count(),
     chunk_number: @chunk_number,
@@ -281,28 +297,60 @@ pub fn Writer.mark(edit self) {
     last: @last,
     base: @base,
     records: @records,
+    writer: proof_only(self),
   })
 }
 
-pub fn Writer.drop_mark(edit self) { @marks.truncate(@marks.size - 1) }
+pub fn Writer.drop_mark(edit self) {
+  claim @is_apart_from_marks(old self) and @follows(old self, [], [])
+  claim identical(@marks[..], (old @marks)[..old @marks.size - 1])
+
+  mark = @marks.pop() else panic("a writer has no mark to drop")
+  proof marks_are_kept(@marks, mark.writer.state(), @state())
+}
 
 // Drops all that was written since the latest mark, and takes up the block that it was writing
 // then. If it has left that block's chunk, it returns the block instead, and starts an empty one
 // after it. Going back to that chunk would have each later group outgrow it too.
 pub fn Writer.rewind(edit self) -> Block? {
+  claim identical(@marks[..], (old @marks)[..old @marks.size - 1])
+  claim (old @marks).last() is some(mark) and @is_back_at(mark.writer, result)
+
   mark = @marks.pop() else panic("a writer has no mark to go back to")
   @shelf.truncate(mark.chunks)
   if @chunk_number == mark.chunk_number {
     @chunk.truncate(mark.used)
     (@from, @used, @last) = (mark.from, mark.used, mark.last)
     (@base, @records, @clear_ahead) = (mark.base, mark.records, least_clearing_step)
+    proof marks_are_kept(@marks, mark.writer.state(), @state())
+    proof if @from < @used {
+      open_block_is_kept(mark.writer, @state())
+      prove layout.bytes_of(@memory(), mark.writer.open_block()) == @open_bytes()
+    }
+
+    prove @open_records() == mark.writer.open_records()
+    proof marked_blocks_are_kept(mark.writer, self)
+    prove @is_back_at(mark.writer, none)
     return none
   }
 
   (@chunk, @chunk_number, @chunk_limit) = ([], none, 0)
   (@from, @used, @last, @base, @records) = (0, 0, 0, mark.base + mark.used, 0)
   if mark.chunk_number is some(number) { @shelf.trim(number, mark.used) }
+  prove mark.writer.state().leads_to(@state())
+  proof marks_are_kept(@marks, mark.writer.state(), @state())
+  spec trimmed = self
   @start_chunk(0)
+  proof leads_on(mark.writer.state(), trimmed.state(), @state())
+  prove @chunk_number != mark.chunk_number
+  proof marked_blocks_are_kept(mark.writer, self)
+  proof if mark.from < mark.used {
+    open_block_is_kept(mark.writer, @state())
+    prove @stores(mark.open_block())
+    prove layout.records_of(@memory(), [mark.open_block()]) == mark.writer.open_records()
+  }
+
+  prove @open_records() == []
   if mark.from < mark.used { mark.open_block() } else { none }
 }
 
@@ -319,6 +367,7 @@ fn Mark.open_block(self) -> Block {
 // Has `fill` write the payload of the last record, which has `size` bytes.
 pub inline fn Writer.fill_latest(edit self, size: Size, fill: fn(edit [u8])) {
   require @from == @used or @chunk.le16(@last) == u16.of(size)
+  require @marks.is_empty() or @has_written_since(@marks[@marks.size - 1], size)
   claim @is_filled_from(old self, size)
 
   spec before = @open_bytes()
@@ -338,6 +387,14 @@ pub inline fn Writer.fill_latest(edit self, size: Size, fill: fn(edit [u8])) {
       layout.run_is_filled(before, @chunk[@from..@used], @base + @from, 0)
     }
   }
+
+  prove if @marks.last() is some(mark) { mark.writer.state().leads_to(@state()) }
+}
+
+// Whether the last record, which has `size` bytes, came after a mark.
+fn Writer.has_written_since(self, mark: Mark, size: Size) -> Bool {
+  if blocks.is_large(size) { return mark.chunks < @shelf.count() }
+  mark.chunk_number != @chunk_number or mark.used + footprint(size) <= @used
 }
 
 // Reads a record from one of the blocks that were ended, which have to be in order of address.

@@ -26,6 +26,26 @@ pub proof fn run_grows(before: [u8], now: [u8], start: Int, at: Int) {
   }
 }
 
+// Nothing reads the footprint that a run's last header has for the next record.
+pub proof fn last_link_is_ignored(before: [u8], now: [u8], start: Int, at: Int) {
+  spec last = last_start(before, at)
+
+  require is_run(before, at), differs_only_in(now, before, last + 4, last + 8)
+  decreases before.size - at
+
+  claim is_run(now, at) and last_start(now, at) == last
+  claim run_records(now, start, at) == run_records(before, start, at)
+
+  prove size_at(now, at) == size_at(before, at) and tag_at(now, at) == tag_at(before, at)
+  prove small_record(now, start, at) == small_record(before, start, at)
+  next = after(before, at)
+  if next < before.size {
+    last_link_is_ignored(before, now, start, next)
+    prove size_at(now, next) == size_at(before, next)
+    prove next_footprint_at(now, at) == next_footprint_at(before, at)
+  }
+}
+
 // The payload of a run's last record is overwritten.
 pub proof fn run_is_filled(before: [u8], now: [u8], start: Int, at: Int) {
   spec last = last_start(before, at)

@@ -35,6 +35,25 @@ pub proof fn row_follows(
   row_is_kept(before, now, row)
 }
 
+// A filler is put between two rows, or after both.
+pub proof fn filler_is_added(
+  before: Writer,
+  now: Writer,
+  first: [Block],
+  filler: Block,
+  rest: [Block],
+) {
+  require before.stores_all(first + rest), now.follows(before, [filler], [])
+  require before.open_records() == []
+
+  claim now.stores_all(first + [filler] + rest) and now.stores_all(first + (rest + [filler]))
+  claim now.records_with(first + [filler] + rest) == before.records_with(first + rest)
+  claim now.records_with(first + (rest + [filler])) == before.records_with(first + rest)
+
+  row_is_kept(before, now, first + rest)
+  prove layout.records_of(now.memory(), [filler]) == [] and now.open_records() == []
+}
+
 // A block with one record is put between two rows.
 pub proof fn lone_record_is_added(
   before: Writer,

@@ -65,6 +65,11 @@ pub spec fn Writer.is_same_as(self, earlier: Writer) -> Bool {
   identical(self, Writer { ..earlier, shelf: @shelf }) and @shelf.chunks() == earlier.shelf.chunks()
 }
 
+// Whether this is an earlier writer, apart from its marks.
+pub spec fn Writer.is_apart_from_marks(self, earlier: Writer) -> Bool {
+  identical(self, Writer { ..earlier, marks: @marks })
+}
+
 // Whether the block that's being written is empty, and has this address.
 pub spec fn Writer.is_idle_at(self, address: Int) -> Bool {
   @from == @used == @chunk.size and @records == 0 and @base + @used == address
@@ -190,5 +195,17 @@ pub spec fn Writer.is_filled_from(self, earlier: Writer, size: Int) -> Bool {
     } else {
       @shelf.chunks() == earlier.shelf.chunks()
         and layout.differs_only_in(@chunk, earlier.chunk, at, at + size)
+    }
+}
+
+// Whether it has just the records of an earlier writer, whose block it may have ended.
+pub spec fn Writer.is_back_at(self, earlier: Writer, ended: Block?) -> Bool {
+  @cleared_end() == @front() == earlier.front()
+    and if ended is some(block) {
+      @follows(earlier, [block], [])
+        and block.end - block.start == earlier.block_size()
+        and @block_size() == 0
+    } else {
+      @follows(earlier, [], []) and @block_size() == earlier.block_size()
     }
 }
