@@ -51,6 +51,13 @@ pub unique type Buffer {
   claim every pub method except [group] { @has_groups_of(old self) }
   claim every pub method { @lender == old @lender }
 
+fn Buffer.new(lender: ArenaId, thread: Size, tuning: Tuning) -> Buffer {
+  claim result.stored() == []
+    and (result.lender, result.thread, result.tuning) == (lender, thread, tuning)
+
+  Buffer { lender, thread, tuning }
+}
+
 // Returns how many bytes are left in this thread's stretch.
 pub fn Buffer.remainder(self) -> Size { @stretch_end - @writer.front() }
 

@@ -102,7 +102,7 @@ pub fn Arena.new(capacity: ByteCount, threads: Size, tuning: Tuning = Tuning {})
   claim every slot in result.buffers { slot is some(buffer) and buffer.tuning == tuning }
 
   id = clock.random_id(Int.max_value())
-  buffers = List.filled_by(threads, thread => some(Buffer { lender: id, thread, tuning }))
+  buffers = List.filled_by(threads, thread => some(Buffer.new(id, thread, tuning)))
   Arena { id, capacity, tuning, top: 0, buffers }
 }
 
@@ -225,7 +225,7 @@ pub fn Arena.end_batch(edit self) -> Batch fails ThreadLost {
     if edit slot is some(buffer) {
       threads.push(buffer.end_batch(edit chunks, edit claimed))
     } else {
-      slot = Buffer { lender: @id, thread, tuning: @tuning }
+      slot = Buffer.new(@id, thread, @tuning)
     }
   }
 

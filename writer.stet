@@ -367,7 +367,7 @@ fn Mark.open_block(self) -> Block {
 // Has `fill` write the payload of the last record, which has `size` bytes.
 pub inline fn Writer.fill_latest(edit self, size: Size, fill: fn(edit [u8])) {
   require @from == @used or @chunk.le16(@last) == u16.of(size)
-  require @marks.is_empty() or @has_written_since(@marks[@marks.size - 1], size)
+  require @is_past_marks(size)
   claim @is_filled_from(old self, size)
 
   spec before = @open_bytes()
@@ -388,11 +388,12 @@ pub inline fn Writer.fill_latest(edit self, size: Size, fill: fn(edit [u8])) {
     }
   }
 
-  prove if @marks.last() is some(mark) { mark.writer.state().leads_to(@state()) }
+  proof marks_survive_fill(old self, @state(), size)
 }
 
-// Whether the last record, which has `size` bytes, came after a mark.
-fn Writer.has_written_since(self, mark: Mark, size: Size) -> Bool {
+// Whether the last record, which has `size` bytes, came after every mark.
+fn Writer.is_past_marks(self, size: Size) -> Bool {
+  mark = @marks.last() else return true
   if blocks.is_large(size) { return mark.chunks < @shelf.count() }
   mark.chunk_number != @chunk_number or mark.used + footprint(size) <= @used
 }

@@ -94,3 +94,26 @@ proof fn marked_block_is_kept(earlier: Writer, now: Writer, block: Block) {
   prove block.chunk < earlier.memory().size
   prove layout.bytes_of(now.memory(), block) == layout.bytes_of(earlier.memory(), block)
 }
+
+// Whether a later state differs only in the last record's payload, which has `size` bytes.
+spec fn Writer.is_filled_to(self, now: State, size: Int) -> Bool {
+  opaque
+  now == State { ..@state(), memory: now.memory }
+    and now.memory.size == @memory().size
+    and every number, chunk in @memory() {
+      if size >= 0xfffe {
+        number + 1 == now.memory.size and number != @chunk_number or now.memory[number] == chunk
+      } else if number == @chunk_number {
+        layout.differs_only_in(now.memory[number], chunk, @used - layout.space_for(size), @used)
+      } else {
+        now.memory[number] == chunk
+      }
+    }
+}
+
+proof fn marks_survive_fill(before: Writer, now: State, size: Size) {
+  require before.is_past_marks(size), before.is_filled_to(now, size)
+  claim lead_to(before.marks, now)
+
+  prove if before.marks.last() is some(mark) { mark.writer.state().leads_to(now) }
+}
