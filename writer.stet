@@ -323,26 +323,18 @@ pub fn Writer.rewind(edit self) -> Block? {
     (@from, @used, @last) = (mark.from, mark.used, mark.last)
     (@base, @records, @clear_ahead) = (mark.base, mark.records, least_clearing_step)
     proof marks_are_kept(@marks, mark.writer.state(), @state())
-    proof if @from < @used {
-      open_block_is_kept(mark.writer, @state())
-      prove layout.bytes_of(@memory(), mark.writer.open_block()) == @open_bytes()
-    }
+    proof if @from < @used { open_block_is_kept(mark.writer, @state()) }
 
     prove @open_records() == mark.writer.open_records()
     proof marked_blocks_are_kept(mark.writer, self)
-    prove @is_back_at(mark.writer, none)
     return none
   }
 
   (@chunk, @chunk_number, @chunk_limit) = ([], none, 0)
   (@from, @used, @last, @base, @records) = (0, 0, 0, mark.base + mark.used, 0)
   if mark.chunk_number is some(number) { @shelf.trim(number, mark.used) }
-  prove mark.writer.state().leads_to(@state())
   proof marks_are_kept(@marks, mark.writer.state(), @state())
-  spec trimmed = self
   @start_chunk(0)
-  proof leads_on(mark.writer.state(), trimmed.state(), @state())
-  prove @chunk_number != mark.chunk_number
   proof marked_blocks_are_kept(mark.writer, self)
   proof if mark.from < mark.used {
     open_block_is_kept(mark.writer, @state())

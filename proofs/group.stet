@@ -48,9 +48,4 @@ proof fn groups_are_kept(
   about are_marked(groups, marks, separate, retired),
     are_marked(groups, marks, separate_now, retired_now)
   claim are_marked(groups, marks, separate_now, retired_now)
-
-  if groups.last() is some(group) {
-    prove separate_now[..group.separate] == separate[..group.separate]
-    prove retired_now[..group.retired] == retired[..group.retired]
-  }
 }

@@ -48,16 +48,9 @@ spec fn lead_to(marks: [Mark], state: State) -> Bool {
   mark.writer.state().leads_to(state) and lead_to(marks[..marks.size - 1], mark.writer.state())
 }
 
-proof fn leads_on(first: State, second: State, third: State) {
-  require first.leads_to(second), second.leads_to(third)
-  claim first.leads_to(third)
-}
-
 proof fn marks_are_kept(marks: [Mark], before: State, now: State) {
   require lead_to(marks, before), before.leads_to(now)
   claim lead_to(marks, now)
-
-  if marks.last() is some(mark) { leads_on(mark.writer.state(), before, now) }
 }
 
 // The block that an earlier writer was writing is still in memory.
@@ -78,21 +71,6 @@ proof fn marked_blocks_are_kept(earlier: Writer, now: Writer) {
   require earlier.state().leads_to(now.state())
   require now.chunk_number != earlier.chunk_number or now.from == earlier.from
   claim now.keeps(earlier)
-
-  prove every block: Block {
-    if earlier.stores(block) { now.still_has(block, earlier) }
-  } by {
-    if earlier.stores(block) { marked_block_is_kept(earlier, now, block) }
-  }
-}
-
-proof fn marked_block_is_kept(earlier: Writer, now: Writer, block: Block) {
-  require earlier.state().leads_to(now.state()), earlier.stores(block)
-  require now.chunk_number != earlier.chunk_number or now.from == earlier.from
-  claim now.still_has(block, earlier)
-
-  prove block.chunk < earlier.memory().size
-  prove layout.bytes_of(now.memory(), block) == layout.bytes_of(earlier.memory(), block)
 }
 
 // Whether a later state differs only in the last record's payload, which has `size` bytes.
@@ -114,6 +92,4 @@ spec fn Writer.is_filled_to(self, now: State, size: Int) -> Bool {
 proof fn marks_survive_fill(before: Writer, now: State, size: Size) {
   require before.is_past_marks(size), before.is_filled_to(now, size)
   claim lead_to(before.marks, now)
-
-  prove if before.marks.last() is some(mark) { mark.writer.state().leads_to(now) }
 }

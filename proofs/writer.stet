@@ -51,7 +51,6 @@ pub proof fn filler_is_added(
   claim now.records_with(first + (rest + [filler])) == before.records_with(first + rest)
 
   row_is_kept(before, now, first + rest)
-  prove layout.records_of(now.memory(), [filler]) == [] and now.open_records() == []
 }
 
 // A block with one record is put between two rows.
