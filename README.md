@@ -30,12 +30,13 @@ fn main() {
 | `buffer.add(tag, bytes)` | Adds a record and returns its address, or fails with `Full`. The tag is any u16 you like. |
 | `buffer.build(tag, size, fill)` | The same, but `fill` writes the record in place, over zeros. |
 | `buffer.record_at(address)` | Reads back one of this thread's records, without the lock. |
+| `buffer.group(body)` | Runs `body` with the buffer, and returns its result. If it fails, the records that it added are taken back. |
 | `arena.end_batch()` | Returns the batch, and empties the arena. It doesn't compile inside the `with`, where threads could still be running. |
 | `batch.walk()` | Goes through the records in order of address. |
 | `batch.record_at(address)` | Reads one record, so records can link to each other by address. |
-| `batch.figures` | Has refills, separate placements, and abandoned and stranded bytes, for each thread and in `total()`. |
+| `batch.figures` | Has refills, separate placements, records taken back, and abandoned, stranded and forfeited bytes, for each thread and in `total()`. |
 
-A record takes an 8-byte header, and is padded to a multiple of 8. An address is an offset in the region, and means nothing in another batch. The capacity limits the bytes that one batch claims. Each thread allocates memory as it adds records, in chunks of up to 2 MB, and a record of about 64 KB or more gets its own. Abandoned and stranded space takes only a filler's header and a few dozen bytes to keep track of it, however large it is.
+A record takes an 8-byte header, and is padded to a multiple of 8. An address is an offset in the region, and means nothing in another batch. The capacity limits the bytes that one batch claims. Each thread allocates memory as it adds records, in chunks of up to 2 MB, and a record of about 64 KB or more gets its own. Abandoned, stranded and forfeited space takes only a filler's header and a few dozen bytes to keep track of it, however large it is.
 
 `work` takes the lock as it starts and as it ends, so add many records in each call. That matters most in a task that has a heap of its own, as in `tasks.isolated` or a pool. There each call copies the thread's unfinished chunk in and out, and up to 90 KB of notes on its latest records. That typically takes 0.1 ms, and the task's memory limit needs about 8 MB to spare, however many records came before. If the arena itself is in such a task, a call also takes the time to copy the chunks that the call just before it finished.
 
@@ -43,9 +44,57 @@ A buffer asks the nearest `with Region` in the source for space, so don't add to
 
 For a longer example, in which the stretches adapt over five batches, run `stet build demo/main.stet -o tmp/demo && tmp/demo`.
 
+## Groups
+A group adds its records whole, or not at all.
+
+```stet
+import local/stretches { Arena, Buffer, Region }
+
+data BadItem { name: Text }
+
+fn add_order(edit buffer: Buffer, items: [Text]) {
+  buffer.group((edit order) => {
+    for item in items {
+      if item.ends_with("?") { fail BadItem { name: item } }
+      order.add(0, item)
+    }
+  })
+}
+
+fn main() {
+  var arena = Arena.new(1 << 20, 1)
+  orders: List<List<Text>> = [["tea", "milk"], ["bread", "jam", "???"], ["eggs"]]
+  with Region = edit arena {
+    stretches.work(0, (edit buffer) => {
+      for items in orders {
+        add_order(edit buffer, items) catch BadItem(bad) { Console.print("skipped for {bad.name}") }
+      }
+    })
+  }
+
+  batch = arena.end_batch()
+  Console.print(batch.walk().map(record => record.payload.utf8_lossy()).join(", "))
+  Console.print("{batch.figures.total().taken_back} taken back")
+}
+```
+
+It prints:
+
+```text
+skipped for ???
+tea, milk, eggs
+2 taken back
+```
+
+Any failure takes the group's records back, and is passed on to you. That includes `Full`, unless you catch it inside the group. Groups nest, and an outer failure also takes back the inner groups that succeeded. A later record may get a taken-back record's address, so don't keep one. A body that ends with another buffer swapped in panics.
+
+A taken-back record in the thread's current stretch gives its space back to the remainder. One in an earlier stretch, or placed separately, is **forfeited**: a filler covers its space for the rest of the batch. The figures count these in `taken_back` and `forfeited_bytes`, and forfeited bytes are both claimed and wasted. The waste limit stays as it is, and so do the counts of refills, separate placements and abandoned bytes.
+
+A group itself never takes the lock, and its time goes by what it added, and not by the records before it. The memory of taken-back records is freed or used again, except that a finished chunk isn't copied just to make it a sixteenth smaller. bench/groups.stet times groups.
+
 ## How it decides
 The names are fields of `Tuning`, with their defaults.
-- **Demand** is the bytes that a thread uses in a batch. The latest batch counts for `latest_weight` (35) percent, and the earlier ones for the rest.
+- **Demand** is the bytes that a thread uses in a batch, which are those of the records that it kept and those that it forfeited. The latest batch counts for `latest_weight` (35) percent, and the earlier ones for the rest.
 - **A new stretch** holds the record that didn't fit, and has room after it for the thread's demand divided by `target_refills` (50), or for `min_stretch` (2,048) bytes if that's more. A thread that has already used more than its demand in this batch goes by what it has used.
 - **As the region fills,** that room is cut to half of the unclaimed space divided by the number of threads, even if that's below `min_stretch`.
 - **When a record doesn't fit,** a remainder that's below the thread's waste limit is covered with a filler and abandoned. Otherwise it's kept, and the record is placed separately.
@@ -76,6 +125,13 @@ The proofs are about calls that return. That a call doesn't panic is proved for 
 - A record that doesn't fit in the stretch is accepted or refused only once the region has answered a request with its buffer's id. An arena answers only requests with its own id, and any other takes none of its space. It holds and lends only buffers with that id.
 - The region refuses only what it has no room for. Each piece that it gives out starts where the last one ended, and stays within the capacity that the arena was made with.
 
+**Groups.** These are proved for any body that ends the groups that it starts, which `add`, `build` and `group` are each proved to do (proved.stet). They don't cover a body that swaps buffers.
+- The body runs once, and you get its result or its failure.
+- If it succeeds, the buffer has just the records that the body left. Starting and keeping a group change nothing else in the buffer, such as its remainder or its figures.
+- If it fails, the buffer has just the records that it had before the group, each with its address, tag and bytes.
+- Taking back keeps the stretch. The remainder starts where the group did, or at the stretch's start if that's later. The waste limit, and the counts of refills, separate placements and abandoned bytes, stay as they were at the failure.
+- Starting, keeping and taking back never take the lock.
+
 **Ending a batch.** These are proved:
 - `end_batch` fails if and only if some thread's buffer hasn't come back, and it names such a thread. Either way, it leaves the arena empty.
 - The batch has each record of the threads' buffers exactly once, and no others.
@@ -91,7 +147,8 @@ The proofs are about calls that return. That a call doesn't panic is proved for 
 - Threads running together. Each call that lends a buffer or takes one back is proved to keep its records and leave the others alone, and `work` is proved to give one back even if its body fails. But no proof follows a buffer from one call to the next, and the proofs assume that the lock works.
 - `buffer.record_at`, in part. It's proved to find a thread's record if that thread's pieces of the region are in order and don't overlap. That they are, and that it finds no other thread's record, is tested.
 - That a buffer under another arena's `with` ends in a panic, with that message, before your closure is called. Ids are random, so two arenas have the same one with a chance of 1 in 2^63.
-- Demand and the sizes of stretches, the counts of refills and separate placements, and the figures in `total()` other than `claimed_bytes()`.
+- Demand and the sizes of stretches, the counts of refills, separate placements and records taken back, and the figures in `total()` other than `claimed_bytes()`.
+- Which space a group forfeits, how long a group takes, and that a swap inside one ends in a panic.
 - The memory that a batch takes, and what an isolated task copies. Starting a chunk is proved to double the size of the next, up to 2 MB, but how many chunks a batch ends up with is tested.
 
-The tests compare the package with a plain arena, race threads in a simulation, stop threads in the middle of their work, and use buffers under the wrong arena. The scripts in test/ check millions of records on real threads, the peak memory for a few records in the largest region, and that isolated jobs stay within their memory limits and don't slow down, however large the batch grows.
+The tests compare the package with a plain arena, also under nested groups, race threads in a simulation, stop threads in the middle of their work, and use buffers under the wrong arena. The scripts in test/ check millions of records and orders on real threads, the peak memory for a few records in the largest region and for groups that fail, and that isolated jobs and their groups stay within their memory limits and don't slow down, however large the batch grows.
