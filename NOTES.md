@@ -1,14 +1,14 @@
 # Notes
 
 ## Open questions
-None.
+- A list that doesn't fit goes "in newly claimed space", and the ticket only describes a new stretch. Rule 1 forbids one while the remainder is at or above the waste limit, so such a list is placed separately, in one piece. Should that count once, or once for each record? For now each record counts, in `placed_separately` and in raising the waste limit, since they're "ordinary records". So `placed_separately` can be more than the trips to the lock that it took.
 
 ## Rules that must always hold
 1. A remainder is abandoned only when it's below that thread's current waste limit.
 2. Once the threads have stopped, a walk from the start visits every record that wasn't taken back exactly once, with the bytes that it was given.
 3. Allocation within a private stretch never takes the shared lock.
 4. The arena gives no part of the region out twice, and no more than the region has. Only a taken-back record's address can go to another record.
-5. A record is refused only if it fits neither in its thread's stretch nor in the unclaimed part of the region, and a refusal loses nothing unless it makes a group fail.
+5. A record, or a list as a whole, is refused only if it fits neither in its thread's stretch nor in the unclaimed part of the region, and a refusal loses nothing unless it makes a group fail.
 6. Every byte of the region is in just one of a batch's figures.
 7. A buffer gets space only from the arena that lent it, and only that arena can refuse it.
 8. A job doesn't pay for the records that came before it, in time or against its memory limit, and `buffer.record_at` still reads them without the lock.
@@ -17,12 +17,16 @@ None.
 11. Taking a group back changes no other record.
 12. Starting, keeping and taking back a group never take the shared lock, and their time doesn't noticeably depend on the records that came before it, also in isolated jobs.
 13. Taken-back records' memory is freed or used again, and a forfeited piece costs about what an abandoned one does, however large it is.
+14. A list's records are all added or none is, with one trip to the lock at most. Each starts where the one before ends, so a walk visits them in the list's order, with no other record between them.
 
 ## Other rules
 - The region is one range of addresses with one capacity, and needn't be one piece of memory.
 - A thread's last remainder is stranded, not abandoned. So it may be above the waste limit, and the figures count it separately.
-- A record may be refused when there's room for it only in two pieces, even if its thread's stretch ends where the unclaimed space starts.
+- A record or a list may be refused when there's room for it only in two pieces, even if its thread's stretch ends where the unclaimed space starts.
 - A thread can be refused while other threads' stretches still have room, since those are private.
+- A refused list fails with the same `Full` as a record, whose message speaks of "a record" with the sum of the payloads' sizes.
+- The room after a list in a new stretch goes by what the thread had used before the list. The stretch's size, which sets the waste limit, includes the list.
+- The waste limit stops rising at 2^56, the most that it can hold, which is above any remainder. Only a long list with a huge `waste_step` gets there.
 - A record can't be changed once it has been added, so no caller can damage a header.
 - If the body of `work` fails, its records stay in the batch, apart from those of groups that failed.
 - A group that succeeds leaves the addresses and figures just as they'd be without it. One that fails passes on the same failure.
