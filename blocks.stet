@@ -26,6 +26,10 @@ pub const max_capacity = 1 << 47
 const large_mark = 0xfffe
 const filler_mark = 0xffff
 
+// Records that are written together share blocks of up to this size. That's less than a large
+// record takes, so they leave no more of a chunk unused than a small one can.
+const largest_shared_block = 64 << 10
+
 // A walk has the processor fetch what lies this far ahead of it.
 const prefetch_distance = 4 << 10
 
@@ -34,6 +38,9 @@ pub type Address = Int where 0 <= it <= max_capacity
 
 // A record as it lies in the region. What its tag means is up to the program that added it.
 pub data Record { address: Address, tag: u16, payload: [u8] }
+
+// A record that hasn't been added yet.
+pub data NewRecord { tag: u16, payload: [u8] }
 
 // A piece of memory that one thread wrote entries to.
 pub type Chunk = List<u8>
@@ -51,6 +58,22 @@ pub fn footprint(payload_size: Size) -> Int {
   claim result == 8 + payload_size.round_up(8)
 
   (header_size + payload_size + alignment - 1) & ~(alignment - 1)
+}
+
+// Returns the space that some records take side by side.
+pub fn total_footprint(records: [NewRecord]) -> Int {
+  records.sum(record => footprint(record.payload.size))
+}
+
+// Returns the first of these records, and as many more as can share its block.
+pub fn first_block_of(records: [NewRecord]) -> [NewRecord] {
+  var size = 0
+  for at, record in records {
+    size += footprint(record.payload.size)
+    if size > largest_shared_block { return records[..max(at, 1)] }
+  }
+
+  records
 }
 
 // Writes the header of a record that isn't large, apart from the next one's footprint.
@@ -79,6 +102,20 @@ pub fn large_chunk(tag: u16, payload_size: Size) -> Chunk {
 // Notes the footprint of the next record in the header at `at`.
 pub inline fn set_next_footprint(edit chunk: [u8], at: Size, next: u32) {
   chunk.store_le32(at + 4, next)
+}
+
+// Writes records that aren't large side by side, from the start of `bytes`.
+pub fn write_run(edit bytes: [u8], records: [NewRecord]) {
+  var at = 0, last = 0
+  for NewRecord { tag, payload } in records {
+    if at > 0 {
+      set_next_footprint(edit bytes, last, u32(footprint(payload.size)))
+    }
+
+    write_header(edit bytes, at, tag, payload.size)
+    copy_payload(edit bytes[at + header_size..at + header_size + payload.size], payload)
+    (last, at) = (at, at + footprint(payload.size))
+  }
 }
 
 // Returns the header of a filler that covers `gap` bytes.

@@ -76,3 +76,17 @@ test "a payload of any small size is copied whole" {
   copy_payload(edit to, from)
   expect to == from
 }
+
+// Returns how many records of these sizes go in their first block.
+fn first_block_count(sizes: [Size]) -> Size {
+  zeros = List.filled(1 << 17, u8(0))
+  first_block_of(sizes.map(size => NewRecord { tag: 0, payload: zeros[..size] })).size
+}
+
+test "records share a block of up to 64 KB, and a large one is alone" {
+  expect first_block_count([0, 8, 24]) == 3
+  expect first_block_count(List.filled(3000, 24)) == 2048
+  expect first_block_count([65_520, 0, 0]) == 2
+  size = each(large_mark - 1, large_mark, 1 << 17)
+  expect first_block_count([size, 0]) == 1 and first_block_count([0, size]) == 1
+}

@@ -6,7 +6,7 @@
 
 part proofs/writer_terms, proofs/writer, proofs/marks
 
-import ./blocks { Address, Block, Chunk, Record, footprint, header_size, max_capacity }
+import ./blocks { Address, Block, Chunk, NewRecord, Record, footprint, header_size, max_capacity }
 import ./layout { Stored }
 import ./pile { Pile }
 import ./shelf { Shelf }
@@ -213,6 +213,24 @@ pub fn Writer.add_alone(edit self, start: Address, tag: u16, size: Size) -> Bloc
   block = Block { start, end, chunk: @shelf.count(), from: 0, to: chunk.size }
   @shelf.push(chunk)
   proof marks_are_kept(@marks, (old self).state(), @state())
+  block
+}
+
+// Writes small records, or one large one, as a block of their own, at the address `start`.
+pub fn Writer.add_block(edit self, start: Address, records: [NewRecord]) -> Block {
+  require @from == @used
+
+  size = blocks.total_footprint(records)
+  if records is [NewRecord { tag, payload }] and blocks.is_large(payload.size) {
+    var chunk = blocks.large_chunk(tag, payload.size)
+    chunk[header_size..].copy_from(payload)
+    block = Block { start, end: start + size, chunk: @shelf.count(), from: 0, to: chunk.size }
+    @shelf.push(chunk)
+    return block
+  }
+
+  block = @store(start, start + size, size)
+  blocks.write_run(edit @chunk[block.from..block.to], records)
   block
 }
 

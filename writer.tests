@@ -60,3 +60,30 @@ test "a rewound writer clears little at first, and soon as much as before" {
 
   expect cleared == [256, 512, 1024, 2048, 4096, 8192, 8192]
 }
+
+test "blocks of several records, or of a large one, are written apart from the writer's own" {
+  large = List.filled(70_000, u8(3))
+  var writer = Writer.new(0), row = List<Block>()
+  writer.write(1, 8)
+  row.push(writer.end_block())
+  row.push(writer.add_block(1000, [
+    NewRecord { tag: 1, payload: "tea" },
+    NewRecord { tag: 2, payload: "" },
+    NewRecord { tag: 3, payload: "bread and jam" },
+  ]))
+  row.push(writer.add_block(1048, [NewRecord { tag: 4, payload: large }]))
+  writer.write(2, 3)
+  row.push(writer.end_block())
+
+  expect row.map(block => (block.start, block.end))
+    == [(0, 16), (1000, 1048), (1048, 71_056), (16, 32)]
+  chunks = writer.take_shelf().into_chunks()
+  expect blocks.Walk.new(chunks, row).list() == [
+    Record { address: 0, tag: 0, payload: [1; 8] },
+    Record { address: 1000, tag: 1, payload: "tea" },
+    Record { address: 1016, tag: 2, payload: "" },
+    Record { address: 1024, tag: 3, payload: "bread and jam" },
+    Record { address: 1048, tag: 4, payload: large },
+    Record { address: 16, tag: 0, payload: [2; 3] },
+  ]
+}
