@@ -243,7 +243,7 @@ fn Buffer.place(edit self, tag: u16, size: Size) -> Address fails Full {
 
   if footprint(size) > @remainder() {
     match sizing.on_overflow(@remainder(), @waste_limit) {
-      :abandon_remainder => @refill(size)
+      :abandon_remainder => @refill(footprint(size), size)
       :place_separately => return @place_separately(tag, size)
     }
   }
@@ -282,13 +282,14 @@ fn Buffer.place_large(edit self, tag: u16, size: Size) -> Address {
   address
 }
 
-// Abandons the remainder for a new stretch, which has room for a record of `size` bytes.
-fn Buffer.refill(edit self, size: Size) fails Full {
+// Abandons the remainder for a new stretch, which has the `needed` space for `size` bytes of
+// payload.
+fn Buffer.refill(edit self, needed: Int, size: Size) fails Full {
   claim if succeeds { @stored() == (old self).stored() } else { identical(self, old self) }
-  claim if succeeds { footprint(size) <= @remainder() }
+  claim if succeeds { needed <= @remainder() }
 
   room = @tuning.wanted_room(@demand, @usage.used_bytes() + @writer.block_size())
-  span = @reserve(size, room)
+  span = @reserve(needed, size, room)
   @usage.refills += 1
   @replace_stretch(span)
   @waste_limit = @tuning.first_waste_limit(span.size)
@@ -298,7 +299,7 @@ fn Buffer.place_separately(edit self, tag: u16, size: Size) -> Address fails Ful
   claim if succeeds { @has_placed(result, tag, size, old self) } else { identical(self, old self) }
   claim if succeeds { @writer.has_blank_record(size) }
 
-  span = @reserve(size, 0)
+  span = @reserve(footprint(size), size, 0)
   @end_block()
   spec before = @writer
   block = @writer.add_alone(span.start, tag, size)
@@ -312,9 +313,9 @@ fn Buffer.place_separately(edit self, tag: u16, size: Size) -> Address fails Ful
   span.start
 }
 
-// Claims the space for a record of `size` bytes, and up to `room` more.
-fn Buffer.reserve(self, size: Size, room: Size) -> Span fails Full {
-  granted = Region.reserve(@lender, footprint(size), room) catch WrongArena(_) {
+// Claims the `needed` space for `size` bytes of payload, and up to `room` more.
+fn Buffer.reserve(self, needed: Int, size: Size, room: Size) -> Span fails Full {
+  granted = Region.reserve(@lender, needed, room) catch WrongArena(_) {
     panic("a buffer was used under another arena's `with`")
   }
 

@@ -44,6 +44,13 @@ internal fn Tuning.first_waste_limit(self, stretch_size: Size) -> Size {
   max(stretch_size / @waste_divisor, alignment)
 }
 
+// Returns the limit after some more records have been placed separately. A long list could take it
+// beyond a Size, so it stops there. That changes no decision, since no remainder is nearly as
+// large.
+internal fn Tuning.raised_waste_limit(self, waste_limit: Size, records: Size) -> Size {
+  Size(min(waste_limit + i128(records) * @waste_step, Size.largest()))
+}
+
 // Returns how much room a new stretch gets beyond its first record, when `free` bytes of the region
 // are left after that record. Even if every thread refills at once, half of that stays unclaimed.
 // So stretches shrink as the region fills, and the last of it isn't stranded in just one of them.

@@ -5,7 +5,7 @@
 
 pub module
 
-part buffer, group, proofs/buffer, proofs/group
+part buffer, group, list, proofs/buffer, proofs/group
 
 import clock
 import ./blocks { Block, Chunk, alignment, footprint }
@@ -18,13 +18,15 @@ import ./writer { Writer }
 
 pub type Address = blocks.Address
 pub type Record = blocks.Record
+pub type NewRecord = blocks.NewRecord
 pub type Walk = blocks.Walk
 pub type Figures = figures.Figures
 pub type Usage = figures.Usage
 pub type ByteCount = sizing.ByteCount
 pub type Tuning = sizing.Tuning
 
-// The region has no room for a record with a payload of this size. A smaller one may still fit.
+// The region has no room for a record with a payload of this size, or for a list whose payloads add
+// up to it. A smaller one may still fit.
 pub data Full { size: Size }
 
 pub Full is Shown {

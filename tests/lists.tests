@@ -1,0 +1,173 @@
+// A list's records are added side by side, or not at all.
+
+import stretches { Address, Arena, Batch, Buffer, Full, NewRecord, Record, Region, Tuning, Usage }
+
+data BadOrder {}
+
+with Region = Arena.new(1 << 20, 1)
+
+// Has thread 0 add "first", and then run `body`.
+fn after_first<E>(body: fn(edit Buffer) fails E) {
+  stretches.work(0, (edit buffer) => {
+    expect buffer.add(0, "first") == 0
+    body(edit buffer)
+  })
+}
+
+// The payload of the record that has this position in its list, and also has it as its tag.
+fn payload_of(number: Int, size: Size) -> List<u8> { List.filled(size, u8.wrap(number + 1)) }
+
+// Adds a list of records with these sizes, and reads each one back.
+fn add_list(edit buffer: Buffer, sizes: [Size]) -> ignorable List<Address> {
+  payloads = List.filled_by(sizes.size, at => payload_of(at, sizes[at]))
+  records = List.filled_by(sizes.size, at => NewRecord { tag: u16(at), payload: payloads[at] })
+  addresses = buffer.add_all(records)
+  for at, address in addresses {
+    expect buffer.record_at(address) == Record { address, tag: u16(at), payload: payloads[at] }
+  }
+
+  addresses
+}
+
+fn addresses_in(batch: Batch) -> List<Address> { batch.walk().map(record => record.address) }
+
+test "a list that fits goes at the front of the remainder, and an empty one adds nothing" {
+  after_first((edit buffer) => {
+    expect buffer.add_all([
+      NewRecord { tag: 1, payload: "tea" },
+      NewRecord { tag: 2, payload: "" },
+      NewRecord { tag: 3, payload: "twenty bytes of milk" },
+    ]) == [16, 32, 40]
+    expect buffer.add_all([]) == []
+    expect buffer.remainder() == 1992 and Region.reserve.calls.size == 1
+  })
+
+  expect Region.end_batch().walk().list() == [
+    Record { address: 0, tag: 0, payload: "first" },
+    Record { address: 16, tag: 1, payload: "tea" },
+    Record { address: 32, tag: 2, payload: "" },
+    Record { address: 40, tag: 3, payload: "twenty bytes of milk" },
+  ]
+}
+
+test "an empty list needs no stretch, nor any room" with Region = Arena.new(0, 1) {
+  expect stretches.work(0, (edit buffer) => buffer.add_all([])) == []
+  expect Region.reserve never called
+  expect Region.end_batch().figures.total() == Usage {}
+}
+
+test "a list can use the remainder up, and the next one takes one trip to the lock" {
+  after_first((edit buffer) => {
+    expect add_list(edit buffer, [8; 128]) == List.filled_by(128, at => 16 + 16 * at)
+    expect buffer.remainder() == 0 and Region.reserve.calls.size == 1
+    expect add_list(edit buffer, [8, 8]) == [2064, 2080] and Region.reserve.calls.size == 2
+  })
+
+  expect Region.end_batch().figures.total()
+    == Usage { records: 131, record_bytes: 2096, refills: 2, stranded_bytes: 2048 }
+}
+
+test "a list isn't split around another thread's stretch" with Region = Arena.new(1 << 20, 2) {
+  after_first((edit buffer) => {
+    expect buffer.add(0, payload_of(0, 2016)) == 16
+    expect stretches.work(1, (edit other) => other.add(0, "other")) == 2064
+    expect add_list(edit buffer, [8, 8, 8]) == [4128, 4144, 4160]
+  })
+
+  expect "{Region.end_batch().figures.total()}"
+    == "6 records, 3 refills, 0 placed separately, 66.20% wasted (24 bytes abandoned, 4096 stranded)"
+}
+
+test "a group takes a list back" {
+  after_first((edit buffer) => {
+    expect buffer.add(0, payload_of(0, 2016)) == 16
+    expect buffer.group((edit group) => {
+      expect add_list(edit group, [8, 8, 8]) == [2064, 2080, 2096]
+      fail BadOrder {}
+    }) fails BadOrder {}
+
+    expect buffer.add(0, payload_of(0, 8)) == 2064
+  })
+
+  batch = Region.end_batch()
+  total = batch.figures.total()
+  expect addresses_in(batch) == [0, 16, 2064]
+  expect (total.taken_back, total.forfeited_bytes, total.stranded_bytes) == (3, 0, 2080)
+}
+
+test "a list is refused whole, though there's room for it in two pieces"
+    with Region = Arena.new(4096, 1) {
+  after_first((edit buffer) => {
+    expect add_list(edit buffer, [1000; 3]) fails Full { size: 3000 }
+    expect buffer.remainder() == 2040 and buffer.waste_limit == 32
+    expect add_list(edit buffer, [1000; 2]) == [16, 1024]
+  })
+
+  figures = Region.end_batch().figures
+  expect figures.unclaimed_bytes == 2040
+  expect figures.total() == Usage { records: 3, record_bytes: 2032, refills: 1, stranded_bytes: 24 }
+}
+
+test "a large record goes between small ones" {
+  sizes: List<Size> = [8, 70_000, 8]
+  expect stretches.work(0, (edit buffer) => add_list(edit buffer, sizes)) == [0, 16, 70_024]
+  batch = Region.end_batch()
+  expect batch.walk().map(record => copy record.payload)
+    == List.filled_by(3, at => payload_of(at, sizes[at]))
+  expect batch.figures.total()
+    == Usage { records: 3, record_bytes: 70_040, refills: 1, stranded_bytes: 2048 }
+}
+
+test "a list of 200,000 records takes one trip to the lock, in a new stretch or separately"
+    with Region = Arena.new(1 << 30, 1) {
+  set_time_limit(120s)
+  is_first = each(true, false)
+  payloads = List.filled_by(200_000, number => concat([u64(number).le_bytes(), [0; 16]]))
+  addresses = stretches.work(0, (edit buffer) => {
+    if not is_first { buffer.add(0, "first") }
+    buffer.add_all(payloads.map(payload => NewRecord { tag: 1, payload }))
+  })
+
+  start = if is_first { 0 } else { 2064 }
+  expect addresses == List.filled_by(200_000, number => start + 32 * number)
+  expect Region.reserve.calls.size == if is_first { 1 } else { 2 }
+  batch = Region.end_batch()
+  expect batch.walk().filter(record => record.tag == 1) == List.filled_by(200_000, at => Record {
+    address: addresses[at],
+    tag: 1,
+    payload: payloads[at],
+  })
+
+  expect (batch.figures.total().refills, batch.figures.total().stranded_bytes) == (1, 2048)
+}
+
+test "a remainder at the waste limit is kept, and the list is placed separately" {
+  after_first((edit buffer) => {
+    expect buffer.add(0, payload_of(0, 2008)) == 16
+    expect buffer.remainder() == 32 and buffer.waste_limit == 32
+    expect add_list(edit buffer, [8, 0, 70_000, 3]) == [2064, 2080, 2088, 72_096]
+    expect Region.reserve.calls.size == 2
+    expect buffer.remainder() == 32 and buffer.waste_limit == 32 + 4 * 32
+    expect add_list(edit buffer, [8]) == [2032]
+  })
+
+  batch = Region.end_batch()
+  expect addresses_in(batch) == [0, 16, 2032, 2064, 2080, 2088, 72_096]
+  expect batch.figures.total() == Usage {
+    records: 7,
+    record_bytes: 72_096,
+    refills: 1,
+    placed_separately: 4,
+    stranded_bytes: 16,
+  }
+}
+
+test "a long list can't overflow the waste limit"
+    with Region = Arena.new(1 << 20, 1, Tuning { waste_step: 1 << 47 }) {
+  set_time_limit(120s)
+  count = each(512, 1 << 16)
+  after_first((edit buffer) => {
+    expect add_list(edit buffer, List.filled(count, 0)).first() == 2064
+    expect buffer.waste_limit == 1 << 56
+  })
+}
