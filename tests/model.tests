@@ -1,7 +1,7 @@
 // Compares the package with a plain arena, which keeps a list of records and has no headers,
 // blocks or lock. It shares no code with the package.
 
-import stretches { Arena, Buffer, Full, Record, Region, Tuning, Usage }
+import stretches { Arena, Buffer, Full, NewRecord, Record, Region, Tuning, Usage }
 
 data PlainRecord { address: Int, tag: u16, payload: List<u8> }
 
@@ -23,9 +23,13 @@ data PlainArena {
 }
 
 fn PlainArena.add(edit self, number: Int, tag: u16, payload: [u8]) -> Int? {
+  (try @add_all(number, [NewRecord { tag, payload }]))[0]
+}
+
+fn PlainArena.add_all(edit self, number: Int, list: [NewRecord]) -> List<Int>? {
   thread_count = @threads.size
   edit thread = @threads[number]
-  needed = 8 + payload.size.round_up(8)
+  needed = list.sum(record => 8 + record.payload.size.round_up(8))
   remainder = thread.end - thread.next
   var address = @top
   if needed <= remainder {
@@ -35,8 +39,10 @@ fn PlainArena.add(edit self, number: Int, tag: u16, payload: [u8]) -> Int? {
     return none
   } else if remainder >= thread.waste_limit {
     @top += needed
-    thread.waste_limit += @tuning.waste_step
-    thread.usage.placed_separately += 1
+    for _ in list {
+      thread.waste_limit = min(thread.waste_limit + @tuning.waste_step, 1 << 56)
+      thread.usage.placed_separately += 1
+    }
   } else {
     appetite = max(thread.demand else 0, thread.usage.record_bytes + thread.usage.forfeited_bytes)
     wanted = max(appetite / @tuning.target_refills, @tuning.min_stretch)
@@ -51,10 +57,16 @@ fn PlainArena.add(edit self, number: Int, tag: u16, payload: [u8]) -> Int? {
     thread.usage.abandoned_bytes += remainder
   }
 
-  thread.usage.records += 1
+  thread.usage.records += list.size
   thread.usage.record_bytes += needed
-  @records.push(PlainRecord { address, tag, payload })
-  address
+  var addresses = List<Int>()
+  for NewRecord { tag, payload } in list {
+    @records.push(PlainRecord { address, tag, payload })
+    addresses.push(address)
+    address += 8 + payload.size.round_up(8)
+  }
+
+  addresses
 }
 
 // Takes back a thread's records one by one, until `kept` are left.
@@ -106,11 +118,12 @@ fn total_of(usages: [Usage]) -> Usage {
 type Thread = Int where 0 <= it < 3
 type Count = Int where 1 <= it <= 12
 
-// `add` has a thread add a run of records of one size, and `act` has it work with groups.
+// `add` has a thread add a run of records of one size, and `act` has it work with lists and groups.
 type Step = add(Thread, u8, Count) | act(Thread, Actions) | end_batch
 
 // `open` starts a group, which lasts until its `succeed` or `give_up`, and fails if it has neither.
-type Action = add(u8, Count) | open | succeed | give_up
+type Action = add(u8, Count) | add_all(Sizes) | open | succeed | give_up
+type Sizes = List<u8> where it.size <= 12
 type Actions = List<Action> where it.size <= 16
 data GaveUp {}
 
@@ -149,6 +162,32 @@ fn add_to_both(edit buffer: Buffer, edit plain: PlainArena, thread: Thread, size
   if 8 + size > remainder and buffer.remainder() != remainder { expect remainder < waste_limit }
 }
 
+fn add_all_to_both(edit buffer: Buffer, edit plain: PlainArena, thread: Thread, sizes: [Size]) {
+  first = plain.records.size
+  payloads = List.filled_by(sizes.size, at => payload_of(first + at, sizes[at]))
+  list = List.filled_by(sizes.size, at => {
+    NewRecord { tag: u16.wrap((first + at) * 4099), payload: payloads[at] }
+  })
+
+  (remainder, waste_limit) = (buffer.remainder(), buffer.waste_limit)
+  trips = Region.reserve.calls.size
+  addresses: List<Int>? = some(buffer.add_all(list)) catch Full(full) {
+    expect full.size == sizes.sum()
+    none
+  }
+
+  expect addresses == plain.add_all(thread, list)
+  for PlainRecord { address, tag, payload } in plain.records[first..] {
+    expect buffer.record_at(address) == Record { address, tag, payload }
+  }
+
+  fits = sizes.sum(size => 8 + size.round_up(8)) <= remainder
+  expect buffer.waste_limit == plain.threads[thread].waste_limit
+  expect buffer.remainder() == plain.threads[thread].end - plain.threads[thread].next
+  expect Region.reserve.calls.size == trips + Int(not fits)
+  if not fits and buffer.remainder() != remainder { expect remainder < waste_limit }
+}
+
 // Carries out actions until one ends the group that they're in, and returns whether that succeeds.
 fn act_on_both(
   edit buffer: Buffer,
@@ -162,6 +201,7 @@ fn act_on_both(
       :add(drawn, count) => for _ in 0..count {
         add_to_both(edit buffer, edit plain, thread, size_of(drawn))
       }
+      :add_all(drawn) => add_all_to_both(edit buffer, edit plain, thread, drawn.map(size_of))
       :open => {
         kept = plain.records.size
         var trips = 0
@@ -321,4 +361,14 @@ test "it agrees with the plain arena where groups take back blocks across a pile
   })
 
   compare(1 << 20, tuning, steps, drawn => drawn)
+}
+
+test "it agrees with the plain arena for every way that a list can mix sizes, in a group or not" {
+  set_time_limit(120s)
+  tuning = Tuning { min_stretch: each(0, 64, 1 << 18), waste_step: 0 }
+  list = Action.add_all(List.filled_by(3, _ => each(0, 1, 2, 3)))
+  actions: Actions = [list, :open, list, each(Action.succeed, Action.give_up), :add(0, 2), list]
+  compare(1 << 22, tuning, [:act(0, actions), :act(1, actions), :act(0, actions)], drawn => {
+    [21, 32_760, 65_533, 65_534][drawn]
+  })
 }

@@ -2,7 +2,7 @@
 
 import runtime
 import sim
-import stretches { Address, Arena, Buffer, Full, Region, ThreadLost, Tuning }
+import stretches { Address, Arena, Buffer, Full, NewRecord, Region, ThreadLost, Tuning }
 import tasks
 
 const wrong_with = "a buffer was used under another arena's `with`"
@@ -55,6 +55,21 @@ test "a record that would be placed separately in another arena panics before it
         with Region = edit other {
           buffer.build(0, 3000, (edit payload) => if payload.size > 0 { panic("it was filled") })
         }
+      })
+    }
+  }) == wrong_with
+}
+
+test "a list that doesn't fit panics under another arena's `with`, wherever it would go" {
+  sim.allow_panics(1)
+  has_stretch = each(false, true)
+  expect panic_of(() => {
+    var own = Arena.new(1 << 20, 1), other = Arena.new(1 << 20, 1)
+    with Region = edit own {
+      stretches.work(0, (edit buffer) => {
+        if has_stretch { buffer.add(0, "first") }
+        list = List.filled(129, NewRecord { tag: 0, payload: "result" })
+        with Region = edit other { _ = buffer.add_all(list) }
       })
     }
   }) == wrong_with
