@@ -21,10 +21,12 @@ pub fn Buffer.add_all(edit self, records: [NewRecord]) -> ignorable List<Address
   @add_all_to_stretch(records)
 }
 
+// The records have to fit in the remainder.
 fn Buffer.add_all_to_stretch(edit self, records: [NewRecord]) -> List<Address> fails Full {
-  require blocks.total_footprint(records) <= @remainder()
-
-  records.map(record => @add(record.tag, record.payload))
+  var addresses = List<Address>()
+  addresses.reserve_exact(records.size)
+  for NewRecord { tag, payload } in records { addresses.push(@add(tag, payload)) }
+  addresses
 }
 
 // Adds records in the space that was claimed for them at `start`, and keeps the remainder.
