@@ -62,11 +62,16 @@ pub fn footprint(payload_size: Size) -> Int {
 
 // Returns the space that some records take side by side.
 pub fn total_footprint(records: [NewRecord]) -> Int {
+  claim result == layout.space_for_all(records)
+
   records.sum(record => footprint(record.payload.size))
 }
 
 // Returns the first of these records, and as many more as can share its block.
 pub fn first_block_of(records: [NewRecord]) -> [NewRecord] {
+  claim result.size <= records.size and result == records[..result.size]
+  claim if records.size > 0 { result.size > 0 }
+
   var size = 0
   for at, record in records {
     size += footprint(record.payload.size)
@@ -105,15 +110,38 @@ pub inline fn set_next_footprint(edit chunk: [u8], at: Size, next: u32) {
 }
 
 // Writes records that aren't large side by side, from the start of `bytes`.
-pub fn write_run(edit bytes: [u8], records: [NewRecord]) {
+pub fn write_run(edit bytes: [u8], records: [NewRecord], start: ProofOnly<Address>) {
+  claim if records.size > 0 and bytes.size == layout.space_for_all(records) {
+    layout.is_run(bytes, 0)
+      and layout.run_records(bytes, start, 0) == layout.side_by_side(records, start)
+  }
+
   var at = 0, last = 0
-  for NewRecord { tag, payload } in records {
+  for count, NewRecord { tag, payload } in records {
+    invariant at == layout.space_for_all(records[..count]) and (at == 0) == (count == 0)
+    invariant if at > 0 and at <= bytes.size {
+      layout.is_run(bytes[..at], 0)
+        and layout.last_start(bytes[..at], 0) == last
+        and layout.run_records(bytes[..at], start, 0)
+          == layout.side_by_side(records[..count], start)
+    }
+
+    spec before = bytes
     if at > 0 {
       set_next_footprint(edit bytes, last, u32(footprint(payload.size)))
     }
 
     write_header(edit bytes, at, tag, payload.size)
     copy_payload(edit bytes[at + header_size..at + header_size + payload.size], payload)
+    spec end = at + footprint(payload.size)
+    prove records[..count + 1][..count] == records[..count]
+    prove if end <= bytes.size {
+      layout.has_small_record(bytes[..end], at)
+        and layout.small_record(bytes[..end], start, at)
+          == Stored { address: start + at, tag, payload }
+    }
+
+    proof if at > 0 and end <= bytes.size { layout.run_grows(before[..at], bytes[..end], start, 0) }
     (last, at) = (at, at + footprint(payload.size))
   }
 }

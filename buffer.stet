@@ -124,6 +124,7 @@ spec fn Buffer.has_set_waste_limit(self, size: Size, earlier: Buffer) -> Bool {
 pub inline fn Buffer.add(edit self, tag: u16, payload: [u8]) -> ignorable Address fails Full
     uses Region {
   // As with `build`, only a record that doesn't fit takes the lock, or can be refused.
+  claim if (old self).fits(payload.size) { succeeds and result == (old @writer).front() }
   claim if footprint(payload.size) <= (old self).remainder() { Region.reserve never called }
   claim never uses Region except [Region.reserve]
   claim if fails {

@@ -5,7 +5,7 @@
 
 part proofs/layout
 
-import ./blocks { Block, Chunk, Record }
+import ./blocks { Block, Chunk, NewRecord, Record }
 
 // A record as a proof sees it.
 pub spec data Stored { address: Int, tag: Int, payload: [u8] }
@@ -21,6 +21,27 @@ pub spec fn Stored.end(self) -> Int { @address + space_for(@payload.size) }
 
 pub spec fn space_of(records: [Stored]) -> Int {
   records.sum(record => space_for(record.payload.size))
+}
+
+pub spec fn space_for_all(list: [NewRecord]) -> Int {
+  list.sum(record => space_for(record.payload.size))
+}
+
+// A list's records, with the first at `start` and each of the others where the one before ends.
+pub spec fn side_by_side(list: [NewRecord], start: Int) -> [Stored] {
+  decreases list.size
+  claim result.size == list.size and space_of(result) == space_for_all(list)
+
+  last = list.last() else return []
+  earlier = list[..list.size - 1]
+  side_by_side(earlier, start)
+    + [Stored { address: start + space_for_all(earlier), tag: last.tag, payload: last.payload }]
+}
+
+// Whether these are the addresses of those records.
+pub spec fn are_addresses_of(addresses: [Int], list: [NewRecord], start: Int) -> Bool {
+  addresses.size == list.size
+    and every at, address in addresses { address == start + space_for_all(list[..at]) }
 }
 
 // How many addresses some blocks have.

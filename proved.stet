@@ -4,7 +4,7 @@
 // repeat many of its proofs. A helper's claim has a condition instead.
 
 import ./layout { Stored }
-import ./stretches { Address, Batch, Buffer, Full, Record }
+import ./stretches { Address, Batch, Buffer, Full, NewRecord, Record }
 
 // Stands for any closure that a caller might give to `build`. A proof knows nothing about what a
 // port's operation does, so it has to allow for any bytes being written.
@@ -71,4 +71,36 @@ pub fn walk_all(batch: Batch) -> List<Record> {
   for record in batch.walk() { records.push(record) }
 
   records
+}
+
+// If a batch has a list's records, its walk visits them in order, with no other record between
+// them. `end_batch` claims that the walk is laid out like this, and `at` is where it has the first.
+pub proof fn list_is_walked_in_order(
+  walk: [Stored],
+  capacity: Int,
+  list: [NewRecord],
+  start: Int,
+  at: Int,
+) {
+  spec added = layout.side_by_side(list, start)
+
+  require layout.are_laid_out(walk, 0, capacity), every record in added { walk.has(record) }
+  require 0 <= at < walk.size, walk[at].address == start
+  decreases list.size
+
+  claim at + list.size <= walk.size and walk[at..at + list.size] == added
+  claim if list.size > 0 {
+    added[list.size - 1].end() == start + layout.space_for_all(list)
+  }
+
+  if list.size > 0 {
+    list_is_walked_in_order(walk, capacity, list[..list.size - 1], start, at)
+    last = added[list.size - 1]
+    prove walk.has(last)
+    prove every other, record in walk {
+      if record == last { other == at + list.size - 1 }
+    }
+
+    prove walk[at + list.size - 1] == last
+  }
 }

@@ -218,7 +218,10 @@ pub fn Writer.add_alone(edit self, start: Address, tag: u16, size: Size) -> Bloc
 
 // Writes small records, or one large one, as a block of their own, at the address `start`.
 pub fn Writer.add_block(edit self, start: Address, records: [NewRecord]) -> Block {
-  require @from == @used
+  require @from == @used, records.size > 0
+  claim @follows(old self, [result], layout.side_by_side(records, start))
+  claim result.start == start and result.end == start + layout.space_for_all(records)
+  claim @is_idle_at((old self).front())
 
   size = blocks.total_footprint(records)
   if records is [NewRecord { tag, payload }] and blocks.is_large(payload.size) {
@@ -226,11 +229,24 @@ pub fn Writer.add_block(edit self, start: Address, records: [NewRecord]) -> Bloc
     chunk[header_size..].copy_from(payload)
     block = Block { start, end: start + size, chunk: @shelf.count(), from: 0, to: chunk.size }
     @shelf.push(chunk)
+    proof marks_are_kept(@marks, (old self).state(), @state())
+    prove @keeps(old self)
+    prove @stores(block)
+    prove layout.side_by_side(records, start) == [Stored { address: start, tag, payload }]
+    prove layout.records_of(@memory(), [block]) == [Stored { address: start, tag, payload }]
+    prove @open_records() == [] and (old self).open_records() == []
     return block
   }
 
   block = @store(start, start + size, size)
-  blocks.write_run(edit @chunk[block.from..block.to], records)
+  spec blank = self
+  blocks.write_run(edit @chunk[block.from..block.to], records, proof_only(start))
+  proof marks_are_kept(@marks, (old self).state(), @state())
+  proof only_latest_block_is_written(old self, blank, self, block)
+  prove layout.bytes_of(@memory(), block) == @chunk[block.from..block.to]
+  prove @stores(block)
+  prove layout.records_of(@memory(), [block]) == layout.side_by_side(records, start)
+  prove @open_records() == [] and (old self).open_records() == []
   block
 }
 

@@ -217,3 +217,14 @@ pub proof fn lookup_is_right(answer: Record?, chunks: [Chunk], row: [Block], add
     if block.start <= address < block.end { record_is_read(answer, chunks, block, address) }
   }
 }
+
+pub proof fn lists_are_joined(first: [NewRecord], second: [NewRecord], start: Int) {
+  decreases second.size
+  claim side_by_side(first + second, start)
+    == side_by_side(first, start) + side_by_side(second, start + space_for_all(first))
+
+  if second.size > 0 {
+    lists_are_joined(first, second[..second.size - 1], start)
+    prove (first + second)[..first.size + second.size - 1] == first + second[..second.size - 1]
+  }
+}

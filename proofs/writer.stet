@@ -18,6 +18,18 @@ proof fn ended_blocks_are_kept(before: Writer, now: Writer) {
   claim now.keeps(before)
 }
 
+// So does writing to a block that was stored after them.
+proof fn only_latest_block_is_written(before: Writer, blank: Writer, now: Writer, block: Block) {
+  require blank.keeps(before), identical(now, Writer { ..blank, chunk: now.chunk })
+  require block.chunk == blank.chunk_number
+  require layout.differs_only_in(now.chunk, blank.chunk, block.from, block.to)
+  require every other: Block {
+    if before.stores(other) { layout.lies_before(other, block) }
+  }
+
+  claim now.keeps(before)
+}
+
 // What a writer does shows in its records, whichever blocks it had ended before.
 pub proof fn row_follows(
   before: Writer,
@@ -78,6 +90,30 @@ pub proof fn lone_record_is_added(
   layout.block_is_inserted(now.memory(), first, block, rest)
   prove now.open_records() == [] and before.open_records() == []
   prove now.has_latest_at(row, first.size, block.start, tag, size)
+}
+
+// So is a block with any number of records.
+pub proof fn block_is_added(
+  before: Writer,
+  now: Writer,
+  first: [Block],
+  block: Block,
+  rest: [Block],
+  added: [Stored],
+) {
+  spec row = first + [block] + rest
+
+  require before.stores_all(first + rest), now.follows(before, [block], added)
+  require before.open_records() == [], now.open_records() == []
+
+  claim now.stores_all(row)
+  claim is_permutation(now.records_with(row), before.records_with(first + rest) + added)
+  claim now.records_with(row).size == before.records_with(first + rest).size + added.size
+  claim layout.space_of(now.records_with(row))
+    == layout.space_of(before.records_with(first + rest)) + layout.space_of(added)
+
+  row_is_kept(before, now, first + rest)
+  layout.block_is_inserted(now.memory(), first, block, rest)
 }
 
 // Filling the latest record changes its payload, and nothing else.
