@@ -134,7 +134,6 @@ pub fn write_run(edit bytes: [u8], records: [NewRecord], start: ProofOnly<Addres
     write_header(edit bytes, at, tag, payload.size)
     copy_payload(edit bytes[at + header_size..at + header_size + payload.size], payload)
     spec end = at + footprint(payload.size)
-    prove records[..count + 1][..count] == records[..count]
     prove if end <= bytes.size {
       layout.has_small_record(bytes[..end], at)
         and layout.small_record(bytes[..end], start, at)

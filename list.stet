@@ -182,12 +182,7 @@ fn addresses_from(start: Address, records: [NewRecord]) -> List<Address> {
 
   var addresses = List<Address>(), next = start
   addresses.reserve_exact(records.size)
-  for at, record in records {
-    invariant addresses.size == at and next == start + layout.space_for_all(records[..at])
-    invariant every earlier, address in addresses {
-      address == start + layout.space_for_all(records[..earlier])
-    }
-
+  for record in records {
     addresses.push(next)
     next += footprint(record.payload.size)
   }

@@ -97,9 +97,6 @@ pub proof fn list_is_walked_in_order(
     list_is_walked_in_order(walk, capacity, list[..list.size - 1], start, at)
     last = added[list.size - 1]
     prove walk.has(last)
-    prove every other, record in walk {
-      if record == last { other == at + list.size - 1 }
-    }
 
     prove walk[at + list.size - 1] == last
   }

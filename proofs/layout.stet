@@ -223,8 +223,5 @@ pub proof fn lists_are_joined(first: [NewRecord], second: [NewRecord], start: In
   claim side_by_side(first + second, start)
     == side_by_side(first, start) + side_by_side(second, start + space_for_all(first))
 
-  if second.size > 0 {
-    lists_are_joined(first, second[..second.size - 1], start)
-    prove (first + second)[..first.size + second.size - 1] == first + second[..second.size - 1]
-  }
+  if second.size > 0 { lists_are_joined(first, second[..second.size - 1], start) }
 }

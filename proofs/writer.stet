@@ -112,7 +112,6 @@ pub proof fn block_is_added(
   claim layout.space_of(now.records_with(row))
     == layout.space_of(before.records_with(first + rest)) + layout.space_of(added)
 
-  row_is_kept(before, now, first + rest)
   layout.block_is_inserted(now.memory(), first, block, rest)
 }
 
