@@ -29,6 +29,7 @@ fn main() {
 | `work(thread, body)` | Lends `body` that thread's buffer. Two calls can't use one number at the same time. |
 | `buffer.add(tag, bytes)` | Adds a record and returns its address, or fails with `Full`. The tag is any u16 you like. |
 | `buffer.build(tag, size, fill)` | The same, but `fill` writes the record in place, over zeros. |
+| `buffer.add_all(records)` | Adds a list of records side by side and returns their addresses, or fails with `Full` and adds none. |
 | `buffer.record_at(address)` | Reads back one of this thread's records, without the lock. |
 | `buffer.group(body)` | Runs `body` with the buffer, and returns its result. If it fails, the records that it added are taken back. |
 | `arena.end_batch()` | Returns the batch, and empties the arena. It doesn't compile inside the `with`, where threads could still be running. |
@@ -40,9 +41,44 @@ A record takes an 8-byte header, and is padded to a multiple of 8. An address is
 
 `work` takes the lock as it starts and as it ends, so add many records in each call. That matters most in a task that has a heap of its own, as in `tasks.isolated` or a pool. There each call copies the thread's unfinished chunk in and out, and up to 90 KB of notes on its latest records. That typically takes 0.1 ms, and the task's memory limit needs about 8 MB to spare, however many records came before. If the arena itself is in such a task, a call also takes the time to copy the chunks that the call just before it finished.
 
-A buffer asks the nearest `with Region` in the source for space, so don't add to one inside another arena's `with`. That compiles, and the records that fit in the stretch are accepted. But the first `add` or `build` that doesn't fit panics with "a buffer was used under another arena's `with`", and takes nothing from that arena. To use a scratch arena inside `work`, leave its `with` before you add to your own buffer. To keep two kinds of record apart in one batch, give them different tags.
+A buffer asks the nearest `with Region` in the source for space, so don't add to one inside another arena's `with`. That compiles, and the records that fit in the stretch are accepted. But the first record or list that doesn't fit panics with "a buffer was used under another arena's `with`", and takes nothing from that arena. To use a scratch arena inside `work`, leave its `with` before you add to your own buffer. To keep two kinds of record apart in one batch, give them different tags.
 
 For a longer example, in which the stretches adapt over five batches, run `stet build demo/main.stet -o tmp/demo && tmp/demo`.
+
+## Lists
+Other threads' records can come between those that you add one at a time, even in a group. `add_all` keeps a list together: each record starts just where the one before ends, so a walk visits them in the list's order, with no other between them. A `NewRecord` borrows its payload, which `add_all` copies in.
+
+```stet
+import local/stretches { Arena, NewRecord, Region }
+
+fn main() {
+  var arena = Arena.new(1 << 20, 1)
+  lines: List<Text> = ["tea", "bread and jam", "eggs"]
+  addresses = with Region = edit arena {
+    stretches.work(0, (edit buffer) => {
+      buffer.add_all(lines.map(line => NewRecord { tag: 1, payload: line }))
+    })
+  }
+
+  batch = arena.end_batch()
+  Console.print("{addresses}")
+  Console.print(batch.walk().map(record => record.payload.utf8_lossy()).join(", "))
+}
+```
+
+It prints:
+
+```text
+[0, 16, 40]
+tea, bread and jam, eggs
+```
+
+A list goes where one record of its whole size would:
+- If it fits in the remainder, it goes at the front, without the lock. An empty list always fits, and gives no addresses.
+- Otherwise it all goes in newly claimed space, with one trip to the lock. If the remainder is below the waste limit, that's a new stretch, which has the usual room after the list. If not, the remainder is kept, and the list is placed separately, in one piece. Each of its records then counts in `placed_separately`, and raises the waste limit.
+- If the unclaimed space has no room for all of it either, it fails with `Full`, and nothing changes. The failure's `size` is the sum of the payloads' sizes.
+
+Once added, they're ordinary records, which a group can take back. bench/lists.stet times lists.
 
 ## Groups
 A group adds its records whole, or not at all.
@@ -95,9 +131,9 @@ A group itself never takes the lock, and its time goes by what it added, and not
 ## How it decides
 The names are fields of `Tuning`, with their defaults.
 - **Demand** is the bytes that a thread uses in a batch, which are those of the records that it kept and those that it forfeited. The latest batch counts for `latest_weight` (35) percent, and the earlier ones for the rest.
-- **A new stretch** holds the record that didn't fit, and has room after it for the thread's demand divided by `target_refills` (50), or for `min_stretch` (2,048) bytes if that's more. A thread that has already used more than its demand in this batch goes by what it has used.
+- **A new stretch** holds the record or list that didn't fit, and has room after it for the thread's demand divided by `target_refills` (50), or for `min_stretch` (2,048) bytes if that's more. A thread that has already used more than its demand in this batch goes by what it has used.
 - **As the region fills,** that room is cut to half of the unclaimed space divided by the number of threads, even if that's below `min_stretch`.
-- **When a record doesn't fit,** a remainder that's below the thread's waste limit is covered with a filler and abandoned. Otherwise it's kept, and the record is placed separately.
+- **When a record or a list doesn't fit,** a remainder that's below the thread's waste limit is covered with a filler and abandoned. Otherwise it's kept, and the record or list is placed separately.
 - **The waste limit** starts at the stretch's size divided by `waste_divisor` (64), or 8 if that's more. It rises by `waste_step` (32) bytes for each record that's placed separately.
 
 ## Speed
@@ -125,7 +161,14 @@ The proofs are about calls that return. That a call doesn't panic is proved for 
 - A record that doesn't fit in the stretch is accepted or refused only once the region has answered a request with its buffer's id. An arena answers only requests with its own id, and any other takes none of its space. It holds and lends only buffers with that id.
 - The region refuses only what it has no room for. Each piece that it gives out starts where the last one ended, and stays within the capacity that the arena was made with.
 
-**Groups.** These are proved for any body that ends the groups that it starts, which `add`, `build` and `group` are each proved to do (proved.stet). They don't cover a body that swaps buffers.
+**Adding a list.** These are proved:
+- The buffer gains just the list's records, with their tags and bytes, at the addresses that are returned. Each starts where the one before ends, and every earlier record stays as it was.
+- A list that fits goes at the front of the remainder, without the lock. Any other makes one request to the region, with its buffer's id and for the space of the whole list, and goes at the start of what it's given.
+- A list is refused only after the region has refused that request. The buffer is then unchanged, and the size is the sum of the payloads' sizes.
+- None of a remainder is given up unless it's below the waste limit, and the limit is set and raised as "How it decides" says, up to 2^56.
+- If a batch has a list's records, the order that's proved for its walk (below) leaves them one after another, with no other between them (proved.stet).
+
+**Groups.** These are proved for any body that ends the groups that it starts, which `add`, `build`, `add_all` and `group` are each proved to do (proved.stet). They don't cover a body that swaps buffers.
 - The body runs once, and you get its result or its failure.
 - If it succeeds, the buffer has just the records that the body left. Starting and keeping a group change nothing else in the buffer, such as its remainder or its figures.
 - If it fails, the buffer has just the records that it had before the group, each with its address, tag and bytes.
@@ -151,4 +194,4 @@ The proofs are about calls that return. That a call doesn't panic is proved for 
 - Which space a group forfeits, how long a group takes, and that a swap inside one ends in a panic.
 - The memory that a batch takes, and what an isolated task copies. Starting a chunk is proved to double the size of the next, up to 2 MB, but how many chunks a batch ends up with is tested.
 
-The tests compare the package with a plain arena, also under nested groups, race threads in a simulation, stop threads in the middle of their work, and use buffers under the wrong arena. The scripts in test/ check millions of records and orders on real threads, the peak memory for a few records in the largest region and for groups that fail, and that isolated jobs and their groups stay within their memory limits and don't slow down, however large the batch grows.
+The tests compare the package with a plain arena, also with lists and nested groups, race threads in a simulation, stop threads in the middle of their work, and use buffers under the wrong arena. The scripts in test/ check millions of records and orders on real threads, the peak memory for a few records in the largest region, for groups that fail and for lists that are placed separately, and that isolated jobs and their groups stay within their memory limits and don't slow down, however large the batch grows.
