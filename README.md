@@ -150,44 +150,49 @@ A walk takes about 1 ns a record.
 bench/load.stet is closer to real work. Four threads with unequal shares add 100 batches of 5 to 10 million records of mixed sizes. Each batch is walked, and one thread's chain of addresses is followed back. That takes 3.9 s in all: 2.4 s to add, 1.0 s to walk and 0.55 s to follow the chains. It peaks at 365 MB, nearly all of which is the largest batch's records. bench/odd_loads.stet times tiny and unusual batches.
 
 ## What's proved, and what's tested
-The proofs are about calls that return. That a call doesn't panic is proved for a walk and `batch.record_at`, and only tested for the rest. Those about `build` hold whatever bytes your closure writes (proved.stet), but don't cover what else it does, such as taking the lock itself. layout.stet says what the bytes in memory mean, apart from the code that reads and writes them.
+Two gaps apply to all of the proofs:
+- **Each is about one call.** Adding a record is proved to put it in the buffer, and ending a batch is proved to keep what the buffers hold. That `work` carries your records from the one to the other is only tested, even for one thread.
+- **They say nothing about a call that panics.** A walk and `batch.record_at` are proved never to panic. For the other calls, that's only tested.
 
 **Adding a record,** by `add` or `build`. These are proved:
 - The buffer gains just that record, with the address that's returned, its tag and its bytes. Every earlier record stays as it was.
-- When `build` succeeds, it has called your closure once, on zeros.
+- When `build` succeeds, it has called your closure once, on zeros. Its proofs hold whatever bytes the closure writes, but don't cover what else it does, such as taking the lock itself.
 - A record that fits in the stretch is accepted, and doesn't take the lock.
 - None of a remainder is given up unless it's below the thread's waste limit, and the limit is set and raised as "How it decides" says.
-- A record is refused only after the region has refused the space for that record alone, and the buffer is then unchanged.
-- A record that doesn't fit in the stretch is accepted or refused only once the region has answered a request with its buffer's id. An arena answers only requests with its own id, and any other takes none of its space. It holds and lends only buffers with that id.
-- The region refuses only what it has no room for. Each piece that it gives out starts where the last one ended, and stays within the capacity that the arena was made with.
+- A record is refused only after the arena has refused the space for that record alone, and the buffer is then unchanged.
+- Only the arena that lent a buffer, which it knows by its id, can give it space or refuse it any.
+- The arena refuses only what its unclaimed space has no room for. Each piece that it gives out starts where the last one ended, and stays within its capacity.
 
 **Adding a list.** These are proved:
 - The buffer gains just the list's records, with their tags and bytes, at the addresses that are returned. Each starts where the one before ends, and every earlier record stays as it was.
-- A list that fits goes at the front of the remainder, without the lock. Any other makes one request to the region, with its buffer's id and for the space of the whole list, and goes at the start of what it's given.
-- A list is refused only after the region has refused that request. The buffer is then unchanged, and the size is the sum of the payloads' sizes.
+- A list that fits goes at the front of the remainder, without the lock. Any other asks its own arena once, for the space of the whole list, and goes at the start of what it's given.
+- A list is refused only after the arena has refused that space. The buffer is then unchanged, and the failure's `size` is the sum of the payloads' sizes.
 - None of a remainder is given up unless it's below the waste limit, and the limit is set and raised as "How it decides" says, up to 2^56.
-- If a batch has a list's records, the order that's proved for its walk (below) leaves them one after another, with no other between them (proved.stet).
+- If a batch has a list's records, its walk visits them in order, with no other between them. This relies on the check as a batch ends (below).
 
-**Groups.** These are proved for any body that ends the groups that it starts, which `add`, `build`, `add_all` and `group` are each proved to do (proved.stet). They don't cover a body that swaps buffers.
+**Groups.** These are proved for any body that doesn't swap its buffer for another:
 - The body runs once, and you get its result or its failure.
-- If it succeeds, the buffer has just the records that the body left. Starting and keeping a group change nothing else in the buffer, such as its remainder or its figures.
+- If it succeeds, the buffer has just the records that the body left.
 - If it fails, the buffer has just the records that it had before the group, each with its address, tag and bytes.
+- The group itself never takes the lock.
+
+The next two are proved of the steps that start, keep and take back a group. That `group` does nothing besides those steps is only tested.
+- Starting and keeping a group leave the remainder, the waste limit and the figures alone.
 - Taking back keeps the stretch. The remainder starts where the group did, or at the stretch's start if that's later. The waste limit, and the counts of refills, separate placements and abandoned bytes, stay as they were at the failure.
-- Starting, keeping and taking back never take the lock.
 
 **Ending a batch.** These are proved:
 - `end_batch` fails if and only if some thread's buffer hasn't come back, and it names such a thread. Either way, it leaves the arena empty.
 - The batch has each record of the threads' buffers exactly once, and no others.
 - A walk returns each of the batch's records once, with its address, tag and bytes, and then ends.
-- `batch.record_at` returns the record that has an address, and none beyond the claimed space.
+- Given a record's address, `batch.record_at` returns that record. Beyond the claimed space, it returns none.
 - Each filler's header has the size of the gap that it covers.
 - Each thread's figures have the number of its records, their bytes, and the remainders that it abandoned and stranded.
-- The size of the index for `record_at` is limited by what's stored, however much space was abandoned or stranded.
+- The table that `batch.record_at` searches grows with what's stored, and not with the size of what was abandoned or stranded.
 
 **Checked each time that a batch ends:** its records and fillers cover the claimed space with no gap or overlap, or else `end_batch` panics. Given that check, it's proved that the walk is in order of address, that no record overlaps another or leaves the region, and that the figures' claimed and unclaimed bytes add up to the capacity. That the check always passes is only tested.
 
 **Only tested:**
-- Threads running together. Each call that lends a buffer or takes one back is proved to keep its records and leave the others alone, and `work` is proved to give one back even if its body fails. But no proof follows a buffer from one call to the next, and the proofs assume that the lock works.
+- Threads running together. The arena is proved to keep a buffer's records as it lends it or takes it back, and to leave the other buffers alone. But the proofs assume that the lock works.
 - `buffer.record_at`, in part. It's proved to find a thread's record if that thread's pieces of the region are in order and don't overlap. That they are, and that it finds no other thread's record, is tested.
 - That a buffer under another arena's `with` ends in a panic, with that message, before your closure is called. Ids are random, so two arenas have the same one with a chance of 1 in 2^63.
 - Demand and the sizes of stretches, the counts of refills, separate placements and records taken back, and the figures in `total()` other than `claimed_bytes()`.
