@@ -11,7 +11,7 @@
 5. A record, or a list as a whole, is refused only if it fits neither in its thread's stretch nor in the unclaimed part of the region, and a refusal loses nothing unless it makes a group fail.
 6. Every byte of the region is in just one of a batch's figures.
 7. A buffer gets space only from the arena that lent it, and only that arena can refuse it.
-8. A job doesn't pay for the records that came before it, in time or against its memory limit, and `buffer.record_at` still reads them without the lock.
+8. A job doesn't pay for other jobs' records, in time or against its memory limit, beyond 128 KB for each call of `work`. That holds however many buffers it borrows, and `buffer.record_at` still reads those records without the lock.
 9. Ordinary adds, walks and lookups stay as fast as they are, which bench/ measures.
 10. A batch has all of a group's records or none: none if it or a group around it failed, and otherwise each exactly once, with its bytes.
 11. Taking a group back changes no other record.

@@ -37,9 +37,9 @@ fn main() {
 | `batch.record_at(address)` | Reads one record, so records can link to each other by address. |
 | `batch.figures` | Has refills, separate placements, records taken back, and abandoned, stranded and forfeited bytes, for each thread and in `total()`. |
 
-A record takes an 8-byte header, and is padded to a multiple of 8. An address is an offset in the region, and means nothing in another batch. The capacity limits the bytes that one batch claims. Each thread allocates memory as it adds records, in chunks of up to 2 MB, and a record of about 64 KB or more gets its own. Abandoned, stranded and forfeited space takes only a filler's header and a few dozen bytes to keep track of it, however large it is.
+A record takes an 8-byte header, and is padded to a multiple of 8. An address is an offset in the region, and means nothing in another batch. The capacity limits the bytes that one batch claims. Each thread allocates memory as it adds records, in chunks of up to 48 KB for the first megabyte of each call of `work` and of 2 MB after that. A record of about 64 KB or more gets its own. Abandoned, stranded and forfeited space takes only a filler's header and a few dozen bytes to keep track of it, however large it is.
 
-`work` takes the lock as it starts and as it ends, so add many records in each call. That matters most in a task that has a heap of its own, as in `tasks.isolated` or a pool. There each call copies the thread's unfinished chunk in and out, and up to 90 KB of notes on its latest records. That typically takes 0.1 ms, and the task's memory limit needs about 8 MB to spare, however many records came before. If the arena itself is in such a task, a call also takes the time to copy the chunks that the call just before it finished.
+`work` takes the lock as it starts and as it ends, so add many records in each call. That matters most in a task that has a heap of its own, as in `tasks.isolated` or a pool. There each call copies up to 48 KB of the thread's latest records in and out, and some notes on them. The task's memory limit has to cover its own records, about 8 MB to spare, and at most 128 KB for each call of `work`, whatever other tasks add before or in between. If it holds several buffers at once, by calling `work` inside `work`, allow another 2 MB for each one that it adds more than 1 MB to. If the arena itself is in such a task, a call also takes the time to copy the chunks that the call just before it finished.
 
 A buffer asks the nearest `with Region` in the source for space, so don't add to one inside another arena's `with`. That compiles, and the records that fit in the stretch are accepted. But the first record or list that doesn't fit panics with "a buffer was used under another arena's `with`", and takes nothing from that arena. To use a scratch arena inside `work`, leave its `with` before you add to your own buffer. To keep two kinds of record apart in one batch, give them different tags.
 
@@ -197,6 +197,6 @@ The next two are proved of the steps that start, keep and take back a group. Tha
 - That a buffer under another arena's `with` ends in a panic, with that message, before your closure is called. Ids are random, so two arenas have the same one with a chance of 1 in 2^63.
 - Demand and the sizes of stretches, the counts of refills, separate placements and records taken back, and the figures in `total()` other than `claimed_bytes()`.
 - Which space a group forfeits, how long a group takes, and that a swap inside one ends in a panic.
-- The memory that a batch takes, and what an isolated task copies. Starting a chunk is proved to double the size of the next, up to 2 MB, but how many chunks a batch ends up with is tested.
+- The memory that a batch takes, and what an isolated task copies. Starting a chunk is proved to double the size of the next up to 48 KB, or to make it 2 MB once the call has had its megabyte of small ones, but how many chunks a batch ends up with is tested.
 
 The tests compare the package with a plain arena, also with lists and nested groups, race threads in a simulation, stop threads in the middle of their work, and use buffers under the wrong arena. The scripts in test/ check millions of records and orders on real threads, the peak memory for a few records in the largest region, for groups that fail and for lists that are placed separately, and that isolated jobs and their groups stay within their memory limits and don't slow down, however large the batch grows.

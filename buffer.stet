@@ -88,6 +88,12 @@ fn Buffer.freeze(edit self) {
   @writer.freeze()
 }
 
+// Gets it ready to go back to the arena, so that whoever has it next doesn't pay for this call.
+fn Buffer.pause(edit self) {
+  if not @writer.has_small_chunk() { @end_block() }
+  @writer.pause()
+}
+
 // The next five say what a payload of `size` bytes does to a buffer's remainder.
 spec fn Buffer.fits(self, size: Size) -> Bool { footprint(size) <= @remainder() }
 

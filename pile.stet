@@ -3,12 +3,12 @@
 // A task in `tasks.isolated` or a pool has a heap of its own, so a buffer is copied each time that
 // it's lent to one, and again as it comes back. A Frozen isn't. So a pile freezes each page of
 // items as it fills, and keeps those pages in frozen volumes. A copy takes only the last page, and
-// a pointer for each 262,144 items.
+// a pointer for each 65,536 items.
 //
 // One Frozen list wouldn't do. Outside main's heap, each edit would copy all of it.
 
-pub const page_size = 1024
-const volume_size = 256
+pub const page_size = 128
+const volume_size = 512
 
 type Page<T: Owned> = Frozen<List<T>>
 type Volume<T: Owned> = Frozen<List<Page<T>>>

@@ -184,6 +184,7 @@ pub fn work<R: Owned, E>(thread: Int, body: fn(edit Buffer) -> R fails E) -> ign
 }
 
 fn give_back(take buffer: Buffer) {
+  buffer.pause()
   Region.check_in(buffer) catch WrongArena(_) { panic("a buffer was swapped for another arena's") }
 }
 

@@ -300,7 +300,7 @@ test "a thread whose appetite jumps catches up within the batch" {
   expect run_batch(edit arena, [20_000]).total().refills < 250
 }
 
-test "a thread that outruns its demand moves on to chunks that double, up to 2 MB" {
+test "a thread that outruns its demand moves on to chunks that double, and then to 2 MB" {
   set_time_limit(120s)
   var arena = Arena.new(1 << 40, 1)
   with Region = edit arena {
@@ -314,11 +314,26 @@ test "a thread that outruns its demand moves on to chunks that double, up to 2 M
   sizes = arena.end_batch().chunks.map(chunk => chunk.size)
   expect sizes.size < 200 and sizes.all(size => size <= 2 << 20)
 
-  // A chunk ends when the next record, of 32 bytes, doesn't fit.
-  for number, size in sizes[..sizes.size - 1] {
-    limit = 1024 << min(number, 11)
+  // A chunk ends when the next record, of 32 bytes, doesn't fit, or else with the call. The last
+  // one has just the filler.
+  for number, size in sizes[..sizes.size - 2] {
+    limit = if number < 27 { min(1024 << number, 48 << 10) } else { 2 << 20 }
     expect limit - 32 < size <= limit
   }
+}
+
+test "each call goes on in a small chunk, however much the one before added" {
+  var arena = Arena.new(1 << 40, 1, Tuning { min_stretch: 1 << 30 })
+  with Region = edit arena {
+    for kilobytes in [2000, 40, 40, 40] {
+      work(0, (edit buffer) => {
+        for _ in 0..kilobytes { buffer.occupy(1024) }
+      })
+    }
+  }
+
+  kilobytes = arena.end_batch().chunks.map(chunk => chunk.size / 1024)
+  expect kilobytes.last_items(5) == [48, 929, 48, 48, 24]
 }
 
 test "stretches shrink as the region fills" {

@@ -11,10 +11,16 @@ import ./layout { Stored }
 import ./pile { Pile }
 import ./shelf { Shelf }
 
-// Chunks start at the thread's demand, and double until they have the largest size. Stet's
-// allocator keeps smaller ones in a cache for each thread, which holds on to memory that the others
-// could use.
+// Chunks start at the thread's demand, and double, for as long as they're small. Only a small one
+// is carried over to the next call of `work`, which may have to copy it and pay for it. Twice this
+// size and a buffer's piles have to fit in the 128 KB that README.md allows for each call.
 const smallest_chunk = 1 << 10
+const largest_small_chunk = 48 << 10
+
+// A call moves on to the largest chunks once its small ones add up to this. Those are quicker to
+// write and to walk. Also, Stet's allocator keeps smaller ones in a cache for each thread, which
+// holds on to memory that the others could use.
+const small_chunks_in_call = 1 << 20
 const largest_chunk = 2 << 20
 
 // A chunk is cleared only this far ahead, so that it's still in the cache when it's written.
@@ -58,6 +64,9 @@ pub type Writer {
   chunk_number: Size? = none,
   shelf: Shelf = Shelf.new(),
   next_chunk_size: Offset = smallest_chunk,
+  // How much more this call of `work` puts in small chunks, and whether a call came before it.
+  small_chunks_left: Offset = small_chunks_in_call,
+  has_paused: Bool = false,
   clear_ahead: Int where 0 <= it <= clearing_step = clearing_step,
   // The places that it may go back to, with the latest last.
   pub readonly marks: List<Mark> = [],
@@ -88,7 +97,7 @@ pub type Writer {
   claim lead_to(@marks, @state())
 
 pub fn Writer.new(demand: Size) -> Writer {
-  Writer { next_chunk_size: demand.clamp(smallest_chunk, largest_chunk) }
+  Writer { next_chunk_size: demand.clamp(smallest_chunk, largest_small_chunk) }
 }
 
 // Returns the address that the next record of the block would have.
@@ -283,18 +292,39 @@ pub fn Writer.start_chunk(edit self, needed: Size) {
 
   claim (old self).state().leads_to(@state()) and identical(@marks, old @marks)
 
-  // Each chunk is at least twice the size of the one before, until they reach 2 MB.
-  claim old @next_chunk_size <= @chunk_limit <= 2 << 20
-  claim @next_chunk_size == min(2 * @chunk_limit, 2 << 20)
+  // Chunks double until they reach 48 KB, and have 2 MB once the small ones are used up.
+  claim @chunk_limit == max(old @next_chunk_size, needed) <= 2 << 20
+  claim @small_chunks_left == max(old @small_chunks_left - @chunk_limit, 0)
+  claim @next_chunk_size
+    == if @small_chunks_left > 0 { min(2 * @chunk_limit, 48 << 10) } else { 2 << 20 }
+
+  // Any call may leave chunks part empty. The first call's are too few to be worth a copy.
+  if @has_paused and @chunk_limit - @chunk.size > @chunk.size / 16 { @chunk.shrink_to_fit() }
 
   (front, size) = (@front(), max(@next_chunk_size, needed))
+  (small_chunks_left, has_paused) = (max(@small_chunks_left - size, 0), @has_paused)
   marks = @marks.take()
   var shelf = @take_shelf(), chunk = Chunk()
   chunk.reserve_exact(size)
   chunk_number = shelf.count()
   shelf.push([])
-  next_chunk_size = min(2 * size, largest_chunk)
-  self = Writer { chunk, base: front, chunk_limit: size, chunk_number, shelf, next_chunk_size }
+  next_chunk_size = if small_chunks_left > 0 {
+    min(2 * size, largest_small_chunk)
+  } else {
+    largest_chunk
+  }
+
+  self = Writer {
+    chunk,
+    base: front,
+    chunk_limit: size,
+    chunk_number,
+    shelf,
+    next_chunk_size,
+    small_chunks_left,
+    has_paused,
+  }
+
   @marks = marks
   proof marks_are_kept(@marks, (old self).state(), @state())
 }
@@ -307,6 +337,23 @@ pub fn Writer.take_shelf(edit self) -> Shelf {
   var all = shelf
   if chunk_number is some(number) { all.put(number, chunk) }
   all
+}
+
+pub fn Writer.has_small_chunk(self) -> Bool { @chunk_limit <= largest_small_chunk }
+
+// Goes back to small chunks, as a call of `work` ends. If it has to leave its chunk for that, the
+// block that's being written has to be empty.
+pub fn Writer.pause(edit self) {
+  require @has_small_chunk() or @from == @used
+  claim @follows(old self, [], []) and identical(@marks, old @marks)
+  claim (@front(), @block_size(), @records)
+    == ((old self).front(), (old self).block_size(), old @records)
+  claim @cleared_end() <= (old self).cleared_end()
+
+  @small_chunks_left = small_chunks_in_call
+  @next_chunk_size = min(@next_chunk_size, largest_small_chunk)
+  if not @has_small_chunk() { @start_chunk(0) }
+  @has_paused = true
 }
 
 // Freezes the finished chunks, so that they aren't copied along with the writer.
