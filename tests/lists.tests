@@ -162,6 +162,39 @@ test "a remainder at the waste limit is kept, and the list is placed separately"
   }
 }
 
+test "long lists fit in batch after batch, and waste little" with Region = Arena.new(16 << 20, 1) {
+  set_time_limit(120s)
+  list = List.filled(10_000, NewRecord { tag: 1, payload: "twenty-four bytes long.." })
+  lines = List.filled_by(4, _ => {
+    stretches.work(0, (edit buffer) => {
+      for _ in 0..40 { buffer.add_all(list) }
+    })
+
+    "{Region.end_batch().figures.total()}"
+  })
+
+  expect lines[0]
+    == "400,000 records, 2 refills, 380000 placed separately, 0.07% wasted (2048 bytes abandoned, 6400 stranded)"
+  for line in lines[1..] {
+    expect line
+      == "400,000 records, 1 refill, 390000 placed separately, 1.96% wasted (0 bytes abandoned, 256000 stranded)"
+  }
+}
+
+test "a list that's placed separately raises the waste limit by one step, as a record does" {
+  after_first((edit buffer) => {
+    expect buffer.waste_limit == 32
+    expect add_list(edit buffer, [24; 100]) == List.filled_by(100, at => 2064 + 32 * at)
+    expect buffer.waste_limit == 64
+    expect buffer.add(0, payload_of(0, 1976)) == 16 and buffer.remainder() == 64
+    expect buffer.add(0, payload_of(0, 100)) == 5264 and buffer.waste_limit == 96
+    expect buffer.add(0, payload_of(0, 100)) == 5376
+  })
+
+  expect "{Region.end_batch().figures.total()}"
+    == "104 records, 2 refills, 101 placed separately, 28.03% wasted (64 bytes abandoned, 2048 stranded)"
+}
+
 test "a long list can't overflow the waste limit"
     with Region = Arena.new(1 << 20, 1, Tuning { waste_step: 1 << 47 }) {
   set_time_limit(120s)
