@@ -63,8 +63,7 @@ pub fn Buffer.add_all(edit self, records: [NewRecord]) -> ignorable List<Address
       and @remainder() == (old self).remainder() - if fits { space } else { 0 }
   }
 
-  // The waste limit and the figures are as for one record of the list's size, except that each
-  // record that's placed separately raises the limit.
+  // The waste limit and what's abandoned are as for one record of the list's size.
   claim if succeeds {
     (@waste_limit, @usage.abandoned_bytes - old @usage.abandoned_bytes)
       == if fits {
@@ -72,7 +71,7 @@ pub fn Buffer.add_all(edit self, records: [NewRecord]) -> ignorable List<Address
       } else if (old self).remainder() < old @waste_limit {
         (max((space + @remainder()) / @tuning.waste_divisor, 8), (old self).remainder())
       } else {
-        (min(old @waste_limit + records.size * @tuning.waste_step, 1 << 56), 0)
+        (old @waste_limit + @tuning.waste_step, 0)
       }
   }
 

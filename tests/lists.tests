@@ -195,6 +195,41 @@ test "a list that's placed separately raises the waste limit by one step, as a r
     == "104 records, 2 refills, 101 placed separately, 28.03% wasted (64 bytes abandoned, 2048 stranded)"
 }
 
+type Lengths = List<u8> where it.size <= 40
+
+// Returns where each list of 24-byte records starts, if it's accepted, and the bytes that are
+// wasted.
+fn place_lists(capacity: Size, lengths: [u8], as_one_record: Bool) -> (List<Address?>, Size) {
+  var arena = Arena.new(capacity, 1)
+  starts = with Region = edit arena {
+    stretches.work(0, (edit buffer) => lengths.map(drawn => {
+      length = 1 + Int(drawn)
+      some(
+        if as_one_record {
+          buffer.add(0, payload_of(0, 32 * length - 8))
+        } else {
+          buffer.add_all(List.filled(length, NewRecord {
+            tag: 0,
+            payload: "twenty-four bytes long..",
+          }))[0]
+        }
+      ) catch Full(_) {
+        none
+      }
+    }))
+  }
+
+  (starts, arena.end_batch().figures.total().wasted_bytes())
+}
+
+test "no list is refused, or wastes space, where one record of its size wouldn't" (
+  capacity: u16,
+  lengths: Lengths,
+) {
+  expect place_lists(capacity, lengths, as_one_record: false)
+    == place_lists(capacity, lengths, as_one_record: true)
+}
+
 test "a long list can't overflow the waste limit"
     with Region = Arena.new(1 << 20, 1, Tuning { waste_step: 1 << 47 }) {
   set_time_limit(120s)

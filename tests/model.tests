@@ -39,10 +39,8 @@ fn PlainArena.add_all(edit self, number: Int, list: [NewRecord]) -> List<Int>? {
     return none
   } else if remainder >= thread.waste_limit {
     @top += needed
-    for _ in list {
-      thread.waste_limit = min(thread.waste_limit + @tuning.waste_step, 1 << 56)
-      thread.usage.placed_separately += 1
-    }
+    thread.waste_limit += @tuning.waste_step
+    thread.usage.placed_separately += list.size
   } else {
     appetite = max(thread.demand else 0, thread.usage.record_bytes + thread.usage.forfeited_bytes)
     wanted = max(appetite / @tuning.target_refills, @tuning.min_stretch)
