@@ -1,8 +1,5 @@
 # Notes
 
-## Open questions
-- A list that doesn't fit goes "in newly claimed space", and the ticket only describes a new stretch. Rule 1 forbids one while the remainder is at or above the waste limit, so such a list is placed separately, in one piece. Should that count once, or once for each record? For now each record counts, in `placed_separately` and in raising the waste limit, since they're "ordinary records". So `placed_separately` can be more than the trips to the lock that it took.
-
 ## Rules that must always hold
 1. A remainder is abandoned only when it's below that thread's current waste limit.
 2. Once the threads have stopped, a walk from the start visits every record that wasn't taken back exactly once, with the bytes that it was given.
@@ -26,7 +23,7 @@
 - A thread can be refused while other threads' stretches still have room, since those are private.
 - A refused list fails with the same `Full` as a record, whose message speaks of "a record" with the sum of the payloads' sizes. A sum above 2^56, which `Full` can't hold, panics instead. That takes something like 67 million records that all borrow the same gigabyte.
 - The room after a list in a new stretch goes by what the thread had used before the list. The stretch's size, which sets the waste limit, includes the list.
-- The waste limit stops rising at 2^56, the most that it can hold, which is above any remainder. Only a long list with a huge `waste_step` gets there.
+- Each record of a list counts in `placed_separately`, so that figure can be more than the trips to the lock that it took.
 - A record can't be changed once it has been added, so no caller can damage a header.
 - If the body of `work` fails, its records stay in the batch, apart from those of groups that failed.
 - A group that succeeds leaves the addresses and figures just as they'd be without it. One that fails passes on the same failure.

@@ -75,7 +75,7 @@ tea, bread and jam, eggs
 
 A list goes where one record of its whole size would:
 - If it fits in the remainder, it goes at the front, without the lock. An empty list always fits, and gives no addresses.
-- Otherwise it all goes in newly claimed space, with one trip to the lock. If the remainder is below the waste limit, that's a new stretch, which has the usual room after the list. If not, the remainder is kept, and the list is placed separately, in one piece. Each of its records then counts in `placed_separately`, and raises the waste limit.
+- Otherwise it all goes in newly claimed space, with one trip to the lock. If the remainder is below the waste limit, that's a new stretch, which has the usual room after the list. If not, the remainder is kept, and the list is placed separately, in one piece. Each of its records then counts in `placed_separately`, but the waste limit rises by just one step.
 - If the unclaimed space has no room for all of it either, it fails with `Full`, and nothing changes. The failure's `size` is the sum of the payloads' sizes.
 
 Once added, they're ordinary records, which a group can take back. bench/lists.stet times lists.
@@ -134,7 +134,7 @@ The names are fields of `Tuning`, with their defaults.
 - **A new stretch** holds the record or list that didn't fit, and has room after it for the thread's demand divided by `target_refills` (50), or for `min_stretch` (2,048) bytes if that's more. A thread that has already used more than its demand in this batch goes by what it has used.
 - **As the region fills,** that room is cut to half of the unclaimed space divided by the number of threads, even if that's below `min_stretch`.
 - **When a record or a list doesn't fit,** a remainder that's below the thread's waste limit is covered with a filler and abandoned. Otherwise it's kept, and the record or list is placed separately.
-- **The waste limit** starts at the stretch's size divided by `waste_divisor` (64), or 8 if that's more. It rises by `waste_step` (32) bytes for each record that's placed separately.
+- **The waste limit** starts at the stretch's size divided by `waste_divisor` (64), or 8 if that's more. It rises by `waste_step` (32) bytes for each record that's placed separately, or for each such list, however long it is.
 
 ## Speed
 These are nanoseconds of elapsed time for each record, in batches of 20 million records of 8 to 32 bytes, on four cores of an AMD EPYC. To measure your own, run `stet build bench/main.stet -o tmp/bench && tmp/bench 4 20000000`.
@@ -167,7 +167,7 @@ Two gaps apply to all of the proofs:
 - The buffer gains just the list's records, with their tags and bytes, at the addresses that are returned. Each starts where the one before ends, and every earlier record stays as it was.
 - A list that fits goes at the front of the remainder, without the lock. Any other asks its own arena once, for the space of the whole list, and goes at the start of what it's given.
 - A list is refused only after the arena has refused that space. The buffer is then unchanged, and the failure's `size` is the sum of the payloads' sizes.
-- None of a remainder is given up unless it's below the waste limit, and the limit is set and raised as "How it decides" says, up to 2^56.
+- None of a remainder is given up unless it's below the waste limit, and the limit is set and raised as "How it decides" says.
 - If a batch has a list's records, its walk visits them in order, with no other between them. This relies on the check as a batch ends (below).
 
 **Groups.** These are proved for any body that doesn't swap its buffer for another:

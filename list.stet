@@ -130,7 +130,7 @@ fn Buffer.add_all_separately(edit self, start: Address, records: [NewRecord]) ->
   claim layout.are_addresses_of(result, records, start)
     and @has_gained_all(records, start, old self)
   claim @writer.front() == (old @writer).front() and @has_stretch_of(old self)
-  claim @waste_limit == min(old @waste_limit + records.size * @tuning.waste_step, 1 << 56)
+  claim @waste_limit == old @waste_limit + @tuning.waste_step
   claim @has_groups_of(old self) and @lender == old @lender
 
   @end_block()
@@ -149,7 +149,7 @@ fn Buffer.add_all_separately(edit self, start: Address, records: [NewRecord]) ->
   }
 
   @usage.placed_separately += records.size
-  @waste_limit = @tuning.raised_waste_limit(@waste_limit, records.size)
+  @waste_limit += @tuning.waste_step
   addresses_from(start, records)
 }
 

@@ -14,8 +14,8 @@ pub data Tuning {
   min_stretch: ByteCount = 2048,
   // A thread's waste limit starts at its stretch's size divided by this.
   waste_divisor: Int where it >= 1 = 64,
-  // The limit rises by this much for each record that's placed separately, so that a thread isn't
-  // stuck with a remainder that none of its records fit.
+  // The limit rises by this much for each record or list that's placed separately, so that a thread
+  // isn't stuck with a remainder that none of its records fit.
   waste_step: ByteCount = 32,
 }
 
@@ -42,13 +42,6 @@ pub fn on_overflow(remainder: Size, waste_limit: Size) -> Overflow {
 // The limit is never 0, so a stretch that's used up exactly is always replaced.
 internal fn Tuning.first_waste_limit(self, stretch_size: Size) -> Size {
   max(stretch_size / @waste_divisor, alignment)
-}
-
-// Returns the limit after some more records have been placed separately. A long list could take it
-// beyond a Size, so it stops there. That changes no decision, since no remainder is nearly as
-// large.
-internal fn Tuning.raised_waste_limit(self, waste_limit: Size, records: Size) -> Size {
-  Size(min(waste_limit + i128(records) * @waste_step, Size.largest()))
 }
 
 // Returns how much room a new stretch gets beyond its first record, when `free` bytes of the region

@@ -147,7 +147,7 @@ test "a remainder at the waste limit is kept, and the list is placed separately"
     expect buffer.remainder() == 32 and buffer.waste_limit == 32
     expect add_list(edit buffer, [8, 0, 70_000, 3]) == [2064, 2080, 2088, 72_096]
     expect Region.reserve.calls.size == 2
-    expect buffer.remainder() == 32 and buffer.waste_limit == 32 + 4 * 32
+    expect buffer.remainder() == 32 and buffer.waste_limit == 32 + 32
     expect add_list(edit buffer, [8]) == [2032]
   })
 
@@ -236,6 +236,6 @@ test "a long list can't overflow the waste limit"
   count = each(512, 1 << 16)
   after_first((edit buffer) => {
     expect add_list(edit buffer, List.filled(count, 0)).first() == 2064
-    expect buffer.waste_limit == 1 << 56
+    expect buffer.waste_limit == 32 + (1 << 47)
   })
 }
