@@ -66,7 +66,40 @@ fn run_separate_jobs() {
   }
 }
 
+// Returns the time of a job that adds one record, just after a call that added a gigabyte.
+fn time_job_after_large_call() -> Duration {
+  var arena = Arena.new(1 << 40, 1)
+  time = with Region = edit arena {
+    stretches.work(0, (edit buffer) => {
+      for _ in 0..1_000_000 {
+        buffer.build(0, 1000, (edit _) => {})
+      }
+    })
+
+    start = Clock.monotonic()
+    _ = tasks.isolated(
+      () => stretches.work(0, (edit buffer) => buffer.build(0, 24, (edit _) => {}))
+    )
+    Clock.monotonic() - start
+  }
+
+  if arena.end_batch().walk().count() != 1_000_001 { panic("records were lost") }
+  time
+}
+
+// The arena is in an isolated task too. A busy machine can hold a job up, so it gets three tries.
+fn run_job_after_large_call() {
+  for _ in 0..3 {
+    time = tasks.isolated(time_job_after_large_call)
+    Console.print("a job after a large call takes {time}")
+    if time < 3ms { return }
+  }
+
+  panic("a job is slow after a large call")
+}
+
 fn main() {
+  run_job_after_large_call()
   run_large_jobs()
   run_separate_jobs()
 }
