@@ -15,6 +15,8 @@ pub spec fn Shelf.chunks(self) -> [Chunk] {
   @frozen.items.map(chunk => chunk.value) + @recent
 }
 
+pub spec fn Shelf.unfrozen_bytes(self) -> Int { @recent.sum(chunk => chunk.size) }
+
 pub fn Shelf.count(self) -> Size {
   claim result == @chunks().size
 

@@ -12,6 +12,9 @@ pub spec fn Writer.memory(self) -> [Chunk] {
   }
 }
 
+// How many of their bytes are copied along with the writer.
+pub spec fn Writer.unfrozen_bytes(self) -> Int { @chunk.size + @shelf.unfrozen_bytes() }
+
 spec fn Writer.open_bytes(self) -> [u8] { @chunk[@from..@used] }
 
 // The records of the block that's being written.
