@@ -1,0 +1,25 @@
+// Has one isolated job add 800 MB, and checks that its records aren't held twice.
+
+import stretches { Arena, Region }
+import tasks
+import unix { Process }
+
+const records = 800_000
+
+fn main() {
+  var arena = Arena.new(1 << 40, 1)
+  with Region = edit arena {
+    tasks.isolated(() => stretches.work(0, (edit buffer) => {
+      for _ in 0..records { buffer.build(0, 1000, (edit payload) => payload.fill(7)) }
+    }))
+  }
+
+  batch = arena.end_batch()
+  total = batch.figures.total()
+  if (total.refills, total.placed_separately) != (407, 668) { panic("the batch has {total}") }
+  if batch.walk().count() != records { panic("records were lost") }
+
+  :ok(_, _, peak) = Process.resource_usage() else panic("the peak memory isn't known")
+  Console.print("{peak} bytes at most")
+  if peak >= 850_000_000 { panic("the job took too much memory") }
+}
