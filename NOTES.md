@@ -8,13 +8,14 @@
 5. A record, or a list as a whole, is refused only if it fits neither in its thread's stretch nor in the unclaimed part of the region, and a refusal loses nothing unless it makes a group fail.
 6. Every byte of the region is in just one of a batch's figures.
 7. A buffer gets space only from the arena that lent it, and only that arena can refuse it.
-8. A job doesn't pay for other jobs' records, in time or against its memory limit, beyond 128 KB for each call of `work`. That holds however many buffers it borrows, and `buffer.record_at` still reads those records without the lock.
+8. A job doesn't pay for other jobs' records, in time or against its memory limit, beyond 128 KB for each call of `work`. That holds however many buffers it borrows, and wherever the arena is. `buffer.record_at` still reads those records without the lock.
 9. Ordinary adds, walks and lookups stay as fast as they are, which bench/ measures.
 10. A batch has all of a group's records or none: none if it or a group around it failed, and otherwise each exactly once, with its bytes.
 11. Taking a group back changes no other record.
 12. Starting, keeping and taking back a group never take the shared lock, and their time doesn't noticeably depend on the records that came before it, also in isolated jobs.
 13. Taken-back records' memory is freed or used again, and a forfeited piece costs about what an abandoned one does, however large it is.
 14. A list's records are all added or none is, with one trip to the lock at most. Each starts where the one before ends, so a walk visits them in the list's order, with no other record between them.
+15. Isolation adds only a small amount to the peak memory, which doesn't grow with the job, apart from one copy of its largest record.
 
 ## Other rules
 - The region is one range of addresses with one capacity, and needn't be one piece of memory.

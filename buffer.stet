@@ -74,22 +74,12 @@ internal spec fn Buffer.has_gained(self, record: Stored, earlier: Buffer) -> Boo
   is_permutation(@stored(), earlier.stored() + [record])
 }
 
-// Whether this is an earlier buffer, apart from which of its chunks are frozen.
-spec fn Buffer.is_same_as(self, earlier: Buffer) -> Bool {
-  identical(self, Buffer { ..earlier, writer: @writer })
-    and @writer.is_same_as(earlier.writer)
-    and @stored() == earlier.stored()
-}
-
-// Gets it ready to be lent, perhaps to a task that has a heap of its own.
-fn Buffer.freeze(edit self) {
-  claim @is_same_as(old self)
-
-  @writer.freeze()
-}
-
 // Gets it ready to go back to the arena, so that whoever has it next doesn't pay for this call.
 fn Buffer.pause(edit self) {
+  claim @writer.unfrozen_bytes() <= 48 << 10
+  claim @stored() == (old self).stored()
+  claim (@remainder(), @waste_limit) == ((old self).remainder(), old @waste_limit)
+
   if not @writer.has_small_chunk() { @end_block() }
   @writer.pause()
 }

@@ -1,6 +1,7 @@
 // The chunks that a thread has finished writing, each at its number.
 //
-// They're frozen before a buffer is lent again, so that they aren't copied with it (pile.stet).
+// They're frozen before a buffer goes back to the arena, so that they aren't copied with it
+// (pile.stet).
 
 import ./blocks { Chunk }
 import ./pile { Pile }
@@ -82,7 +83,7 @@ pub inline fn Shelf.fill_last(edit self, from: Size, to: Size, fill: fn(edit [u8
 }
 
 pub fn Shelf.freeze(edit self) {
-  claim @chunks() == (old self).chunks()
+  claim @chunks() == (old self).chunks() and @unfrozen_bytes() == 0
 
   for chunk in take @recent.take() { @frozen.push(Frozen.of(chunk)) }
 }

@@ -114,7 +114,7 @@ pub Arena is Region {
     claim succeeds == ((old @buffers).get(thread) is some(some(_)))
     claim if succeeds {
       (old @buffers)[thread] is some(buffer)
-        and result.is_same_as(buffer)
+        and identical(result, buffer)
         and identical(@buffers, (old @buffers).with_item_at(thread, none))
     } else {
       identical(@buffers, old @buffers)
@@ -123,9 +123,7 @@ pub Arena is Region {
     claim @top == old @top
 
     edit slot = @buffers.get(thread) else fail :no_such_thread(thread)
-    var buffer = slot.take() else fail :already_working(thread)
-    buffer.freeze()
-    buffer
+    slot.take() else fail :already_working(thread)
   }
 
   fn check_in(edit self, take buffer: Buffer) fails WrongArena {

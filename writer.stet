@@ -341,10 +341,11 @@ pub fn Writer.take_shelf(edit self) -> Shelf {
 
 pub fn Writer.has_small_chunk(self) -> Bool { @chunk_limit <= largest_small_chunk }
 
-// Goes back to small chunks, as a call of `work` ends. If it has to leave its chunk for that, the
-// block that's being written has to be empty.
+// Goes back to small chunks as a call of `work` ends, and freezes the finished ones. If it has to
+// leave its chunk for that, the block that's being written has to be empty.
 pub fn Writer.pause(edit self) {
   require @has_small_chunk() or @from == @used
+  claim @unfrozen_bytes() <= 48 << 10
   claim @follows(old self, [], []) and identical(@marks, old @marks)
   claim (@front(), @block_size(), @records)
     == ((old self).front(), (old self).block_size(), old @records)
@@ -354,12 +355,6 @@ pub fn Writer.pause(edit self) {
   @next_chunk_size = min(@next_chunk_size, largest_small_chunk)
   if not @has_small_chunk() { @start_chunk(0) }
   @has_paused = true
-}
-
-// Freezes the finished chunks, so that they aren't copied along with the writer.
-pub fn Writer.freeze(edit self) {
-  claim @is_same_as(old self)
-
   @shelf.freeze()
 }
 

@@ -20,7 +20,7 @@ test "a rewound writer goes on from its mark, over zeros, and keeps nothing that
   writer.mark()
   count = each(0, 1, 100)
   for _ in 0..count { writer.write(0xff, 40) }
-  if each(false, true) { writer.freeze() }
+  if each(false, true) { writer.pause() }
 
   var row = List<Block>()
   if writer.rewind() is some(block) { row.push(block) }

@@ -63,11 +63,6 @@ pub spec fn Writer.follows(self, earlier: Writer, ended: [Block], added: [Stored
   @keeps(earlier) and @stores_all(ended) and @records_with(ended) == earlier.open_records() + added
 }
 
-// Whether this is an earlier writer, apart from which of its chunks are frozen.
-pub spec fn Writer.is_same_as(self, earlier: Writer) -> Bool {
-  identical(self, Writer { ..earlier, shelf: @shelf }) and @shelf.chunks() == earlier.shelf.chunks()
-}
-
 // Whether this is an earlier writer, apart from its marks.
 pub spec fn Writer.is_apart_from_marks(self, earlier: Writer) -> Bool {
   identical(self, Writer { ..earlier, marks: @marks })
