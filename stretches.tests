@@ -317,7 +317,7 @@ test "a thread that outruns its demand moves on to chunks that double, and then 
   // A chunk ends when the next record, of 32 bytes, doesn't fit, or else with the call. The last
   // one has just the filler.
   for number, size in sizes[..sizes.size - 2] {
-    limit = if number < 27 { min(1024 << number, 48 << 10) } else { 2 << 20 }
+    limit = if number < 27 { min(1024 << number, 49_024) } else { 2 << 20 }
     expect limit - 32 < size <= limit
   }
 }
@@ -333,7 +333,7 @@ test "each call goes on in a small chunk, however much the one before added" {
   }
 
   kilobytes = arena.end_batch().chunks.map(chunk => chunk.size / 1024)
-  expect kilobytes.last_items(5) == [48, 929, 48, 48, 24]
+  expect kilobytes.last_items(5) == [47, 950, 47, 47, 26]
 }
 
 test "stretches shrink as the region fills" {

@@ -12,10 +12,12 @@ import ./pile { Pile }
 import ./shelf { Shelf }
 
 // Chunks start at the thread's demand, and double, for as long as they're small. Only a small one
-// is carried over to the next call of `work`, which may have to copy it and pay for it. Twice this
-// size and a buffer's piles have to fit in the 128 KB that README.md allows for each call.
+// is carried over to the next call of `work`, which may have to copy it and pay for it. Two of
+// those and a buffer's piles have to fit in the 128 KB that README.md allows for each call.
 const smallest_chunk = 1 << 10
-const largest_small_chunk = 48 << 10
+
+// An isolated task's heap takes up to a fifth more for a chunk of exactly 48 KB.
+const largest_small_chunk = (48 << 10) - 128
 
 // A call moves on to the largest chunks once its small ones add up to this. Those are quicker to
 // write and to walk. Also, Stet's allocator keeps smaller ones in a cache for each thread, which
@@ -292,11 +294,11 @@ pub fn Writer.start_chunk(edit self, needed: Size) {
 
   claim (old self).state().leads_to(@state()) and identical(@marks, old @marks)
 
-  // Chunks double until they reach 48 KB, and have 2 MB once the small ones are used up.
+  // Chunks double until they reach nearly 48 KB, and have 2 MB once the small ones are used up.
   claim @chunk_limit == max(old @next_chunk_size, needed) <= 2 << 20
   claim @small_chunks_left == max(old @small_chunks_left - @chunk_limit, 0)
   claim @next_chunk_size
-    == if @small_chunks_left > 0 { min(2 * @chunk_limit, 48 << 10) } else { 2 << 20 }
+    == if @small_chunks_left > 0 { min(2 * @chunk_limit, 49_024) } else { 2 << 20 }
 
   // Any call may leave chunks part empty. The first call's are too few to be worth a copy.
   if @has_paused and @chunk_limit - @chunk.size > @chunk.size / 16 { @chunk.shrink_to_fit() }
