@@ -108,6 +108,24 @@ test "a list is refused whole, though there's room for it in two pieces"
   expect figures.total() == Usage { records: 3, record_bytes: 2032, refills: 1, stranded_bytes: 24 }
 }
 
+// Returns the size and the message of the failure that `body` has to end with.
+fn refusal_of(body: fn() fails Full) -> (Size, Text) {
+  body() catch Full(full) { return (full.size, "{full}") }
+  panic("nothing was refused")
+}
+
+test "a refusal describes the list or the record" with Region = Arena.new(4096, 1) {
+  stretches.work(0, (edit buffer) => {
+    expect refusal_of(() => add_list(edit buffer, [0; 600]))
+      == (0, "the arena has no room for a list of 600 records, with 0 bytes of payload")
+    expect refusal_of(() => add_list(edit buffer, [5000]))
+      == (5000, "the arena has no room for a list of 1 record, with 5000 bytes of payload")
+    expect refusal_of(() => buffer.add(0, payload_of(0, 5000)))
+      == (5000, "the arena has no room for a record of 5000 bytes")
+    expect buffer.add(0, "") == 0
+  })
+}
+
 test "a large record goes between small ones" {
   sizes: List<Size> = [8, 70_000, 8]
   expect stretches.work(0, (edit buffer) => add_list(edit buffer, sizes)) == [0, 16, 70_024]
