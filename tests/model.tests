@@ -147,7 +147,11 @@ fn add_to_both(edit buffer: Buffer, edit plain: PlainArena, thread: Thread, size
   payload = payload_of(plain.records.size, size)
   (remainder, waste_limit) = (buffer.remainder(), buffer.waste_limit)
   trips = Region.reserve.calls.size
-  address: Int? = some(add_either_way(edit buffer, tag, payload)) catch Full(_) { none }
+  address: Int? = some(add_either_way(edit buffer, tag, payload)) catch Full(full) {
+    expect "{full}" == "the arena has no room for a record of {size} bytes"
+    none
+  }
+
   expect address == plain.add(thread, tag, payload)
   if address is some(added) {
     expect buffer.record_at(added) == Record { address: added, tag, payload }
@@ -170,7 +174,10 @@ fn add_all_to_both(edit buffer: Buffer, edit plain: PlainArena, thread: Thread, 
   (remainder, waste_limit) = (buffer.remainder(), buffer.waste_limit)
   trips = Region.reserve.calls.size
   addresses: List<Int>? = some(buffer.add_all(list)) catch Full(full) {
+    records = if sizes.size == 1 { "1 record" } else { "{sizes.size} records" }
     expect full.size == sizes.sum()
+    expect "{full}"
+      == "the arena has no room for a list of {records}, with {sizes.sum()} bytes of payload"
     none
   }
 
