@@ -22,7 +22,8 @@
 - A thread's last remainder is stranded, not abandoned. So it may be above the waste limit, and the figures count it separately.
 - A record or a list may be refused when there's room for it only in two pieces, even if its thread's stretch ends where the unclaimed space starts.
 - A thread can be refused while other threads' stretches still have room, since those are private.
-- A refused list fails with the same `Full` as a record, whose message speaks of "a record" with the sum of the payloads' sizes. A sum above 2^56, which `Full` can't hold, panics instead. That takes something like 67 million records that all borrow the same gigabyte.
+- A refused list's message is like "the arena has no room for a list of 1,200 records, with 5000 bytes of payload".
+- A list whose payloads add up to over 2^56 bytes, which `Full` can't hold, panics. That takes something like 67 million records that all borrow the same gigabyte.
 - The room after a list in a new stretch goes by what the thread had used before the list. The stretch's size, which sets the waste limit, includes the list.
 - Each record of a list counts in `placed_separately`, so that figure can be more than the trips to the lock that it took.
 - A record can't be changed once it has been added, so no caller can damage a header.

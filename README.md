@@ -76,7 +76,7 @@ tea, bread and jam, eggs
 A list goes where one record of its whole size would:
 - If it fits in the remainder, it goes at the front, without the lock. An empty list always fits, and gives no addresses.
 - Otherwise it all goes in newly claimed space, with one trip to the lock. If the remainder is below the waste limit, that's a new stretch, which has the usual room after the list. If not, the remainder is kept, and the list is placed separately, in one piece. Each of its records then counts in `placed_separately`, but the waste limit rises by just one step.
-- If the unclaimed space has no room for all of it either, it fails with `Full`, and nothing changes. The failure's `size` is the sum of the payloads' sizes.
+- If the unclaimed space has no room for all of it either, it fails with `Full`, and nothing changes. The failure's `size` is the sum of the payloads' sizes, and its `list_length`, which is none for a single record, is the number of records.
 
 Once added, they're ordinary records, which a group can take back. bench/lists.stet times lists.
 
@@ -166,7 +166,7 @@ Two gaps apply to all of the proofs:
 **Adding a list.** These are proved:
 - The buffer gains just the list's records, with their tags and bytes, at the addresses that are returned. Each starts where the one before ends, and every earlier record stays as it was.
 - A list that fits goes at the front of the remainder, without the lock. Any other asks its own arena once, for the space of the whole list, and goes at the start of what it's given.
-- A list is refused only after the arena has refused that space. The buffer is then unchanged, and the failure's `size` is the sum of the payloads' sizes.
+- A list is refused only after the arena has refused that space. The buffer is then unchanged, and the failure has the list's length and the sum of the payloads' sizes.
 - None of a remainder is given up unless it's below the waste limit, and the limit is set and raised as "How it decides" says.
 - If a batch has a list's records, its walk visits them in order, with no other between them. This relies on the check as a batch ends (below).
 

@@ -240,7 +240,7 @@ fn Buffer.place(edit self, tag: u16, size: Size) -> Address fails Full {
 
   if footprint(size) > @remainder() {
     match sizing.on_overflow(@remainder(), @waste_limit) {
-      :abandon_remainder => @refill(footprint(size), size)
+      :abandon_remainder => @refill(footprint(size), Full { size })
       :place_separately => return @place_separately(tag, size)
     }
   }
@@ -279,14 +279,13 @@ fn Buffer.place_large(edit self, tag: u16, size: Size) -> Address {
   address
 }
 
-// Abandons the remainder for a new stretch, which has the `needed` space for `size` bytes of
-// payload.
-fn Buffer.refill(edit self, needed: Int, size: Size) fails Full {
+// Abandons the remainder for a new stretch, which has the `needed` space, or fails with `refusal`.
+fn Buffer.refill(edit self, needed: Int, refusal: Full) fails Full {
   claim if succeeds { @stored() == (old self).stored() } else { identical(self, old self) }
   claim if succeeds { needed <= @remainder() }
 
   room = @tuning.wanted_room(@demand, @usage.used_bytes() + @writer.block_size())
-  span = @reserve(needed, size, room)
+  span = @reserve(needed, room, refusal)
   @usage.refills += 1
   @replace_stretch(span)
   @waste_limit = @tuning.first_waste_limit(span.size)
@@ -296,7 +295,7 @@ fn Buffer.place_separately(edit self, tag: u16, size: Size) -> Address fails Ful
   claim if succeeds { @has_placed(result, tag, size, old self) } else { identical(self, old self) }
   claim if succeeds { @writer.has_blank_record(size) }
 
-  span = @reserve(footprint(size), size, 0)
+  span = @reserve(footprint(size), 0, Full { size })
   @end_block()
   spec before = @writer
   block = @writer.add_alone(span.start, tag, size)
@@ -310,13 +309,13 @@ fn Buffer.place_separately(edit self, tag: u16, size: Size) -> Address fails Ful
   span.start
 }
 
-// Claims the `needed` space for `size` bytes of payload, and up to `room` more.
-fn Buffer.reserve(self, needed: Int, size: Size, room: Size) -> Span fails Full {
+// Claims the `needed` space and up to `room` more, or fails with `refusal`.
+fn Buffer.reserve(self, needed: Int, room: Size, refusal: Full) -> Span fails Full {
   granted = Region.reserve(@lender, needed, room) catch WrongArena(_) {
     panic("a buffer was used under another arena's `with`")
   }
 
-  granted else fail Full { size }
+  granted else fail refusal
 }
 
 fn count_record(edit usage: Usage, size: Size) {

@@ -53,8 +53,10 @@ pub fn Buffer.add_all(edit self, records: [NewRecord]) -> ignorable List<Address
     }
   }
 
-  claim if fails Full { size } {
-    Region.reserve returned none and size == records.sum(record => record.payload.size)
+  claim if fails Full { size, list_length } {
+    Region.reserve returned none
+      and size == records.sum(record => record.payload.size)
+      and list_length == records.size
   }
 
   // None of a remainder is given up unless it's below the waste limit.
@@ -77,10 +79,10 @@ pub fn Buffer.add_all(edit self, records: [NewRecord]) -> ignorable List<Address
 
   needed = blocks.total_footprint(records)
   if needed > @remainder() {
-    size = records.sum(record => record.payload.size)
+    refusal = Full { size: records.sum(record => record.payload.size), list_length: records.size }
     match sizing.on_overflow(@remainder(), @waste_limit) {
-      :abandon_remainder => @refill(needed, size)
-      :place_separately => return @add_all_separately(@reserve(needed, size, 0).start, records)
+      :abandon_remainder => @refill(needed, refusal)
+      :place_separately => return @add_all_separately(@reserve(needed, 0, refusal).start, records)
     }
   }
 

@@ -26,11 +26,15 @@ pub type ByteCount = sizing.ByteCount
 pub type Tuning = sizing.Tuning
 
 // The region has no room for a record with a payload of this size, or for a list whose payloads add
-// up to it. A smaller one may still fit.
-pub data Full { size: Size }
+// up to it. A smaller one may still fit. `list_length` is none for a single record.
+pub data Full { size: Size, list_length: Size? = none }
 
 pub Full is Shown {
-  fn text(self) -> Text { "the arena has no room for a record of {@size} bytes" }
+  fn text(self) -> Text {
+    length = @list_length else return "the arena has no room for a record of {@size} bytes"
+    records = length.with_noun("record", "records")
+    "the arena has no room for a list of {records}, with {@size} bytes of payload"
+  }
 }
 
 pub type BadThread = no_such_thread(Int) | already_working(Int)

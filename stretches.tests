@@ -172,10 +172,10 @@ test "a refusal keeps the remainder for a record that fits" {
       buffer.occupy(32)
       buffer.occupy(16)
       expect buffer.remainder() == 16 and buffer.waste_limit == 64
-      expect buffer.occupy(40) fails Full { size: 32 }
+      expect buffer.occupy(40) fails Full { size: 32, list_length: none }
       expect buffer.occupy(16) == 48
       expect buffer.occupy(32) == 64
-      expect buffer.occupy(8) fails Full { size: 0 }
+      expect buffer.occupy(8) fails Full { size: 0, list_length: none }
     })
   }
 
@@ -187,7 +187,11 @@ test "a record can take the whole region, and no more" {
   with Region = edit arena {
     work(0, (edit buffer) => {
       too_large = each(4089, 1 << 47, 1 << 56)
-      expect buffer.build(0, too_large, (edit _) => {}) fails Full { size: too_large }
+      expect buffer.build(0, too_large, (edit _) => {}) fails Full {
+        size: too_large,
+        list_length: none,
+      }
+
       expect buffer.occupy(4096) == 0
     })
   }

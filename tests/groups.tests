@@ -140,7 +140,7 @@ test "a refusal takes the group back" with Region = Arena.new(4096, 1) {
     expect buffer.group((edit group) => {
       expect add_each(edit group, [1000; 3]) == [16, 1024, 2056]
       add_each(edit group, [1000])
-    }) fails Full { size: 1000 }
+    }) fails Full { size: 1000, list_length: none }
 
     expect add_each(edit buffer, [8]) == [2056]
   })
@@ -163,7 +163,7 @@ test "a refusal that's caught inside the group takes nothing back"
   after_first((edit buffer) => {
     buffer.group((edit group) => {
       expect add_each(edit group, [1000; 3]) == [16, 1024, 2056]
-      expect add_each(edit group, [1000]) fails Full { size: 1000 }
+      expect add_each(edit group, [1000]) fails Full { size: 1000, list_length: none }
     })
 
     expect add_each(edit buffer, [8]) == [3064]

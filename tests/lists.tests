@@ -98,7 +98,7 @@ test "a group takes a list back" {
 test "a list is refused whole, though there's room for it in two pieces"
     with Region = Arena.new(4096, 1) {
   after_first((edit buffer) => {
-    expect add_list(edit buffer, [1000; 3]) fails Full { size: 3000 }
+    expect add_list(edit buffer, [1000; 3]) fails Full { size: 3000, list_length: 3 }
     expect buffer.remainder() == 2040 and buffer.waste_limit == 32
     expect add_list(edit buffer, [1000; 2]) == [16, 1024]
   })
