@@ -85,6 +85,8 @@ pub inline fn Shelf.fill_last(edit self, from: Size, to: Size, fill: fn(edit [u8
 pub fn Shelf.freeze(edit self) {
   claim @chunks() == (old self).chunks() and @unfrozen_bytes() == 0
 
+  // This only stands in for the writer's chunk. Leaving it spares a tiny batch some allocations.
+  if @recent is [[]] { return }
   for chunk in take @recent.take() { @frozen.push(Frozen.of(chunk)) }
 }
 
