@@ -1,4 +1,4 @@
-// Has one isolated job add 800 MB, and checks that its records aren't held twice.
+// Has isolated jobs add 800 MB each, and checks that they take little more than that.
 
 import stretches { Arena, Region }
 import tasks
@@ -6,7 +6,7 @@ import unix { Process }
 
 const records = 800_000
 
-fn main() {
+fn check_peak() {
   var arena = Arena.new(1 << 40, 1)
   with Region = edit arena {
     tasks.isolated(() => stretches.work(0, (edit buffer) => {
@@ -22,4 +22,25 @@ fn main() {
   :ok(_, _, peak) = Process.resource_usage() else panic("the peak memory isn't known")
   Console.print("{peak} bytes at most")
   if peak >= 850_000_000 { panic("the job took too much memory") }
+}
+
+// These records leave 2% of each chunk unused, which comes to more than the job has to spare.
+fn check_limit() {
+  var arena = Arena.new(1 << 40, 1)
+  with Region = edit arena {
+    tasks.isolated(limits: tasks.Limits { memory: 12_500 * 64_008 + (8 << 20) }, () => {
+      stretches.work(0, (edit buffer) => {
+        for _ in 0..12_500 {
+          buffer.build(0, 64_000, (edit _) => {})
+        }
+      })
+    })
+  }
+
+  if arena.end_batch().walk().count() != 12_500 { panic("records were lost") }
+}
+
+fn main() {
+  check_peak()
+  check_limit()
 }
