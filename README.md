@@ -39,7 +39,7 @@ fn main() {
 
 A record takes an 8-byte header, and is padded to a multiple of 8. An address is an offset in the region, and means nothing in another batch. The capacity limits the bytes that one batch claims. Each thread allocates memory as it adds records, in chunks of up to 48 KB for the first megabyte of each call of `work` and of 2 MB after that. A record of about 64 KB or more gets its own. Abandoned, stranded and forfeited space takes only a filler's header and a few dozen bytes to keep track of it, however large it is.
 
-`work` takes the lock as it starts and as it ends, so add many records in each call. That matters most in a task that has a heap of its own, as in `tasks.isolated` or a pool. There each call copies up to 48 KB of the thread's latest records in and out, and some notes on them. The task's memory limit has to cover its own records, about 8 MB to spare, and at most 128 KB for each call of `work`, whatever other tasks add before or in between. If it holds several buffers at once, by calling `work` inside `work`, allow another 2 MB for each one that it adds more than 1 MB to. As the call ends, its own records are copied out a chunk at a time, which adds a chunk to the process's peak, or the largest record if that's more. All of that holds if the arena itself is in such a task too.
+`work` takes the lock as it starts and as it ends, so add many records in each call. That matters most in a task that has a heap of its own, as in `tasks.isolated` or a pool. There each call copies up to 48 KB of the thread's latest records in and out, and some notes on them. The task's memory limit has to cover its own records, about 8 MB to spare, and at most 128 KB for each call of `work`, whatever other tasks add before or in between. If it holds several buffers at once, by calling `work` inside `work`, allow another 2 MB for each one that it adds more than 1 MB to. Its own records are copied out a chunk at a time, which adds a chunk to the process's peak, or the largest record if that's more. All of that holds if the arena itself is in such a task too.
 
 A buffer asks the nearest `with Region` in the source for space, so don't add to one inside another arena's `with`. That compiles, and the records that fit in the stretch are accepted. But the first record or list that doesn't fit panics with "a buffer was used under another arena's `with`", and takes nothing from that arena. To use a scratch arena inside `work`, leave its `with` before you add to your own buffer. To keep two kinds of record apart in one batch, give them different tags.
 

@@ -307,6 +307,9 @@ pub fn Writer.start_chunk(edit self, needed: Size) {
   (small_chunks_left, has_paused) = (max(@small_chunks_left - size, 0), @has_paused)
   marks = @marks.take()
   var shelf = @take_shelf(), chunk = Chunk()
+
+  // Once it's frozen, a chunk's unused end doesn't count against an isolated task's limit.
+  shelf.freeze()
   chunk.reserve_exact(size)
   chunk_number = shelf.count()
   shelf.push([])
