@@ -98,7 +98,17 @@ fn run_all(seed: Int) {
   }
 }
 
+// Each of these records leaves nearly half of a small chunk unused. They come to just under 1 MB.
+fn run_job_of_middling_records() {
+  job = Job { threads: 16, is_at_once: true, rounds: 1, records: 40, size: 26_000 }
+  var arena = Arena.new(1 << 40, job.threads)
+  with Region = edit arena {
+    tasks.isolated(limits: tasks.Limits { memory: job.memory(0) }, () => job.run())
+  }
+}
+
 fn main() {
+  run_job_of_middling_records()
   run_all(1000)
   tasks.isolated(() => run_all(2000))
 }
