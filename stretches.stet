@@ -176,9 +176,7 @@ pub fn work<R: Owned, E>(thread: Int, body: fn(edit Buffer) -> R fails E) -> ign
   claim after Region.check_out returned _ { Region.check_in called } except [body]
 
   // It leaves no more than 48 KB of records for the next call to copy or freeze.
-  claim before Region.check_in(returned) { returned.writer.unfrozen_bytes() <= 48 << 10 } except [
-    body,
-  ]
+  claim before Region.check_in(left) { left.writer.unfrozen_bytes() <= 48 << 10 } except [body]
 
   var buffer = Region.check_out(thread)
   outcome = body(edit buffer) catch failure {

@@ -1,7 +1,7 @@
 // The memory that one thread writes its entries to.
 //
 // Entries go one after another into chunks, wherever in the region they belong. So space that's
-// abandoned or stranded takes no memory, and a busy thread's chunks are all of one size, which lets
+// abandoned or stranded takes no memory, and a busy thread's chunks have just two sizes, which lets
 // a batch reuse the memory of the last one however its stretches differ.
 
 part proofs/writer_terms, proofs/writer, proofs/marks
@@ -19,10 +19,10 @@ const smallest_chunk = 1 << 10
 // An isolated task's heap takes up to a fifth more for a chunk of exactly 48 KB.
 const largest_small_chunk = (48 << 10) - 128
 
-// A call moves on to the largest chunks once its small ones add up to this. Those are quicker to
+// A call moves on to the largest chunks once it has written this much. Those are quicker to
 // write and to walk. Also, Stet's allocator keeps smaller ones in a cache for each thread, which
 // holds on to memory that the others could use.
-const small_chunks_in_call = 1 << 20
+const small_bytes_in_call = 1 << 20
 const largest_chunk = 2 << 20
 
 // A chunk is cleared only this far ahead, so that it's still in the cache when it's written.
@@ -65,9 +65,10 @@ pub type Writer {
   chunk_limit: Offset = 0,
   chunk_number: Size? = none,
   shelf: Shelf = Shelf.new(),
-  next_chunk_size: Offset = smallest_chunk,
-  // How much more this call of `work` puts in small chunks, and whether a call came before it.
-  small_chunks_left: Offset = small_chunks_in_call,
+  next_small_size: Int where 0 <= it <= largest_small_chunk = smallest_chunk,
+  // How much more goes in small chunks, counting from the start of this one.
+  small_bytes_left: Size = small_bytes_in_call,
+  // Whether a call of `work` has ended in this batch.
   has_paused: Bool = false,
   clear_ahead: Int where 0 <= it <= clearing_step = clearing_step,
   // The places that it may go back to, with the latest last.
@@ -99,7 +100,7 @@ pub type Writer {
   claim lead_to(@marks, @state())
 
 pub fn Writer.new(demand: Size) -> Writer {
-  Writer { next_chunk_size: demand.clamp(smallest_chunk, largest_small_chunk) }
+  Writer { next_small_size: demand.clamp(smallest_chunk, largest_small_chunk) }
 }
 
 // Returns the address that the next record of the block would have.
@@ -294,39 +295,35 @@ pub fn Writer.start_chunk(edit self, needed: Size) {
 
   claim (old self).state().leads_to(@state()) and identical(@marks, old @marks)
 
-  // Chunks double until they reach nearly 48 KB, and have 2 MB once the small ones are used up.
-  claim @chunk_limit == max(old @next_chunk_size, needed) <= 2 << 20
-  claim @small_chunks_left == max(old @small_chunks_left - @chunk_limit, 0)
-  claim @next_chunk_size
-    == if @small_chunks_left > 0 { min(2 * @chunk_limit, 49_024) } else { 2 << 20 }
+  // Chunks double until they reach nearly 48 KB, and have 2 MB once the small ones have had enough.
+  claim @small_bytes_left == max(old @small_bytes_left - old @chunk.size, 0)
+  claim @chunk_limit
+    == if @small_bytes_left > 0 { max(old @next_small_size, needed) } else { 2 << 20 }
+  claim @chunk_limit <= 2 << 20 and @next_small_size == min(2 * @chunk_limit, 49_024)
 
   // Any call may leave chunks part empty. The first call's are too few to be worth a copy.
   if @has_paused and @chunk_limit - @chunk.size > @chunk.size / 16 { @chunk.shrink_to_fit() }
 
-  (front, size) = (@front(), max(@next_chunk_size, needed))
-  (small_chunks_left, has_paused) = (max(@small_chunks_left - size, 0), @has_paused)
+  small_bytes_left = max(@small_bytes_left - @chunk.size, 0)
+  size = if small_bytes_left > 0 { max(@next_small_size, needed) } else { largest_chunk }
+  (front, has_paused) = (@front(), @has_paused)
   marks = @marks.take()
   var shelf = @take_shelf(), chunk = Chunk()
 
   // Once it's frozen, a chunk's unused end doesn't count against an isolated task's limit.
   shelf.freeze()
+
   chunk.reserve_exact(size)
   chunk_number = shelf.count()
   shelf.push([])
-  next_chunk_size = if small_chunks_left > 0 {
-    min(2 * size, largest_small_chunk)
-  } else {
-    largest_chunk
-  }
-
   self = Writer {
     chunk,
     base: front,
     chunk_limit: size,
     chunk_number,
     shelf,
-    next_chunk_size,
-    small_chunks_left,
+    next_small_size: min(2 * size, largest_small_chunk),
+    small_bytes_left,
     has_paused,
   }
 
@@ -356,8 +353,7 @@ pub fn Writer.pause(edit self) {
     == ((old self).front(), (old self).block_size(), old @records)
   claim @cleared_end() <= (old self).cleared_end()
 
-  @small_chunks_left = small_chunks_in_call
-  @next_chunk_size = min(@next_chunk_size, largest_small_chunk)
+  @small_bytes_left = @chunk.size + small_bytes_in_call
   if not @has_small_chunk() { @start_chunk(0) }
   @has_paused = true
   @shelf.freeze()
