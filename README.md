@@ -39,11 +39,19 @@ fn main() {
 
 A record takes an 8-byte header, and is padded to a multiple of 8. An address is an offset in the region, and means nothing in another batch. The capacity limits the bytes that one batch claims. Each thread allocates memory as it adds records, in chunks of up to 48 KB for the first megabyte of each call of `work` and of 2 MB after that. A record of about 64 KB or more gets its own. Abandoned, stranded and forfeited space takes only a filler's header and a few dozen bytes to keep track of it, however large it is.
 
-`work` takes the lock as it starts and as it ends, so add many records in each call. That matters most in a task that has a heap of its own, as in `tasks.isolated` or a pool. There each call copies up to 48 KB of the thread's latest records in and out, and some notes on them. The task's memory limit has to cover its own records, about 8 MB to spare, and at most 128 KB for each call of `work`, whatever other tasks add before or in between. If it holds several buffers at once, by calling `work` inside `work`, allow another 2 MB for each one that it adds more than 1 MB to. Its own records are copied out a chunk at a time, which adds a chunk to the process's peak, or the largest record if that's more. All of that holds if the arena itself is in such a task too.
+`work` takes the lock as it starts and as it ends, so add many records in each call. Records of several KB also pack less tightly in small chunks, so in calls of a megabyte or less they take up to 15% more memory, or 25% in isolated jobs.
 
 A buffer asks the nearest `with Region` in the source for space, so don't add to one inside another arena's `with`. That compiles, and the records that fit in the stretch are accepted. But the first record or list that doesn't fit panics with "a buffer was used under another arena's `with`", and takes nothing from that arena. To use a scratch arena inside `work`, leave its `with` before you add to your own buffer. To keep two kinds of record apart in one batch, give them different tags.
 
 For a longer example, in which the stretches adapt over five batches, run `stet build demo/main.stet -o tmp/demo && tmp/demo`.
+
+## Isolated jobs
+A job in `tasks.isolated` or a pool has a heap of its own, so each call of `work` copies up to 48 KB of the thread's latest records in and out, with some notes on them. That's all that it pays for other jobs' records, in time or in memory, even if the arena is in such a task too. Its memory limit has to cover:
+- its own records, and about 8 MB to spare
+- at most 128 KB for each call of `work`
+- if it holds several buffers at once, by calling `work` inside `work`, a chunk of 2 MB for each one that it adds more than 1 MB to.
+
+Its own records are copied out a chunk at a time. So isolation adds just a few MB to the process's peak, or the size of the job's largest record if that's more.
 
 ## Lists
 Other threads' records can come between those that you add one at a time, even in a group. `add_all` keeps a list together: each record starts just where the one before ends, so a walk visits them in the list's order, with no other between them. A `NewRecord` borrows its payload, which `add_all` copies in.
@@ -122,9 +130,11 @@ tea, milk, eggs
 2 taken back
 ```
 
-Any failure takes the group's records back, and is passed on to you. That includes `Full`, unless you catch it inside the group. Groups nest, and an outer failure also takes back the inner groups that succeeded. A later record may get a taken-back record's address, so don't keep one. A body that ends with another buffer swapped in panics.
+Any failure takes the group's records back, and is passed on to you. That includes `Full`, unless you catch it inside the group. Groups nest, and an outer failure also takes back the inner groups that succeeded. Don't keep a taken-back record's address, since a later record may get it, or it may read as a meaningless record. A body that ends with another buffer swapped in panics.
 
 A taken-back record in the thread's current stretch gives its space back to the remainder. One in an earlier stretch, or placed separately, is **forfeited**: a filler covers its space for the rest of the batch. The figures count these in `taken_back` and `forfeited_bytes`, and forfeited bytes are both claimed and wasted. The waste limit stays as it is, and so do the counts of refills, separate placements and abandoned bytes.
+
+**A group that runs until the region is full forfeits that space,** so every thread may be refused until the batch ends. If outside input decides how much a group adds, limit it yourself, or add it as a list, which is refused without using any space.
 
 A group itself never takes the lock, and its time goes by what it added, and not by the records before it. The memory of taken-back records is freed or used again, except that a finished chunk isn't copied just to make it a sixteenth smaller. bench/groups.stet times groups.
 
@@ -147,7 +157,7 @@ These are nanoseconds of elapsed time for each record, in batches of 20 million 
 
 A walk takes about 1 ns a record.
 
-bench/load.stet is closer to real work. Four threads with unequal shares add 100 batches of 5 to 10 million records of mixed sizes. Each batch is walked, and one thread's chain of addresses is followed back. That takes 3.9 s in all: 2.4 s to add, 1.0 s to walk and 0.55 s to follow the chains. It peaks at 365 MB, nearly all of which is the largest batch's records. bench/odd_loads.stet times tiny and unusual batches.
+bench/load.stet is closer to real work. Four threads with unequal shares add 100 batches of 5 to 10 million records of mixed sizes. Each batch is walked, and one thread's chain of addresses is followed back. That takes 3.9 s in all: 2.4 s to add, 1.0 s to walk and 0.55 s to follow the chains. It peaks at 370 MB, nearly all of which is the largest batch's records. bench/odd_loads.stet times tiny and unusual batches, and bench/calls.stet times those that are added in many calls of `work`.
 
 ## What's proved, and what's tested
 Two gaps apply to all of the proofs:
@@ -180,6 +190,8 @@ The next two are proved of the steps that start, keep and take back a group. Tha
 - Starting and keeping a group leave the remainder, the waste limit and the figures alone.
 - Taking back keeps the stretch. The remainder starts where the group did, or at the stretch's start if that's later. The waste limit, and the counts of refills, separate placements and abandoned bytes, stay as they were at the failure.
 
+**Giving a buffer back.** It's proved that `work` leaves at most 48 KB of records unfrozen, which is what the next call has to copy, and that getting a buffer ready for that keeps its records, its remainder and its waste limit.
+
 **Ending a batch.** These are proved:
 - `end_batch` fails if and only if some thread's buffer hasn't come back, and it names such a thread. Either way, it leaves the arena empty.
 - The batch has each record of the threads' buffers exactly once, and no others.
@@ -197,6 +209,7 @@ The next two are proved of the steps that start, keep and take back a group. Tha
 - That a buffer under another arena's `with` ends in a panic, with that message, before your closure is called. Ids are random, so two arenas have the same one with a chance of 1 in 2^63.
 - Demand and the sizes of stretches, the counts of refills, separate placements and records taken back, and the figures in `total()` other than `claimed_bytes()`.
 - Which space a group forfeits, how long a group takes, and that a swap inside one ends in a panic.
-- The memory that a batch takes, and what an isolated task copies. Starting a chunk is proved to double the size of the next up to 48 KB, or to make it 2 MB once the call has had its megabyte of small ones, but how many chunks a batch ends up with is tested.
+- The memory that a batch takes, the notes that an isolated job copies, and the time and memory that it's charged for. Small chunks are proved to double up to 48 KB, and the others to have 2 MB. When a call moves on to those, and how many chunks a batch ends up with, are tested.
+- The wording of the failures' messages.
 
-The tests compare the package with a plain arena, also with lists and nested groups, race threads in a simulation, stop threads in the middle of their work, and use buffers under the wrong arena. The scripts in test/ check millions of records and orders on real threads, the peak memory for a few records in the largest region, for groups that fail and for lists that are placed separately, and that isolated jobs and their groups stay within their memory limits and don't slow down, however large the batch grows.
+The tests compare the package with a plain arena, also with lists and nested groups, race threads in a simulation, stop threads in the middle of their work, and use buffers under the wrong arena. The scripts in test/ check millions of records and orders on real threads, the peak memory for a few records in the largest region, for groups that fail, for lists that are placed separately and for each way of filling a batch, and that isolated jobs and their groups stay within their memory limits and don't slow down, however large the batch grows and however many buffers they borrow.
