@@ -3,7 +3,7 @@
 ## Open questions
 - Is it all right that a bare `Full { size }` pattern now needs a `..`? A list's message needs its length in the failure, and Stet has a pattern name every field, even a private one. `catch Full(full)` with `full.size` compiles as before.
 - Should a job that holds several buffers at once be spared the 2 MB for each one that it adds over 1 MB to? That's room for its own next records. Small chunks throughout would avoid it, but make ordinary adds a quarter slower and walks half as slow again, so for now rule 9 wins.
-- Is it all right that short calls of `work` pay a little for rule 8 even outside a job? Telling a job from other code would need a `may use tasks` grant in every program. Records of 24 bytes are within about a tenth of the speed that chunks of 2 MB give them. Those of 20 KB, one to a call, take a quarter longer to add and 12 ns more to look up, and README.md has what they cost in memory.
+- Is it all right that short calls of `work` pay a little for rule 8 even outside a job? Telling a job from other code would need a `may use tasks` grant in every program. Records of 24 bytes are within about a tenth of the speed that chunks of 2 MB give them. Those of 1 to 20 KB take up to 40% longer to add, and up to about 20 ns more to walk or look up (bench/calls.stet), and README.md has what they cost in memory.
 - Is it all right that an isolated job's largest record is held twice for a moment? Stet copies whatever leaves a job's heap, and a record has to be in one piece. So a job of one 400 MB record peaks at 840 MB.
 
 ## Rules that must always hold
