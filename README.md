@@ -37,9 +37,13 @@ fn main() {
 | `batch.record_at(address)` | Reads one record, so records can link to each other by address. |
 | `batch.figures` | Has refills, separate placements, records taken back, and abandoned, stranded and forfeited bytes, for each thread and in `total()`. |
 
-A record takes an 8-byte header, and is padded to a multiple of 8. An address is an offset in the region, and means nothing in another batch. The capacity limits the bytes that one batch claims. Each thread allocates memory as it adds records, in chunks of up to 48 KB for the first megabyte of each call of `work` and of 2 MB after that. A record of about 64 KB or more gets its own. Abandoned, stranded and forfeited space takes only a filler's header and a few dozen bytes to keep track of it, however large it is.
+A record takes an 8-byte header, and is padded to a multiple of 8. An address is an offset in the region, and means nothing in another batch. `record_at` trusts that its address is a record's, and for any other it returns none or a meaningless record. The capacity limits the bytes that one batch claims, and the region needn't be one piece of memory. What's left of a thread's last stretch is stranded, and not abandoned, so it may be above the waste limit. Each thread allocates memory as it adds records, in chunks of up to 48 KB for the first megabyte of each call of `work` and of 2 MB after that. A record of about 64 KB or more gets its own. Abandoned, stranded and forfeited space takes only a filler's header and a few dozen bytes to keep track of it, however large it is.
 
-`work` takes the lock as it starts and as it ends, so add many records in each call. Records of several KB also pack less tightly in small chunks, so in calls of a megabyte or less they take up to 15% more memory, or 25% in isolated jobs.
+`work` takes the lock as it starts and as it ends, so add many records in each call. A call of a megabyte or less writes only to small chunks, even outside an isolated job. Records of 24 bytes are then within about a tenth of their usual speed. Those of 1 to 20 KB take up to 40% longer to add, and up to about 20 ns more to walk or look up. Those of several KB also pack less tightly, so they take up to 15% more memory, or 25% in isolated jobs.
+
+`Full` has two fields, so a pattern that names only the size has to be written `Full { size, .. }`. `catch Full(full)` with `full.size` works too.
+
+If the body of `work` fails, its records stay in the batch, apart from those of groups that failed. But if a thread is stopped inside `work`, as by a panic in `tasks.isolated`, `end_batch` discards the whole batch and fails with `ThreadLost`. The arena can then be used again. `work` panics if its body has swapped the buffer for another arena's, and so does a group whose body has swapped it for any other. Either loses the thread.
 
 A buffer asks the nearest `with Region` in the source for space, so don't add to one inside another arena's `with`. That compiles, and the records that fit in the stretch are accepted. But the first record or list that doesn't fit panics with "a buffer was used under another arena's `with`", and takes nothing from that arena. To use a scratch arena inside `work`, leave its `with` before you add to your own buffer. To keep two kinds of record apart in one batch, give them different tags.
 
@@ -51,7 +55,7 @@ A job in `tasks.isolated` or a pool has a heap of its own, so each call of `work
 - at most 128 KB for each call of `work`
 - if it holds several buffers at once, by calling `work` inside `work`, a chunk of 2 MB for each one that it adds more than 1 MB to.
 
-Its own records are copied out a chunk at a time. So isolation adds just a few MB to the process's peak, or the size of the job's largest record if that's more.
+Its own records are copied out a chunk at a time. So isolation adds just a few MB to the process's peak, except that the job's largest record is held twice for a moment. A job of one 400 MB record peaks at 840 MB.
 
 ## Lists
 Other threads' records can come between those that you add one at a time, even in a group. `add_all` keeps a list together: each record starts just where the one before ends, so a walk visits them in the list's order, with no other between them. A `NewRecord` borrows its payload, which `add_all` copies in.
@@ -130,9 +134,9 @@ tea, milk, eggs
 2 taken back
 ```
 
-Any failure takes the group's records back, and is passed on to you. That includes `Full`, unless you catch it inside the group. Groups nest, and an outer failure also takes back the inner groups that succeeded. Don't keep a taken-back record's address, since a later record may get it, or it may read as a meaningless record. A body that ends with another buffer swapped in panics.
+A group that succeeds leaves the addresses and figures just as they'd be without it. Any failure takes the group's records back, and is passed on to you. That includes `Full`, unless you catch it inside the group. Groups nest, and an outer failure also takes back the inner groups that succeeded. Don't keep a taken-back record's address, since a later record may get it, or it may read as a meaningless record. A body that ends with another buffer swapped in panics.
 
-A taken-back record in the thread's current stretch gives its space back to the remainder. One in an earlier stretch, or placed separately, is **forfeited**: a filler covers its space for the rest of the batch. The figures count these in `taken_back` and `forfeited_bytes`, and forfeited bytes are both claimed and wasted. The waste limit stays as it is, and so do the counts of refills, separate placements and abandoned bytes.
+A taken-back record in the thread's current stretch gives its space back to the remainder. If that stretch was claimed during the group, the thread keeps it, and goes on from its start. One in an earlier stretch, or placed separately, is **forfeited**: a filler covers its space for the rest of the batch, and nothing goes back to the unclaimed space. The figures count these in `taken_back` and `forfeited_bytes`, and forfeited bytes are both claimed and wasted. The waste limit stays as it is, and so do the counts of refills, separate placements and abandoned bytes.
 
 **A group that runs until the region is full forfeits that space,** so every thread may be refused until the batch ends. If outside input decides how much a group adds, limit it yourself, or add it as a list, which is refused without using any space.
 
