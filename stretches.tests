@@ -219,6 +219,19 @@ test "a thread's number has to exist, and can't be in use twice" {
   }
 }
 
+test "an arena with no threads refuses any work, and ends an empty batch" {
+  var arena = Arena.new(4096, 0)
+  message = with Region = edit arena {
+    work(0, (edit _) => "it worked") catch failure { "{failure}" }
+  }
+
+  expect message == "the arena has no thread 0"
+  batch = arena.end_batch()
+  expect batch.walk().count() == 0 and batch.figures.unclaimed_bytes == 4096
+  expect "{batch.figures.total()}"
+    == "0 records, 0 refills, 0 placed separately, 0.00% wasted (0 bytes abandoned, 0 stranded)"
+}
+
 test "the next batch starts empty, and leaves the last one's records alone" {
   var arena = Arena.new(32, 1)
   with Region = edit arena { work(0, (edit buffer) => buffer.add(1, "first")) }

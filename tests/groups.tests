@@ -180,6 +180,30 @@ test "a refusal that's caught inside the group takes nothing back"
     }
 }
 
+test "a group that fills the region leaves none for other threads, until the next batch"
+    with Region = Arena.new(1 << 20, 2) {
+  expect stretches.work(0, (edit buffer) => buffer.group((edit group) => {
+    for _ in 0..1 << 20 { add_each(edit group, [24]) }
+  })) fails Full { size: 24, .. }
+
+  expect stretches.work(1, (edit buffer) => add_each(edit buffer, [24])) fails Full { size: 24, .. }
+  expect "{Region.end_batch().figures.total()}"
+    == "0 records, 183 refills, 7 placed separately, 100.00% wasted "
+      + "(1592 bytes abandoned, 48 stranded, 1046912 forfeited), 32717 taken back"
+
+  // What thread 0 forfeited counts toward its demand.
+  expect first_record_of(1, 24) == (0, 2048)
+  expect first_record_of(0, 24) == (2080, 20_936)
+}
+
+// Has a thread add a record, and returns its address and the remainder that it leaves.
+fn first_record_of(thread: Int, size: Size) -> (Address, Size) {
+  stretches.work(
+    thread,
+    (edit buffer) => (buffer.build(0, size, (edit _) => {}), buffer.remainder()),
+  )
+}
+
 test "a thread whose groups keep outgrowing its stretch gets larger ones" {
   set_time_limit(120s)
   var arena = Arena.new(1 << 40, 1)

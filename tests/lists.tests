@@ -95,6 +95,22 @@ test "a group takes a list back" {
   expect (total.taken_back, total.forfeited_bytes, total.stranded_bytes) == (3, 0, 2080)
 }
 
+test "a group forfeits a list that was placed separately, and the waste limit stays raised" {
+  after_first((edit buffer) => {
+    expect buffer.group((edit group) => {
+      expect add_list(edit group, [24; 100]).first() == 2064
+      fail BadOrder {}
+    }) fails BadOrder {}
+
+    expect buffer.waste_limit == 64
+    expect buffer.add(0, payload_of(0, 8)) == 16
+  })
+
+  expect "{Region.end_batch().figures.total()}"
+    == "2 records, 1 refill, 100 placed separately, 99.39% wasted "
+      + "(0 bytes abandoned, 2032 stranded, 3200 forfeited), 100 taken back"
+}
+
 test "a list is refused whole, though there's room for it in two pieces"
     with Region = Arena.new(4096, 1) {
   after_first((edit buffer) => {
@@ -118,6 +134,8 @@ test "a refusal describes the list or the record" with Region = Arena.new(4096, 
   stretches.work(0, (edit buffer) => {
     expect refusal_of(() => add_list(edit buffer, [0; 600]))
       == (0, "the arena has no room for a list of 600 records, with 0 bytes of payload")
+    expect refusal_of(() => add_list(edit buffer, [5; 1200]))
+      == (6000, "the arena has no room for a list of 1,200 records, with 6000 bytes of payload")
     expect refusal_of(() => add_list(edit buffer, [5000]))
       == (5000, "the arena has no room for a list of 1 record, with 5000 bytes of payload")
     expect refusal_of(() => buffer.add(0, payload_of(0, 5000)))
