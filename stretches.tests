@@ -339,6 +339,19 @@ test "a thread that outruns its demand moves on to chunks that double, and then 
   }
 }
 
+// A script in test/ times groups after these many records, and has to change if they do.
+test "3,547 records of 24 bytes leave room for one more in a small chunk, and 99,723 in a large one" {
+  (count, is_small) = each((3547, true), (99_723, false))
+  var arena = Arena.new(1 << 40, 1, Tuning { min_stretch: 1 << 36 })
+  with Region = edit arena {
+    work(0, (edit buffer) => {
+      for _ in 0..count { buffer.occupy(32) }
+      expect buffer.writer.has_small_chunk() == is_small
+      expect buffer.writer.has_room_for(24) and not buffer.writer.has_room_for(25)
+    })
+  }
+}
+
 test "each call goes on in a small chunk, however much the one before added" {
   var arena = Arena.new(1 << 40, 1, Tuning { min_stretch: 1 << 30 })
   with Region = edit arena {
