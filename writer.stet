@@ -7,23 +7,10 @@
 part proofs/writer_terms, proofs/writer, proofs/marks
 
 import ./blocks { Address, Block, Chunk, NewRecord, Record, footprint, header_size, max_capacity }
+import ./chunk_plan { ChunkPlan, largest_chunk }
 import ./layout { Stored }
 import ./pile { Pile }
 import ./shelf { Shelf }
-
-// Chunks start at the thread's demand, and double, for as long as they're small. Only a small one
-// is carried over to the next call of `work`, which may have to copy it and pay for it. Two of
-// those and a buffer's piles have to fit in the 128 KB that README.md allows for each call.
-const smallest_chunk = 1 << 10
-
-// An isolated task's heap takes up to a fifth more for a chunk of exactly 48 KB.
-const largest_small_chunk = (48 << 10) - 128
-
-// A call moves on to the largest chunks once it has written this much. Those are quicker to
-// write and to walk. Also, Stet's allocator keeps smaller ones in a cache for each thread, which
-// holds on to memory that the others could use.
-const small_bytes_in_call = 1 << 20
-const largest_chunk = 2 << 20
 
 // A chunk is cleared only this far ahead, so that it's still in the cache when it's written.
 const clearing_step = 8 << 10
@@ -65,11 +52,7 @@ pub type Writer {
   chunk_limit: Offset = 0,
   chunk_number: Size? = none,
   shelf: Shelf = Shelf.new(),
-  next_small_size: Int where 0 <= it <= largest_small_chunk = smallest_chunk,
-  // How much more goes in small chunks, counting from the start of this one.
-  small_bytes_left: Size = small_bytes_in_call,
-  // Whether a call of `work` has ended in this batch.
-  has_paused: Bool = false,
+  plan: ChunkPlan = ChunkPlan.new(0),
   clear_ahead: Int where 0 <= it <= clearing_step = clearing_step,
   // The places that it may go back to, with the latest last.
   pub readonly marks: List<Mark> = [],
@@ -99,9 +82,7 @@ pub type Writer {
   // What had been written at each mark is still there.
   claim lead_to(@marks, @state())
 
-pub fn Writer.new(demand: Size) -> Writer {
-  Writer { next_small_size: demand.clamp(smallest_chunk, largest_small_chunk) }
-}
+pub fn Writer.new(demand: Size) -> Writer { Writer { plan: ChunkPlan.new(demand) } }
 
 // Returns the address that the next record of the block would have.
 pub fn Writer.front(self) -> Address { @base + @used }
@@ -295,39 +276,38 @@ pub fn Writer.start_chunk(edit self, needed: Size) {
 
   claim (old self).state().leads_to(@state()) and identical(@marks, old @marks)
 
-  // Chunks double until they reach nearly 48 KB, and have 2 MB once the small ones have had enough.
-  claim @small_bytes_left == max(old @small_bytes_left - old @chunk.size, 0)
-  claim @chunk_limit
-    == if @small_bytes_left > 0 { max(old @next_small_size, needed) } else { 2 << 20 }
-  claim @chunk_limit <= 2 << 20 and @next_small_size == min(2 * @chunk_limit, 49_024)
+  // Chunks double until they reach nearly 48 KB, and have 2 MB once the call has written 1 MB.
+  claim @plan.has_chosen(@chunk_limit, needed, old @chunk.size, old @plan)
 
-  // Any call may leave chunks part empty. The first call's are too few to be worth a copy.
-  if @has_paused and @chunk_limit - @chunk.size > @chunk.size / 16 { @chunk.shrink_to_fit() }
+  @finish_chunk()
+  @open_chunk(needed)
+}
 
-  small_bytes_left = max(@small_bytes_left - @chunk.size, 0)
-  size = if small_bytes_left > 0 { max(@next_small_size, needed) } else { largest_chunk }
-  (front, has_paused) = (@front(), @has_paused)
-  marks = @marks.take()
-  var shelf = @take_shelf(), chunk = Chunk()
+// Puts the chunk on the shelf, and is left without one.
+fn Writer.finish_chunk(edit self) {
+  require @from == @used
+  claim @memory() == (old self).memory() and @chunk_number is none
+
+  if @plan.should_trim(@chunk.size, @chunk_limit) { @chunk.shrink_to_fit() }
+  @plan.finish_chunk(@chunk.size)
+  if @chunk_number is some(number) { @shelf.put(number, @chunk.take()) }
+  (@chunk, @chunk_number, @chunk_limit) = ([], none, 0)
+  (@from, @used, @last, @base) = (0, 0, 0, @base + @used)
 
   // Once it's frozen, a chunk's unused end doesn't count against an isolated task's limit.
-  shelf.freeze()
+  @shelf.freeze()
+  proof marks_are_kept(@marks, (old self).state(), @state())
+}
 
-  chunk.reserve_exact(size)
-  chunk_number = shelf.count()
-  shelf.push([])
-  self = Writer {
-    chunk,
-    base: front,
-    chunk_limit: size,
-    chunk_number,
-    shelf,
-    next_small_size: min(2 * size, largest_small_chunk),
-    small_bytes_left,
-    has_paused,
-  }
+// Takes a new chunk with room for `needed` bytes, once the last one has been finished.
+fn Writer.open_chunk(edit self, needed: Size) {
+  require @chunk_number is none
+  claim @memory() == (old self).memory() + [[]]
 
-  @marks = marks
+  @chunk_limit = @plan.start_chunk(needed)
+  @chunk.reserve_exact(@chunk_limit)
+  (@chunk_number, @clear_ahead) = (@shelf.count(), clearing_step)
+  @shelf.push([])
   proof marks_are_kept(@marks, (old self).state(), @state())
 }
 
@@ -341,7 +321,7 @@ pub fn Writer.take_shelf(edit self) -> Shelf {
   all
 }
 
-pub fn Writer.has_small_chunk(self) -> Bool { @chunk_limit <= largest_small_chunk }
+pub fn Writer.has_small_chunk(self) -> Bool { chunk_plan.is_small(@chunk_limit) }
 
 // Goes back to small chunks as a call of `work` ends, and freezes the finished ones. If it has to
 // leave its chunk for that, the block that's being written has to be empty.
@@ -353,9 +333,14 @@ pub fn Writer.pause(edit self) {
     == ((old self).front(), (old self).block_size(), old @records)
   claim @cleared_end() <= (old self).cleared_end()
 
-  @small_bytes_left = @chunk.size + small_bytes_in_call
-  if not @has_small_chunk() { @start_chunk(0) }
-  @has_paused = true
+  if @has_small_chunk() {
+    @plan.start_call(carried: @chunk.size)
+  } else {
+    @finish_chunk()
+    @plan.start_call(carried: 0)
+    @open_chunk(0)
+  }
+
   @shelf.freeze()
 }
 
