@@ -32,7 +32,7 @@ pub unique type Buffer {
   claim @writer.stores_all(@separate.items + @retired.items)
 
   // The figures count each record, and each byte of the blocks that have ended.
-  claim @usage.records + @writer.records
+  claim @usage.records + @writer.block_records()
     == @writer.records_with(@separate.items + @retired.items).size
   claim @usage.record_bytes + @writer.block_size()
     == layout.space_of(@writer.records_with(@separate.items + @retired.items))
@@ -61,7 +61,7 @@ fn Buffer.new(lender: ArenaId, thread: Size, tuning: Tuning) -> Buffer {
 // Returns how many bytes are left in this thread's stretch.
 pub fn Buffer.remainder(self) -> Size { @stretch_end - @writer.front() }
 
-spec fn Buffer.records(self) -> Int { @usage.records + @writer.records }
+spec fn Buffer.records(self) -> Int { @usage.records + @writer.block_records() }
 
 spec fn Buffer.ended(self) -> [Block] { @separate.items + @retired.items }
 
@@ -327,7 +327,7 @@ fn count_record(edit usage: Usage, size: Size) {
 fn Buffer.end_block(edit self) {
   claim @stored() == (old self).stored() and @writer.is_idle_at((old @writer).front())
 
-  @usage.records += @writer.records
+  @usage.records += @writer.block_records()
   @usage.record_bytes += @writer.block_size()
   block = @writer.end_block()
   if block.end > block.start { @retired.push(block) }

@@ -82,7 +82,7 @@ fn Buffer.start_group(edit self) uses nothing {
     separate: @separate.count(),
     usage: Usage {
       ..@usage,
-      records: @usage.records + @writer.records,
+      records: @usage.records + @writer.block_records(),
       record_bytes: @usage.record_bytes + @writer.block_size(),
     },
     earlier: proof_only(Earlier { stored: @stored() }),
@@ -141,13 +141,13 @@ fn Buffer.rewind(edit self) {
     and @usage.abandoned_bytes == group.usage.abandoned_bytes
 
   group = @groups.pop() else panic("no group is running")
-  added = @usage.records + @writer.records - group.usage.records
+  added = @usage.records + @writer.block_records() - group.usage.records
   @retired.truncate(group.retired)
   @separate.truncate(group.separate)
   if @writer.rewind() is some(block) { @retired.push(block) }
   @usage = Usage {
     ..group.usage,
-    records: group.usage.records - @writer.records,
+    records: group.usage.records - @writer.block_records(),
     record_bytes: group.usage.record_bytes - @writer.block_size(),
     refills: @usage.refills,
     placed_separately: @usage.placed_separately,

@@ -22,62 +22,66 @@ const least_clearing_step = 256
 type Offset = Int where 0 <= it <= largest_chunk
 type Base = Int where -largest_chunk <= it <= max_capacity
 
-// Where a writer stood, so that it can go back there. Most of the fields are copies of its own.
-pub type Mark {
-  chunks: Size,
-  chunk_number: Size?,
-  from: Offset,
-  used: Offset,
-  last: Offset,
-  base: Base,
-  records: Offset,
-  pub readonly writer: ProofOnly<Writer>,
-}
-  claim @chunks == @writer.memory().size and @chunk_number == @writer.chunk_number
-  claim (@from, @used, @last) == (@writer.from, @writer.used, @writer.last)
-  claim (@base, @records) == (@writer.base, @writer.records)
-
-// The block that's being written is `chunk[from..used]`, and what follows it in `chunk` is zeros.
-pub type Writer {
-  chunk: Chunk = [],
+// Where a writer stands. The block that it's writing has the bytes `from..used` of its chunk.
+data Position {
+  // Which chunk on the shelf is standing in for the writer's, if it has one.
+  chunk_number: Size? = none,
   from: Offset = 0,
   used: Offset = 0,
-  // Where that block's last record starts. Nothing is cleared for a block until it has one.
+  // Where the block's last record starts. Nothing is cleared for a block until it has one.
   last: Offset = 0,
-  // Adding this to an offset in that block gives its address.
+  // Adding this to an offset in the block gives its address.
   base: Base = 0,
-  // How many records that block has.
-  pub readonly records: Offset = 0,
-  // How far `chunk` can grow, and which chunk on the shelf is standing in for it.
+  // How many records the block has.
+  records: Offset = 0,
+}
+  where from <= used
+    and last <= used
+    and records <= used
+    and 0 <= base + from
+    and base + used <= max_capacity
+
+fn Position.front(self) -> Address { @base + @used }
+
+fn Position.block(self) -> Block {
+  Block { start: @base + @from, end: @front(), chunk: @chunk_number else 0, from: @from, to: @used }
+}
+
+// Where a writer stood, and how many chunks it had, so that it can go back there.
+pub type Mark { position: Position, chunks: Size, pub readonly writer: ProofOnly<Writer> }
+  claim @position == @writer.position and @chunks == @writer.memory().size
+
+// What follows the block that's being written in `chunk` is zeros.
+pub type Writer {
+  chunk: Chunk = [],
+  // How far `chunk` can grow.
   chunk_limit: Offset = 0,
-  chunk_number: Size? = none,
+  position: Position = Position {},
   shelf: Shelf = Shelf.new(),
   plan: ChunkPlan = ChunkPlan.new(0),
   clear_ahead: Int where 0 <= it <= clearing_step = clearing_step,
   // The places that it may go back to, with the latest last.
   pub readonly marks: List<Mark> = [],
 }
-  where from <= used <= chunk.size <= chunk_limit
-    and chunk.size <= used + clearing_step
-    and last <= used
-    and records <= used
-    and 0 <= base + from
-    and base + chunk.size <= max_capacity
-  claim if @chunk_number is some(number) {
+  where position.used <= chunk.size <= chunk_limit
+    and chunk.size <= position.used + clearing_step
+    and position.base + chunk.size <= max_capacity
+  claim if @position.chunk_number is some(number) {
     number < @shelf.chunks().size
   } else {
     @chunk_limit == 0
   }
-  claim every at in @used..@chunk.size { @chunk[at] == 0 }
+  claim every at in @position.used..@chunk.size { @chunk[at] == 0 }
 
   // The block is a run of whole records, and `last` is where the next one's footprint goes.
-  claim if @from == @used {
-    @chunk.size == @used
+  claim if @position.from == @position.used {
+    @chunk.size == @position.used
   } else {
-    layout.is_run(@open_bytes(), 0) and @from + layout.last_start(@open_bytes(), 0) == @last
+    layout.is_run(@open_bytes(), 0)
+      and @position.from + layout.last_start(@open_bytes(), 0) == @position.last
   }
 
-  claim @records == @open_records().size
+  claim @position.records == @open_records().size
 
   // What had been written at each mark is still there.
   claim lead_to(@marks, @state())
@@ -85,16 +89,18 @@ pub type Writer {
 pub fn Writer.new(demand: Size) -> Writer { Writer { plan: ChunkPlan.new(demand) } }
 
 // Returns the address that the next record of the block would have.
-pub fn Writer.front(self) -> Address { @base + @used }
+pub fn Writer.front(self) -> Address { @position.front() }
 
 // Returns the address up to which memory has been cleared for the block.
-pub fn Writer.cleared_end(self) -> Address { @base + @chunk.size }
+pub fn Writer.cleared_end(self) -> Address { @position.base + @chunk.size }
 
-pub fn Writer.block_size(self) -> Size { @used - @from }
+pub fn Writer.block_size(self) -> Size { @position.used - @position.from }
+
+pub fn Writer.block_records(self) -> Size { @position.records }
 
 // Whether a record with a payload of `size` bytes fits in what has been cleared.
 pub inline fn Writer.is_ready_for(self, size: Size) -> Bool {
-  @used + footprint(size) <= @chunk.size
+  @position.used + footprint(size) <= @chunk.size
 }
 
 // Adds a record to the block.
@@ -103,29 +109,34 @@ pub inline fn Writer.bump(edit self, tag: u16, size: Size, fill: fn(edit [u8])) 
   claim @has_appended(result, tag, size, old self) and @chunk.size == old @chunk.size
 
   spec before = @open_bytes()
-  at = @used
-  @used += footprint(size)
-  @records += 1
+  at = @position.used
+  @position.used += footprint(size)
+  @position.records += 1
   @chunk.prefetch(at + 2 * clearing_step)
-  blocks.set_next_footprint(edit @chunk, @last, u32(footprint(size)))
+  blocks.set_next_footprint(edit @chunk, @position.last, u32(footprint(size)))
   blocks.write_header(edit @chunk, at, tag, size)
-  @last = at
+  @position.last = at
   fill(edit @chunk[at + header_size..at + header_size + size])
 
   // This step and the one in `fill_latest` tie the record's bytes to those that `fill` wrote.
   prove @latest_payload(size) == @chunk[at + header_size..at + header_size + size]
-  proof layout.run_grows(before, @chunk[@from..@used], @base + @from, 0)
+  proof layout.run_grows(
+    before,
+    @chunk[@position.from..@position.used],
+    @position.base + @position.from,
+    0,
+  )
   proof marks_are_kept(@marks, (old self).state(), @state())
   proof ended_blocks_are_kept(old self, self)
   prove @open_records()
     == (old self).open_records()
-      + [Stored { address: @base + at, tag, payload: @latest_payload(size) }]
-  @base + at
+      + [Stored { address: @position.base + at, tag, payload: @latest_payload(size) }]
+  @position.base + at
 }
 
 // Whether a record with a payload of `size` bytes can join the block.
 pub fn Writer.has_room_for(self, size: Size) -> Bool {
-  not blocks.is_large(size) and @used + footprint(size) <= @chunk_limit
+  not blocks.is_large(size) and @position.used + footprint(size) <= @chunk_limit
 }
 
 // Adds a record of zeros to the block, and clears some more after it, up to `remainder` bytes in
@@ -134,27 +145,32 @@ pub fn Writer.add_and_clear(edit self, tag: u16, size: Size, remainder: Size) ->
   require @has_room_for(size), footprint(size) <= remainder
   claim @has_appended(result, tag, size, old self)
   claim @has_blank_record(size) and @ends_with(result, tag, size)
-  claim @chunk.size <= max(old @chunk.size, old @used + remainder)
+  claim @chunk.size <= max(old @chunk.size, old @position.used + remainder)
 
   spec before = @open_bytes()
-  (at, end) = (@used, @used + footprint(size))
+  (at, end) = (@position.used, @position.used + footprint(size))
   @chunk.grow_to(min(min(end + @clear_ahead, at + remainder), @chunk_limit), 0)
   @clear_ahead = min(2 * @clear_ahead, clearing_step)
-  if @from < at {
-    blocks.set_next_footprint(edit @chunk, @last, u32(footprint(size)))
+  if @position.from < at {
+    blocks.set_next_footprint(edit @chunk, @position.last, u32(footprint(size)))
   }
 
   blocks.write_header(edit @chunk, at, tag, size)
-  (@used, @last, @records) = (end, at, @records + 1)
+  (@position.used, @position.last, @position.records) = (end, at, @position.records + 1)
   proof if before.size > 0 {
-    layout.run_grows(before, @chunk[@from..@used], @base + @from, 0)
+    layout.run_grows(
+      before,
+      @chunk[@position.from..@position.used],
+      @position.base + @position.from,
+      0,
+    )
   }
 
   proof marks_are_kept(@marks, (old self).state(), @state())
 
   // Without this step, the proof needs a long search.
-  proof if @base + @chunk.size <= max_capacity { ended_blocks_are_kept(old self, self) }
-  @base + at
+  proof if @position.base + @chunk.size <= max_capacity { ended_blocks_are_kept(old self, self) }
+  @position.base + at
 }
 
 // Returns the block, and starts an empty one after it, with nothing cleared for it.
@@ -165,31 +181,29 @@ pub fn Writer.end_block(edit self) -> Block {
     @follows(old self, [], [])
   }
 
-  claim result.start == old @base + old @from and result.end == (old self).front()
+  claim result.start == old @position.base + old @position.from and result.end == (old self).front()
   claim @is_idle_at(result.end)
 
   block = @open_block()
-  @chunk.truncate(@used)
-  (@from, @records) = (@used, 0)
+  @chunk.truncate(@position.used)
+  (@position.from, @position.records) = (@position.used, 0)
   proof marks_are_kept(@marks, (old self).state(), @state())
   block
 }
 
 // Gives the block, which has to have just been started, another address.
 pub fn Writer.move_to(edit self, address: Address) {
-  require @from == @used == @chunk.size
+  require @position.from == @position.used == @chunk.size
   claim @follows(old self, [], []) and @is_idle_at(address)
 
-  @base = address - @used
+  @position.base = address - @position.used
 }
 
-pub fn Writer.open_block(self) -> Block {
-  Block { start: @base + @from, end: @front(), chunk: @chunk_number else 0, from: @from, to: @used }
-}
+pub fn Writer.open_block(self) -> Block { @position.block() }
 
 // Writes a record of zeros as a block of its own, at the address `start`.
 pub fn Writer.add_alone(edit self, start: Address, tag: u16, size: Size) -> Block {
-  require @from == @used
+  require @position.from == @position.used
   claim @has_added_alone(result, tag, size, old self) and @has_blank_record(size)
   claim result.start == start and result.end == start + footprint(size)
   claim @is_idle_at((old self).front())
@@ -211,7 +225,7 @@ pub fn Writer.add_alone(edit self, start: Address, tag: u16, size: Size) -> Bloc
 
 // Writes small records, or one large one, as a block of their own, at the address `start`.
 pub fn Writer.add_block(edit self, start: Address, records: [NewRecord]) -> Block {
-  require @from == @used, records.size > 0
+  require @position.from == @position.used, records.size > 0
   claim @follows(old self, [result], layout.side_by_side(records, start))
   claim result.start == start and result.end == start + layout.space_for_all(records)
   claim @is_idle_at((old self).front())
@@ -258,20 +272,20 @@ pub fn Writer.add_filler(edit self, start: Address, end: Address) -> Block {
 // Stores `size` zeros as a block of their own. The block that's being written has to be empty, and
 // it moves along to make way.
 fn Writer.store(edit self, start: Address, end: Address, size: Size) -> Block {
-  require @from == @used == @chunk.size
+  require @position.from == @position.used == @chunk.size
   claim @keeps(old self)
 
-  if @used + size > @chunk_limit { @start_chunk(size) }
-  (from, to, front) = (@used, @used + size, @front())
+  if @position.used + size > @chunk_limit { @start_chunk(size) }
+  (from, to, front) = (@position.used, @position.used + size, @front())
   @chunk.grow_to(to, 0)
-  (@from, @used, @base) = (to, to, front - to)
+  (@position.from, @position.used, @position.base) = (to, to, front - to)
   proof marks_are_kept(@marks, (old self).state(), @state())
-  Block { start, end, chunk: @chunk_number else 0, from, to }
+  Block { start, end, chunk: @position.chunk_number else 0, from, to }
 }
 
 // Moves on to a chunk with room for `needed` bytes. The block that's being written has to be empty.
 pub fn Writer.start_chunk(edit self, needed: Size) {
-  require @from == @used
+  require @position.from == @position.used
   claim @follows(old self, [], []) and @is_idle_at((old self).front())
 
   claim (old self).state().leads_to(@state()) and identical(@marks, old @marks)
@@ -285,14 +299,13 @@ pub fn Writer.start_chunk(edit self, needed: Size) {
 
 // Puts the chunk on the shelf, and is left without one.
 fn Writer.finish_chunk(edit self) {
-  require @from == @used
-  claim @memory() == (old self).memory() and @chunk_number is none
+  require @position.from == @position.used
+  claim @memory() == (old self).memory() and @position.chunk_number is none
 
   if @plan.should_trim(@chunk.size, @chunk_limit) { @chunk.shrink_to_fit() }
   @plan.finish_chunk(@chunk.size)
-  if @chunk_number is some(number) { @shelf.put(number, @chunk.take()) }
-  (@chunk, @chunk_number, @chunk_limit) = ([], none, 0)
-  (@from, @used, @last, @base) = (0, 0, 0, @base + @used)
+  if @position.chunk_number is some(number) { @shelf.put(number, @chunk.take()) }
+  (@chunk, @chunk_limit, @position) = ([], 0, Position { base: @position.front() })
 
   // Once it's frozen, a chunk's unused end doesn't count against an isolated task's limit.
   @shelf.freeze()
@@ -301,12 +314,12 @@ fn Writer.finish_chunk(edit self) {
 
 // Takes a new chunk with room for `needed` bytes, once the last one has been finished.
 fn Writer.open_chunk(edit self, needed: Size) {
-  require @chunk_number is none
+  require @position.chunk_number is none
   claim @memory() == (old self).memory() + [[]]
 
   @chunk_limit = @plan.start_chunk(needed)
   @chunk.reserve_exact(@chunk_limit)
-  (@chunk_number, @clear_ahead) = (@shelf.count(), clearing_step)
+  (@position.chunk_number, @clear_ahead) = (@shelf.count(), clearing_step)
   @shelf.push([])
   proof marks_are_kept(@marks, (old self).state(), @state())
 }
@@ -315,9 +328,9 @@ fn Writer.open_chunk(edit self, needed: Size) {
 pub fn Writer.take_shelf(edit self) -> Shelf {
   claim result.chunks() == (old self).memory()
 
-  Writer { chunk, chunk_number, shelf, .. } = replace(edit self, Writer {})
+  Writer { chunk, position, shelf, .. } = replace(edit self, Writer {})
   var all = shelf
-  if chunk_number is some(number) { all.put(number, chunk) }
+  if position.chunk_number is some(number) { all.put(number, chunk) }
   all
 }
 
@@ -326,11 +339,11 @@ pub fn Writer.has_small_chunk(self) -> Bool { chunk_plan.is_small(@chunk_limit) 
 // Goes back to small chunks as a call of `work` ends, and freezes the finished ones. If it has to
 // leave its chunk for that, the block that's being written has to be empty.
 pub fn Writer.pause(edit self) {
-  require @has_small_chunk() or @from == @used
+  require @has_small_chunk() or @position.from == @position.used
   claim @unfrozen_bytes() <= 48 << 10
   claim @follows(old self, [], []) and identical(@marks, old @marks)
-  claim (@front(), @block_size(), @records)
-    == ((old self).front(), (old self).block_size(), old @records)
+  claim (@front(), @block_size(), @position.records)
+    == ((old self).front(), (old self).block_size(), old @position.records)
   claim @cleared_end() <= (old self).cleared_end()
 
   if @has_small_chunk() {
@@ -351,16 +364,7 @@ pub fn Writer.mark(edit self) {
     and identical(mark.writer, old self)
     and identical(@marks, old @marks + [mark])
 
-  @marks.push(Mark {
-    chunks: @shelf.count(),
-    chunk_number: @chunk_number,
-    from: @from,
-    used: @used,
-    last: @last,
-    base: @base,
-    records: @records,
-    writer: proof_only(self),
-  })
+  @marks.push(Mark { position: @position, chunks: @shelf.count(), writer: proof_only(self) })
 }
 
 pub fn Writer.drop_mark(edit self) {
@@ -380,47 +384,35 @@ pub fn Writer.rewind(edit self) -> Block? {
 
   mark = @marks.pop() else panic("a writer has no mark to go back to")
   @shelf.truncate(mark.chunks)
-  if @chunk_number == mark.chunk_number {
-    @chunk.truncate(mark.used)
-    (@from, @used, @last) = (mark.from, mark.used, mark.last)
-    (@base, @records, @clear_ahead) = (mark.base, mark.records, least_clearing_step)
+  if @position.chunk_number == mark.position.chunk_number {
+    @chunk.truncate(mark.position.used)
+    (@position, @clear_ahead) = (mark.position, least_clearing_step)
     proof marks_are_kept(@marks, mark.writer.state(), @state())
-    proof if @from < @used { open_block_is_kept(mark.writer, @state()) }
+    proof if @position.from < @position.used { open_block_is_kept(mark.writer, @state()) }
 
     prove @open_records() == mark.writer.open_records()
     proof marked_blocks_are_kept(mark.writer, self)
     return none
   }
 
-  (@chunk, @chunk_number, @chunk_limit) = ([], none, 0)
-  (@from, @used, @last, @base, @records) = (0, 0, 0, mark.base + mark.used, 0)
-  if mark.chunk_number is some(number) { @shelf.trim(number, mark.used) }
+  (@chunk, @chunk_limit, @position) = ([], 0, Position { base: mark.position.front() })
+  if mark.position.chunk_number is some(number) { @shelf.trim(number, mark.position.used) }
   proof marks_are_kept(@marks, mark.writer.state(), @state())
   @start_chunk(0)
   proof marked_blocks_are_kept(mark.writer, self)
-  proof if mark.from < mark.used {
+  proof if mark.position.from < mark.position.used {
     open_block_is_kept(mark.writer, @state())
-    prove @stores(mark.open_block())
-    prove layout.records_of(@memory(), [mark.open_block()]) == mark.writer.open_records()
+    prove @stores(mark.position.block())
+    prove layout.records_of(@memory(), [mark.position.block()]) == mark.writer.open_records()
   }
 
   prove @open_records() == []
-  if mark.from < mark.used { mark.open_block() } else { none }
-}
-
-fn Mark.open_block(self) -> Block {
-  Block {
-    start: @base + @from,
-    end: @base + @used,
-    chunk: @chunk_number else 0,
-    from: @from,
-    to: @used,
-  }
+  if mark.position.from < mark.position.used { mark.position.block() } else { none }
 }
 
 // Has `fill` write the payload of the last record, which has `size` bytes.
 pub inline fn Writer.fill_latest(edit self, size: Size, fill: fn(edit [u8])) {
-  require @from == @used or @chunk.le16(@last) == u16.of(size)
+  require @position.from == @position.used or @chunk.le16(@position.last) == u16.of(size)
   require @is_past_marks(size)
   claim @is_filled_from(old self, size)
 
@@ -434,11 +426,16 @@ pub inline fn Writer.fill_latest(edit self, size: Size, fill: fn(edit [u8])) {
         and @latest_payload(size) == chunk[header_size..header_size + size]
     }
   } else {
-    at = @used - footprint(size) + header_size
+    at = @position.used - footprint(size) + header_size
     fill(edit @chunk[at..at + size])
     prove @latest_payload(size) == @chunk[at..at + size]
     proof if before.size > 0 {
-      layout.run_is_filled(before, @chunk[@from..@used], @base + @from, 0)
+      layout.run_is_filled(
+        before,
+        @chunk[@position.from..@position.used],
+        @position.base + @position.from,
+        0,
+      )
     }
   }
 
@@ -449,7 +446,8 @@ pub inline fn Writer.fill_latest(edit self, size: Size, fill: fn(edit [u8])) {
 fn Writer.is_past_marks(self, size: Size) -> Bool {
   mark = @marks.last() else return true
   if blocks.is_large(size) { return mark.chunks < @shelf.count() }
-  mark.chunk_number != @chunk_number or mark.used + footprint(size) <= @used
+  mark.position.chunk_number != @position.chunk_number
+    or mark.position.used + footprint(size) <= @position.used
 }
 
 // Reads a record from one of the blocks that were ended, which have to be in order of address.
@@ -459,13 +457,13 @@ pub fn Writer.record_in(self, ended: Pile<Block>, address: Address) -> Record? {
   }
 
   block = try blocks.find_in_pile(ended, address)
-  chunk = if block.chunk == @chunk_number { @chunk[..] } else { @shelf.chunk(block.chunk) }
+  chunk = if block.chunk == @position.chunk_number { @chunk[..] } else { @shelf.chunk(block.chunk) }
   block.record_at(chunk, address)
 }
 
 // Reads a record from the block that's being written.
 pub fn Writer.record_at(self, address: Address) -> Record? {
-  claim if @from < @used {
+  claim if @position.from < @position.used {
     layout.is_looked_up(result, @memory(), [@open_block()], address)
   } else {
     result is none

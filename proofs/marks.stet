@@ -6,7 +6,13 @@ part of writer
 spec data State { memory: [Chunk], chunk_number: Size?, from: Size, used: Size, last: Size }
 
 spec fn Writer.state(self) -> State {
-  State { memory: @memory(), chunk_number: @chunk_number, from: @from, used: @used, last: @last }
+  State {
+    memory: @memory(),
+    chunk_number: @position.chunk_number,
+    from: @position.from,
+    used: @position.used,
+    last: @position.last,
+  }
 }
 
 // Whether this byte of its chunk is one of the four that will have the next record's footprint.
@@ -57,19 +63,27 @@ proof fn marks_are_kept(marks: [Mark], before: State, now: State) {
 proof fn open_block_is_kept(earlier: Writer, now: State) {
   spec bytes = layout.bytes_of(now.memory, earlier.open_block())
 
-  require earlier.state().leads_to(now), earlier.from < earlier.used
+  require earlier.state().leads_to(now), earlier.position.from < earlier.position.used
 
-  claim bytes.size == earlier.used - earlier.from
-  claim layout.is_run(bytes, 0) and earlier.from + layout.last_start(bytes, 0) == earlier.last
-  claim layout.run_records(bytes, earlier.base + earlier.from, 0) == earlier.open_records()
+  claim bytes.size == earlier.position.used - earlier.position.from
+  claim layout.is_run(bytes, 0)
+    and earlier.position.from + layout.last_start(bytes, 0) == earlier.position.last
+  claim layout.run_records(bytes, earlier.position.base + earlier.position.from, 0)
+    == earlier.open_records()
 
-  layout.last_link_is_ignored(earlier.open_bytes(), bytes, earlier.base + earlier.from, 0)
+  layout.last_link_is_ignored(
+    earlier.open_bytes(),
+    bytes,
+    earlier.position.base + earlier.position.from,
+    0,
+  )
 }
 
 // So are the blocks that it had ended.
 proof fn marked_blocks_are_kept(earlier: Writer, now: Writer) {
   require earlier.state().leads_to(now.state())
-  require now.chunk_number != earlier.chunk_number or now.from == earlier.from
+  require now.position.chunk_number != earlier.position.chunk_number
+    or now.position.from == earlier.position.from
   claim now.keeps(earlier)
 }
 
@@ -80,9 +94,15 @@ spec fn Writer.is_filled_to(self, now: State, size: Int) -> Bool {
     and now.memory.size == @memory().size
     and every number, chunk in @memory() {
       if size >= 0xfffe {
-        number + 1 == now.memory.size and number != @chunk_number or now.memory[number] == chunk
-      } else if number == @chunk_number {
-        layout.differs_only_in(now.memory[number], chunk, @used - layout.space_for(size), @used)
+        number + 1 == now.memory.size and number != @position.chunk_number
+          or now.memory[number] == chunk
+      } else if number == @position.chunk_number {
+        layout.differs_only_in(
+          now.memory[number],
+          chunk,
+          @position.used - layout.space_for(size),
+          @position.used,
+        )
       } else {
         now.memory[number] == chunk
       }

@@ -13,15 +13,17 @@ proof fn row_is_kept(before: Writer, now: Writer, row: [Block]) {
 
 // Writing to the open block leaves those that have ended alone.
 proof fn ended_blocks_are_kept(before: Writer, now: Writer) {
-  require now.shelf.chunks() == before.shelf.chunks(), now.chunk_number == before.chunk_number
-  require now.from == before.from, every at in 0..now.from { now.chunk[at] == before.chunk[at] }
+  require now.shelf.chunks() == before.shelf.chunks(),
+    now.position.chunk_number == before.position.chunk_number
+  require now.position.from == before.position.from,
+    every at in 0..now.position.from { now.chunk[at] == before.chunk[at] }
   claim now.keeps(before)
 }
 
 // So does writing to a block that was stored after them.
 proof fn only_latest_block_is_written(before: Writer, blank: Writer, now: Writer, block: Block) {
   require blank.keeps(before), identical(now, Writer { ..blank, chunk: now.chunk })
-  require block.chunk == blank.chunk_number
+  require block.chunk == blank.position.chunk_number
   require layout.differs_only_in(now.chunk, blank.chunk, block.from, block.to)
   require every other: Block {
     if before.stores(other) { layout.lies_before(other, block) }
@@ -133,18 +135,23 @@ pub proof fn latest_is_filled(
   claim now.stores_all(row) and filled.payload.size == size
   claim is_permutation(now.records_with(row) + [unfilled], before.records_with(row) + [filled])
 
-  if before.from < before.used {
+  if before.position.from < before.position.used {
     row_is_kept(before, now, row)
-    layout.run_is_filled(before.open_bytes(), now.open_bytes(), before.base + before.from, 0)
+    layout.run_is_filled(
+      before.open_bytes(),
+      now.open_bytes(),
+      before.position.base + before.position.from,
+      0,
+    )
     prove layout.small_record(
       before.open_bytes(),
-      before.base + before.from,
-      before.last - before.from,
+      before.position.base + before.position.from,
+      before.position.last - before.position.from,
     ) == unfilled
     prove layout.small_record(
       now.open_bytes(),
-      before.base + before.from,
-      before.last - before.from,
+      before.position.base + before.position.from,
+      before.position.last - before.position.from,
     ) == filled
   } else {
     prove every at in 0..row.size {
@@ -175,7 +182,7 @@ proof fn lone_record_is_filled(
   spec filled = Stored { address, tag, payload: now.latest_payload(size) }
 
   require before.stores_all(row), before.has_latest_at(row, at, address, tag, size)
-  require size >= 0, now.is_filled_from(before, size), before.from == before.used
+  require size >= 0, now.is_filled_from(before, size), before.position.from == before.position.used
 
   claim now.stores_all(row) and filled.payload.size == size
   claim is_permutation(now.records_with(row) + [unfilled], before.records_with(row) + [filled])

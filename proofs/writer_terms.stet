@@ -5,7 +5,7 @@ part of writer
 // All of the chunks, each at its number.
 pub spec fn Writer.memory(self) -> [Chunk] {
   opaque
-  if @chunk_number is some(number) and number < @shelf.chunks().size {
+  if @position.chunk_number is some(number) and number < @shelf.chunks().size {
     @shelf.chunks().with_item_at(number, @chunk)
   } else {
     @shelf.chunks()
@@ -15,20 +15,20 @@ pub spec fn Writer.memory(self) -> [Chunk] {
 // How many of their bytes are copied along with the writer.
 pub spec fn Writer.unfrozen_bytes(self) -> Int { @chunk.size + @shelf.unfrozen_bytes() }
 
-spec fn Writer.open_bytes(self) -> [u8] { @chunk[@from..@used] }
+spec fn Writer.open_bytes(self) -> [u8] { @chunk[@position.from..@position.used] }
 
 // The records of the block that's being written.
 pub spec fn Writer.open_records(self) -> [Stored] {
   opaque
-  layout.run_records(@open_bytes(), @base + @from, 0)
+  layout.run_records(@open_bytes(), @position.base + @position.from, 0)
 }
 
 // Whether a block is sound, and lies where the writer has finished writing.
 pub spec fn Writer.stores(self, block: Block) -> Bool {
   opaque
   layout.is_sound(@memory(), block)
-    and if block.chunk == @chunk_number {
-      block.to <= @from and not layout.is_large_record(layout.bytes_of(@memory(), block))
+    and if block.chunk == @position.chunk_number {
+      block.to <= @position.from and not layout.is_large_record(layout.bytes_of(@memory(), block))
     } else {
       true
     }
@@ -70,7 +70,9 @@ pub spec fn Writer.is_apart_from_marks(self, earlier: Writer) -> Bool {
 
 // Whether the block that's being written is empty, and has this address.
 pub spec fn Writer.is_idle_at(self, address: Int) -> Bool {
-  @from == @used == @chunk.size and @records == 0 and @base + @used == address
+  @position.from == @position.used == @chunk.size
+    and @position.records == 0
+    and @position.base + @position.used == address
 }
 
 // Whether this is an earlier writer, with one more record in the block that's being written.
@@ -78,9 +80,10 @@ pub spec fn Writer.has_appended(self, address: Int, tag: Int, size: Int, earlier
   payload = @latest_payload(size)
   @follows(earlier, [], [Stored { address, tag, payload }])
     and payload.size == size
-    and address == @base + earlier.used
-    and (@base, @from, @records) == (earlier.base, earlier.from, earlier.records + 1)
-    and @used == earlier.used + layout.space_for(size)
+    and address == @position.base + earlier.position.used
+    and (@position.base, @position.from, @position.records)
+      == (earlier.position.base, earlier.position.from, earlier.position.records + 1)
+    and @position.used == earlier.position.used + layout.space_for(size)
 }
 
 // Whether this is an earlier writer, with one more record in a block of its own.
@@ -95,8 +98,8 @@ pub spec fn Writer.has_added_alone(
   payload = @latest_payload(size)
   @keeps(earlier)
     and @stores(block)
-    and @from == @used
-    and earlier.from == earlier.used
+    and @position.from == @position.used
+    and earlier.position.from == earlier.position.used
     and @is_latest(block, tag, size)
     and payload.size == size
     and layout.records_of(@memory(), [block]) == [Stored { address: block.start, tag, payload }]
@@ -108,7 +111,7 @@ pub spec fn Writer.has_added_alone(
 // The payload of the last record that was written, which has `size` bytes.
 pub spec fn Writer.latest_payload(self, size: Int) -> [u8] {
   opaque
-  at = @used - layout.space_for(size) + 8
+  at = @position.used - layout.space_for(size) + 8
   if size >= 0xfffe {
     if @shelf.chunks().last() is some(chunk) and chunk.size >= 8 { chunk[8..] } else { [] }
   } else {
@@ -118,19 +121,21 @@ pub spec fn Writer.latest_payload(self, size: Int) -> [u8] {
 
 // Whether the block that's being written ends with a record of this size.
 pub spec fn Writer.ends_with_size(self, size: Int) -> Bool {
-  @from < @used and layout.size_at(@open_bytes(), @last - @from) == size
+  @position.from < @position.used
+    and layout.size_at(@open_bytes(), @position.last - @position.from) == size
 }
 
 // Whether the last record that was written has `size` bytes, which are all zeros.
 pub spec fn Writer.has_blank_record(self, size: Size) -> Bool {
   opaque
-  @latest_payload(size) == repeated_byte(0, size) and (@from == @used or @ends_with_size(size))
+  @latest_payload(size) == repeated_byte(0, size)
+    and (@position.from == @position.used or @ends_with_size(size))
 }
 
 pub spec fn Writer.ends_with(self, address: Int, tag: Int, size: Int) -> Bool {
   @ends_with_size(size)
-    and address == @base + @last
-    and layout.tag_at(@open_bytes(), @last - @from) == tag
+    and address == @position.base + @position.last
+    and layout.tag_at(@open_bytes(), @position.last - @position.from) == tag
 }
 
 // Whether the last record that was written is alone in this block.
@@ -144,8 +149,8 @@ pub spec fn Writer.is_latest(self, block: Block, tag: Int, size: Int) -> Bool {
         and layout.is_large_record(bytes)
         and bytes.size == 8 + size
     } else {
-      block.chunk == @chunk_number
-        and block.to == @used
+      block.chunk == @position.chunk_number
+        and block.to == @position.used
         and layout.size_at(bytes, 0) == size
         and bytes.size == layout.space_for(size)
     }
@@ -153,7 +158,7 @@ pub spec fn Writer.is_latest(self, block: Block, tag: Int, size: Int) -> Bool {
 
 // Whether the last record that was written is this one, and no other block shares its memory.
 pub spec fn Writer.awaits_fill(self, row: [Block], address: Int, tag: Int, size: Int) -> Bool {
-  if @from < @used {
+  if @position.from < @position.used {
     @ends_with(address, tag, size)
   } else {
     any at in 0..row.size { @has_latest_at(row, at, address, tag, size) }
@@ -178,7 +183,7 @@ pub spec fn Writer.has_latest_at(
 // Whether this is an earlier writer, with nothing changed but its latest payload.
 pub spec fn Writer.is_filled_from(self, earlier: Writer, size: Int) -> Bool {
   opaque
-  at = @used - layout.space_for(size) + 8
+  at = @position.used - layout.space_for(size) + 8
   identical(self, Writer { ..earlier, chunk: @chunk, shelf: @shelf })
     and if size >= 0xfffe {
       @chunk == earlier.chunk
