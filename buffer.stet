@@ -13,8 +13,8 @@ pub unique type Buffer {
   // Both of these are in order of address.
   retired: Pile<Block> = Pile.new(),
   separate: Pile<Block> = Pile.new(),
-  // The records of the writer's block aren't counted here until it ends.
-  usage: Usage = Usage {},
+  tally: Tally = Tally {},
+  history: History = History {},
   // The groups that are running, with the innermost last. The writer has a mark for each.
   groups: List<Group> = [],
   // The bytes that this thread uses in a batch, smoothed over the batches that have ended.
@@ -32,11 +32,11 @@ pub unique type Buffer {
   claim @writer.stores_all(@separate.items + @retired.items)
 
   // The figures count each record, and each byte of the blocks that have ended.
-  claim @usage.records + @writer.block_records()
+  claim @tally.records + @writer.block_records()
     == @writer.records_with(@separate.items + @retired.items).size
-  claim @usage.record_bytes + @writer.block_size()
+  claim @tally.record_bytes + @writer.block_size()
     == layout.space_of(@writer.records_with(@separate.items + @retired.items))
-  claim @usage.record_bytes + @usage.abandoned_bytes + @usage.forfeited_bytes
+  claim @tally.record_bytes + @tally.filler_bytes
     == layout.extent_of(@separate.items + @retired.items)
 
   // It can go back to where each of its groups started.
@@ -61,7 +61,25 @@ fn Buffer.new(lender: ArenaId, thread: Size, tuning: Tuning) -> Buffer {
 // Returns how many bytes are left in this thread's stretch.
 pub fn Buffer.remainder(self) -> Size { @stretch_end - @writer.front() }
 
-spec fn Buffer.records(self) -> Int { @usage.records + @writer.block_records() }
+fn Buffer.record_count(self) -> Size { @tally.records + @writer.block_records() }
+
+// Returns the figures that it would have if the batch ended now.
+fn Buffer.usage(self) -> Usage {
+  claim is_usage_of(result, self)
+
+  Usage {
+    records: @record_count(),
+    record_bytes: @tally.record_bytes + @writer.block_size(),
+    refills: @history.refills,
+    placed_separately: @history.placed_separately,
+    abandoned_bytes: @history.abandoned_bytes,
+    stranded_bytes: @remainder(),
+    taken_back: @history.taken_back,
+    forfeited_bytes: @tally.filler_bytes - @history.abandoned_bytes,
+  }
+}
+
+spec fn Buffer.records(self) -> Int { @tally.records + @writer.block_records() }
 
 spec fn Buffer.ended(self) -> [Block] { @separate.items + @retired.items }
 
@@ -101,7 +119,7 @@ spec fn Buffer.spares_remainder(self, size: Size, earlier: Buffer) -> Bool {
 // The figures count a remainder as abandoned if it's given up, and not otherwise.
 spec fn Buffer.has_counted_waste(self, size: Size, earlier: Buffer) -> Bool {
   abandoned = if earlier.may_abandon(size) { earlier.remainder() } else { 0 }
-  @usage.abandoned_bytes == earlier.usage.abandoned_bytes + abandoned
+  @history.abandoned_bytes == earlier.history.abandoned_bytes + abandoned
 }
 
 // A new stretch sets the waste limit, and each record that's placed separately raises it.
@@ -274,8 +292,7 @@ fn Buffer.place_large(edit self, tag: u16, size: Size) -> Address {
     tag,
     size,
   )
-  @retired.push(block)
-  count_record(edit @usage, size)
+  @tally.add_block(edit @retired, block, records: 1)
   address
 }
 
@@ -284,9 +301,9 @@ fn Buffer.refill(edit self, needed: Int, refusal: Full) fails Full {
   claim if succeeds { @stored() == (old self).stored() } else { identical(self, old self) }
   claim if succeeds { needed <= @remainder() }
 
-  room = @tuning.wanted_room(@demand, @usage.used_bytes() + @writer.block_size())
+  room = @tuning.wanted_room(@demand, @usage().used_bytes())
   span = @reserve(needed, room, refusal)
-  @usage.refills += 1
+  @history.refills += 1
   @replace_stretch(span)
   @waste_limit = @tuning.first_waste_limit(span.size)
 }
@@ -302,9 +319,8 @@ fn Buffer.place_separately(edit self, tag: u16, size: Size) -> Address fails Ful
   proof writer.lone_record_is_added(
     before, @writer, @separate.items, block, @retired.items, tag, size,
   )
-  @separate.push(block)
-  count_record(edit @usage, size)
-  @usage.placed_separately += 1
+  @tally.add_block(edit @separate, block, records: 1)
+  @history.placed_separately += 1
   @waste_limit += @tuning.waste_step
   span.start
 }
@@ -318,32 +334,26 @@ fn Buffer.reserve(self, needed: Int, room: Size, refusal: Full) -> Span fails Fu
   granted else fail refusal
 }
 
-fn count_record(edit usage: Usage, size: Size) {
-  usage.records += 1
-  usage.record_bytes += footprint(size)
-}
-
 // Retires the writer's block, and counts its records.
 fn Buffer.end_block(edit self) {
   claim @stored() == (old self).stored() and @writer.is_idle_at((old @writer).front())
 
-  @usage.records += @writer.block_records()
-  @usage.record_bytes += @writer.block_size()
+  records = @writer.block_records()
   block = @writer.end_block()
-  if block.end > block.start { @retired.push(block) }
+  if records > 0 { @tally.add_block(edit @retired, block, records) }
 }
 
 // Abandons the remainder to a filler, and makes `span` the thread's stretch.
 fn Buffer.replace_stretch(edit self, span: Span) {
   claim @stored() == (old self).stored() and @writer.is_idle_at(span.start)
   claim @stretch_end == span.start + span.size
-  claim @usage.abandoned_bytes == old @usage.abandoned_bytes + (old self).remainder()
+  claim @history.abandoned_bytes == old @history.abandoned_bytes + (old self).remainder()
 
   @end_block()
   if @remainder() > 0 {
     filler = @writer.add_filler(@writer.front(), @stretch_end)
-    @retired.push(filler)
-    @usage.abandoned_bytes += filler.end - filler.start
+    @tally.add_block(edit @retired, filler, records: 0)
+    @history.abandoned_bytes += filler.end - filler.start
   }
 
   @writer.move_to(span.start)
@@ -354,9 +364,9 @@ fn Buffer.replace_stretch(edit self, span: Span) {
 spec fn is_usage_of(usage: Usage, buffer: Buffer) -> Bool {
   usage.records == buffer.stored().size
     and usage.record_bytes == layout.space_of(buffer.stored())
-    and usage.abandoned_bytes == buffer.usage.abandoned_bytes
-    and (usage.taken_back, usage.forfeited_bytes)
-      == (buffer.usage.taken_back, buffer.usage.forfeited_bytes)
+    and usage.abandoned_bytes == buffer.history.abandoned_bytes
+    and usage.abandoned_bytes + usage.forfeited_bytes == buffer.tally.filler_bytes
+    and usage.taken_back == buffer.history.taken_back
     and usage.stranded_bytes == buffer.remainder()
 }
 
@@ -376,8 +386,7 @@ fn Buffer.end_batch(edit self, edit chunks: List<Chunk>, edit claimed: List<Bloc
   claim is_usage_of(result, old self)
 
   // The figures are taken first, since the last remainder is stranded and not abandoned.
-  @end_block()
-  usage = Usage { ..@usage, stranded_bytes: @remainder() }
+  usage = @usage()
   @replace_stretch(Span { start: 0, size: 0 })
   spec ended = self
   var moved = replace(edit @retired, Pile.new()).into_list()
@@ -391,7 +400,8 @@ fn Buffer.end_batch(edit self, edit chunks: List<Chunk>, edit claimed: List<Bloc
   chunks.append(@writer.take_shelf().into_chunks())
 
   demand = @tuning.smoothed(@demand, usage.used_bytes())
-  (@demand, @writer, @waste_limit, @usage) = (demand, Writer.new(demand), alignment, Usage {})
+  (@demand, @writer, @waste_limit) = (demand, Writer.new(demand), alignment)
+  (@tally, @history) = (Tally {}, History {})
 
   // A group is only left here if the buffer was swapped out of it, which costs the batch.
   @groups.clear()

@@ -5,12 +5,12 @@
 
 part of stretches
 
-// What a buffer had as a group started. These figures count the writer's block too.
+// What a buffer had as a group started.
 data Group {
   front: Address,
   retired: Size,
   separate: Size,
-  usage: Usage,
+  tally: Tally,
   earlier: ProofOnly<Earlier>,
 }
 
@@ -66,7 +66,7 @@ spec fn Buffer.has_taken_back(self, earlier: Buffer) -> Bool {
   earlier.groups.last() is some(group)
     and identical(@groups[..], earlier.groups[..earlier.groups.size - 1])
     and @stored() == group.earlier.stored
-    and @usage.taken_back == earlier.usage.taken_back + earlier.stored().size - @stored().size
+    and @history.taken_back == earlier.history.taken_back + earlier.stored().size - @stored().size
 }
 
 fn Buffer.start_group(edit self) uses nothing {
@@ -80,11 +80,7 @@ fn Buffer.start_group(edit self) uses nothing {
     front: @writer.front(),
     retired: @retired.count(),
     separate: @separate.count(),
-    usage: Usage {
-      ..@usage,
-      records: @usage.records + @writer.block_records(),
-      record_bytes: @usage.record_bytes + @writer.block_size(),
-    },
+    tally: @tally,
     earlier: proof_only(Earlier { stored: @stored() }),
   })
 
@@ -108,12 +104,12 @@ fn Buffer.take_back(edit self) uses nothing {
   claim (old @groups).last() is some(group) and @writer.front() == max(group.front, @stretch_start)
 
   // What happened in the group stays counted.
-  claim @waste_limit == old @waste_limit and @usage.abandoned_bytes == old @usage.abandoned_bytes
-  claim @usage.refills == old @usage.refills
-    and @usage.placed_separately == old @usage.placed_separately
+  claim @waste_limit == old @waste_limit
+    and @history.abandoned_bytes == old @history.abandoned_bytes
+  claim @history.refills == old @history.refills
+    and @history.placed_separately == old @history.placed_separately
 
   group = copy @groups[@groups.size - 1]
-  abandoned = @usage.abandoned_bytes - group.usage.abandoned_bytes
   in_earlier_stretches = spans_of(@retired, group.retired, group.front, @stretch_start)
   placed_separately = spans_of(@separate, group.separate, 0, blocks.max_capacity)
   @rewind()
@@ -124,35 +120,24 @@ fn Buffer.take_back(edit self) uses nothing {
     @writer.move_to(@stretch_start)
   }
 
+  // These fillers also cover the remainders that were abandoned during the group.
   for span in in_earlier_stretches { @forfeit(span, was_separate: false) }
   for span in placed_separately { @forfeit(span, was_separate: true) }
-
-  // Those fillers also cover the remainders that were abandoned during the group.
-  @usage.forfeited_bytes -= abandoned
-  @usage.abandoned_bytes += abandoned
 }
 
 // Ends the innermost group, and goes back to the blocks and the memory that it started with.
 fn Buffer.rewind(edit self) {
   require @groups[@groups.size - 1].front <= @stretch_end
   claim @has_taken_back(old self)
-  claim (old @groups).last() is some(group)
-    and @writer.front() == group.front
-    and @usage.abandoned_bytes == group.usage.abandoned_bytes
+  claim (old @groups).last() is some(group) and @writer.front() == group.front
 
+  records_before = @record_count()
   group = @groups.pop() else panic("no group is running")
-  added = @usage.records + @writer.block_records() - group.usage.records
   @retired.truncate(group.retired)
   @separate.truncate(group.separate)
-  if @writer.rewind() is some(block) { @retired.push(block) }
-  @usage = Usage {
-    ..group.usage,
-    records: group.usage.records - @writer.block_records(),
-    record_bytes: group.usage.record_bytes - @writer.block_size(),
-    refills: @usage.refills,
-    placed_separately: @usage.placed_separately,
-    taken_back: @usage.taken_back + added,
-  }
+  @tally = group.tally
+  if @writer.rewind() is some((block, records)) { @tally.add_block(edit @retired, block, records) }
+  @history.taken_back += records_before - @record_count()
 }
 
 // Covers space that won't be used again with a filler.
@@ -163,8 +148,8 @@ fn Buffer.forfeit(edit self, span: Span, was_separate: Bool) {
   spec before = @writer
   filler = @writer.add_filler(span.start, span.start + span.size)
   proof writer.filler_is_added(before, @writer, @separate.items, filler, @retired.items)
-  if was_separate { @separate.push(filler) } else { @retired.push(filler) }
-  @usage.forfeited_bytes += span.size
+  edit row = if was_separate { @separate } else { @retired }
+  @tally.add_block(edit row, filler, records: 0)
 }
 
 // Returns the space between two addresses that a row's blocks have, from the one at `first` on.

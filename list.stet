@@ -18,7 +18,8 @@ internal spec fn Buffer.has_gained_all(
 
 // Whether it has an earlier buffer's stretch, and has abandoned nothing since.
 spec fn Buffer.has_stretch_of(self, earlier: Buffer) -> Bool {
-  @stretch_end == earlier.stretch_end and @usage.abandoned_bytes == earlier.usage.abandoned_bytes
+  @stretch_end == earlier.stretch_end
+    and @history.abandoned_bytes == earlier.history.abandoned_bytes
 }
 
 // Adds all of these records or none, each just where the one before ends, and returns their
@@ -67,7 +68,7 @@ pub fn Buffer.add_all(edit self, records: [NewRecord]) -> ignorable List<Address
 
   // The waste limit and what's abandoned are as for one record of the list's size.
   claim if succeeds {
-    (@waste_limit, @usage.abandoned_bytes - old @usage.abandoned_bytes)
+    (@waste_limit, @history.abandoned_bytes - old @history.abandoned_bytes)
       == if fits {
         (old @waste_limit, 0)
       } else if (old self).remainder() < old @waste_limit {
@@ -150,7 +151,7 @@ fn Buffer.add_all_separately(edit self, start: Address, records: [NewRecord]) ->
     done += first.size
   }
 
-  @usage.placed_separately += records.size
+  @history.placed_separately += records.size
   @waste_limit += @tuning.waste_step
   addresses_from(start, records)
 }
@@ -172,9 +173,7 @@ fn Buffer.add_separate_block(edit self, start: Address, records: [NewRecord]) ->
     @retired.items,
     layout.side_by_side(records, start),
   )
-  @separate.push(block)
-  @usage.records += records.size
-  @usage.record_bytes += block.end - block.start
+  @tally.add_block(edit @separate, block, records.size)
   block.end
 }
 

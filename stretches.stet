@@ -14,6 +14,7 @@ import ./index { Index }
 import ./layout { Stored }
 import ./pile { Pile }
 import ./sizing
+import ./tally { History, Tally }
 import ./writer { Writer }
 
 pub type Address = blocks.Address

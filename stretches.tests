@@ -403,7 +403,7 @@ test "a thread can read back its own records, and anyone can once the batch has 
     added = work(0, (edit buffer) => payloads.map(payload => buffer.add(0, payload)))
     other = work(1, (edit buffer) => buffer.add(0, "other"))
     work(0, (edit buffer) => {
-      expect buffer.usage.refills == 2 and buffer.separate.count() == 1
+      expect buffer.usage().refills == 2 and buffer.separate.count() == 1
       for at, address in added {
         expect buffer.record_at(address)?.payload == payloads[at].bytes
       }

@@ -376,9 +376,10 @@ pub fn Writer.drop_mark(edit self) {
 }
 
 // Drops all that was written since the latest mark, and takes up the block that it was writing
-// then. If it has left that block's chunk, it returns the block instead, and starts an empty one
-// after it. Going back to that chunk would have each later group outgrow it too.
-pub fn Writer.rewind(edit self) -> Block? {
+// then. If it has left that block's chunk, it returns the block and the number of its records
+// instead, and starts an empty one after it. Going back to that chunk would have each later group
+// outgrow it too.
+pub fn Writer.rewind(edit self) -> (Block, Size)? {
   claim identical(@marks[..], (old @marks)[..old @marks.size - 1])
   claim (old @marks).last() is some(mark) and @is_back_at(mark.writer, result)
 
@@ -407,7 +408,11 @@ pub fn Writer.rewind(edit self) -> Block? {
   }
 
   prove @open_records() == []
-  if mark.position.from < mark.position.used { mark.position.block() } else { none }
+  if mark.position.from < mark.position.used {
+    (mark.position.block(), mark.position.records)
+  } else {
+    none
+  }
 }
 
 // Has `fill` write the payload of the last record, which has `size` bytes.

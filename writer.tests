@@ -23,7 +23,11 @@ test "a rewound writer goes on from its mark, over zeros, and keeps nothing that
   if each(false, true) { writer.pause() }
 
   var row = List<Block>()
-  if writer.rewind() is some(block) { row.push(block) }
+  if writer.rewind() is some((block, records)) {
+    expect records == 1
+    row.push(block)
+  }
+
   expect writer.write(2, 3) == 16
   row.push(writer.end_block())
   chunks = writer.take_shelf().into_chunks()

@@ -8,10 +8,9 @@ spec fn Group.describes(self, marked: Writer, row: [Block]) -> Bool {
   marked.stores_all(row)
     and @front == marked.front()
     and @earlier.stored == stored
-    and @usage.records == stored.size
-    and @usage.record_bytes == layout.space_of(stored)
-    and @usage.record_bytes + @usage.abandoned_bytes + @usage.forfeited_bytes
-      == layout.extent_of(row) + marked.block_size()
+    and @tally.records + marked.block_records() == stored.size
+    and @tally.record_bytes + marked.block_size() == layout.space_of(stored)
+    and @tally.record_bytes + @tally.filler_bytes == layout.extent_of(row)
 }
 
 // Whether each group describes its mark, and the blocks that came before it are still there.

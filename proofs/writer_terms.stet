@@ -202,11 +202,12 @@ pub spec fn Writer.is_filled_from(self, earlier: Writer, size: Int) -> Bool {
 }
 
 // Whether it has just the records of an earlier writer, whose block it may have ended.
-pub spec fn Writer.is_back_at(self, earlier: Writer, ended: Block?) -> Bool {
+pub spec fn Writer.is_back_at(self, earlier: Writer, ended: (Block, Size)?) -> Bool {
   @cleared_end() == @front() == earlier.front()
-    and if ended is some(block) {
+    and if ended is some((block, records)) {
       @follows(earlier, [block], [])
         and block.end - block.start == earlier.block_size()
+        and records == earlier.block_records()
         and @block_size() == 0
     } else {
       @follows(earlier, [], []) and @block_size() == earlier.block_size()
