@@ -51,6 +51,9 @@ pub unique type Buffer {
   claim every pub method except [group] { @has_groups_of(old self) }
   claim every pub method { @lender == old @lender }
 
+// Which of a buffer's rows a block goes in: that of its stretches, or of its separate placements.
+type Row = retired | separate
+
 fn Buffer.new(lender: ArenaId, thread: Size, tuning: Tuning) -> Buffer {
   claim result.stored() == []
     and (result.lender, result.thread, result.tuning) == (lender, thread, tuning)
@@ -259,11 +262,18 @@ fn Buffer.place(edit self, tag: u16, size: Size) -> Address fails Full {
   if footprint(size) > @remainder() {
     match sizing.on_overflow(@remainder(), @waste_limit) {
       :abandon_remainder => @refill(footprint(size), Full { size })
-      :place_separately => return @place_separately(tag, size)
+      :place_separately => {
+        start = @reserve_separately(footprint(size), 1, Full { size })
+        return @place_alone(:separate, start, tag, size)
+      }
     }
   }
 
-  if blocks.is_large(size) { return @place_large(tag, size) }
+  if blocks.is_large(size) {
+    start = @reserve_front(footprint(size))
+    return @place_alone(:retired, start, tag, size)
+  }
+
   if not @writer.has_room_for(size) {
     @end_block()
     @writer.start_chunk(footprint(size))
@@ -272,28 +282,49 @@ fn Buffer.place(edit self, tag: u16, size: Size) -> Address fails Full {
   @writer.add_and_clear(tag, size, @remainder())
 }
 
-// Adds a large record at the front of the remainder.
-fn Buffer.place_large(edit self, tag: u16, size: Size) -> Address {
-  require footprint(size) <= @remainder()
-  claim @has_placed(result, tag, size, old self) and @writer.has_blank_record(size)
-  claim result == (old @writer).front() and @writer.front() == result + footprint(size)
+// Adds a record of zeros as a block of its own, in the space that was claimed for it at `start`.
+fn Buffer.place_alone(edit self, row: Row, start: Address, tag: u16, size: Size) -> Address {
+  claim @has_placed(start, tag, size, old self) and @writer.has_blank_record(size)
+  claim result == start and @writer.front() == (old @writer).front()
 
-  address = @writer.front()
-  @end_block()
-  @writer.move_to(address + footprint(size))
   spec before = @writer
-  block = @writer.add_alone(address, tag, size)
-  proof writer.lone_record_is_added(
-    before,
-    @writer,
-    @separate.items + @retired.items,
-    block,
-    [],
-    tag,
-    size,
-  )
-  @tally.add_block(edit @retired, block, records: 1)
-  address
+  block = @writer.add_alone(start, tag, size)
+  proof if row == :separate {
+    writer.lone_record_is_added(before, @writer, @separate.items, block, @retired.items, tag, size)
+  } else {
+    writer.lone_record_is_added(before, @writer, @ended(), block, [], tag, size)
+  }
+
+  edit ended = if row == :separate { @separate } else { @retired }
+  @tally.add_block(edit ended, block, records: 1)
+  start
+}
+
+// Takes the `needed` space from the front of the remainder, for a block of its own, and returns
+// its address.
+fn Buffer.reserve_front(edit self, needed: Int) -> Address {
+  require 0 <= needed <= @remainder()
+  claim @stored() == (old self).stored()
+  claim result == (old @writer).front() and @writer.is_idle_at(result + needed)
+
+  start = @writer.front()
+  @end_block()
+  @writer.move_to(start + needed)
+  start
+}
+
+// Claims the `needed` space outside the stretch, for a record or a list that's placed separately,
+// and returns its address. Or else it fails with `refusal`.
+fn Buffer.reserve_separately(edit self, needed: Int, records: Size, refusal: Full) -> Address
+    fails Full {
+  claim if succeeds { @stored() == (old self).stored() } else { identical(self, old self) }
+  claim if succeeds { @writer.is_idle_at((old @writer).front()) }
+
+  span = @reserve(needed, 0, refusal)
+  @end_block()
+  @history.placed_separately += records
+  @waste_limit += @tuning.waste_step
+  span.start
 }
 
 // Abandons the remainder for a new stretch, which has the `needed` space, or fails with `refusal`.
@@ -306,23 +337,6 @@ fn Buffer.refill(edit self, needed: Int, refusal: Full) fails Full {
   @history.refills += 1
   @replace_stretch(span)
   @waste_limit = @tuning.first_waste_limit(span.size)
-}
-
-fn Buffer.place_separately(edit self, tag: u16, size: Size) -> Address fails Full {
-  claim if succeeds { @has_placed(result, tag, size, old self) } else { identical(self, old self) }
-  claim if succeeds { @writer.has_blank_record(size) }
-
-  span = @reserve(footprint(size), 0, Full { size })
-  @end_block()
-  spec before = @writer
-  block = @writer.add_alone(span.start, tag, size)
-  proof writer.lone_record_is_added(
-    before, @writer, @separate.items, block, @retired.items, tag, size,
-  )
-  @tally.add_block(edit @separate, block, records: 1)
-  @history.placed_separately += 1
-  @waste_limit += @tuning.waste_step
-  span.start
 }
 
 // Claims the `needed` space and up to `room` more, or fails with `refusal`.

@@ -121,8 +121,8 @@ fn Buffer.take_back(edit self) uses nothing {
   }
 
   // These fillers also cover the remainders that were abandoned during the group.
-  for span in in_earlier_stretches { @forfeit(span, was_separate: false) }
-  for span in placed_separately { @forfeit(span, was_separate: true) }
+  for span in in_earlier_stretches { @forfeit(:retired, span) }
+  for span in placed_separately { @forfeit(:separate, span) }
 }
 
 // Ends the innermost group, and goes back to the blocks and the memory that it started with.
@@ -141,15 +141,15 @@ fn Buffer.rewind(edit self) {
 }
 
 // Covers space that won't be used again with a filler.
-fn Buffer.forfeit(edit self, span: Span, was_separate: Bool) {
+fn Buffer.forfeit(edit self, row: Row, span: Span) {
   claim @stored() == (old self).stored() and @writer.front() == (old @writer).front()
 
   @end_block()
   spec before = @writer
   filler = @writer.add_filler(span.start, span.start + span.size)
   proof writer.filler_is_added(before, @writer, @separate.items, filler, @retired.items)
-  edit row = if was_separate { @separate } else { @retired }
-  @tally.add_block(edit row, filler, records: 0)
+  edit ended = if row == :separate { @separate } else { @retired }
+  @tally.add_block(edit ended, filler, records: 0)
 }
 
 // Returns the space between two addresses that a row's blocks have, from the one at `first` on.

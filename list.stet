@@ -83,7 +83,10 @@ pub fn Buffer.add_all(edit self, records: [NewRecord]) -> ignorable List<Address
     refusal = Full { size: records.sum(record => record.payload.size), list_length: records.size }
     match sizing.on_overflow(@remainder(), @waste_limit) {
       :abandon_remainder => @refill(needed, refusal)
-      :place_separately => return @add_all_separately(@reserve(needed, 0, refusal).start, records)
+      :place_separately => {
+        start = @reserve_separately(needed, records.size, refusal)
+        return @add_all_separately(start, records)
+      }
     }
   }
 
@@ -130,13 +133,13 @@ fn Buffer.add_all_to_stretch(edit self, records: [NewRecord]) -> List<Address> f
 
 // Adds records in the space that was claimed for them at `start`, and keeps the remainder.
 fn Buffer.add_all_separately(edit self, start: Address, records: [NewRecord]) -> List<Address> {
+  require @writer.block_size() == 0
   claim layout.are_addresses_of(result, records, start)
     and @has_gained_all(records, start, old self)
   claim @writer.front() == (old @writer).front() and @has_stretch_of(old self)
-  claim @waste_limit == old @waste_limit + @tuning.waste_step
+  claim @waste_limit == old @waste_limit
   claim @has_groups_of(old self) and @lender == old @lender
 
-  @end_block()
   var done = 0, next = start
   while done < records.size {
     invariant 0 <= done <= records.size and next == start + layout.space_for_all(records[..done])
@@ -151,12 +154,11 @@ fn Buffer.add_all_separately(edit self, start: Address, records: [NewRecord]) ->
     done += first.size
   }
 
-  @history.placed_separately += records.size
-  @waste_limit += @tuning.waste_step
   addresses_from(start, records)
 }
 
-// Returns the address after the block.
+// Adds some of those records as one block, and returns the address after it. `place_alone` would
+// give each record a block, which takes more memory than a small record does.
 fn Buffer.add_separate_block(edit self, start: Address, records: [NewRecord]) -> Address {
   require records.size > 0
   claim @has_gained_all(records, start, old self)

@@ -201,42 +201,33 @@ pub fn Writer.move_to(edit self, address: Address) {
 
 pub fn Writer.open_block(self) -> Block { @position.block() }
 
-// Writes a record of zeros as a block of its own, at the address `start`.
+// Writes a record of zeros as a block of its own, at the address `start`, for `fill_latest` to
+// fill.
 pub fn Writer.add_alone(edit self, start: Address, tag: u16, size: Size) -> Block {
   require @position.from == @position.used
   claim @has_added_alone(result, tag, size, old self) and @has_blank_record(size)
   claim result.start == start and result.end == start + footprint(size)
   claim @is_idle_at((old self).front())
 
-  end = start + footprint(size)
-  if not blocks.is_large(size) {
-    block = @store(start, end, footprint(size))
-    blocks.write_header(edit @chunk, block.from, tag, size)
-    proof marks_are_kept(@marks, (old self).state(), @state())
-    return block
+  if blocks.is_large(size) {
+    return @store_large(start, tag, size, (edit _) => {})
   }
 
-  chunk = blocks.large_chunk(tag, size)
-  block = Block { start, end, chunk: @shelf.count(), from: 0, to: chunk.size }
-  @shelf.push(chunk)
+  block = @store(start, start + footprint(size), footprint(size))
+  blocks.write_header(edit @chunk, block.from, tag, size)
   proof marks_are_kept(@marks, (old self).state(), @state())
   block
 }
 
-// Writes small records, or one large one, as a block of their own, at the address `start`.
+// The same for records whose bytes are given, which are either small ones or one large one.
 pub fn Writer.add_block(edit self, start: Address, records: [NewRecord]) -> Block {
   require @position.from == @position.used, records.size > 0
   claim @follows(old self, [result], layout.side_by_side(records, start))
   claim result.start == start and result.end == start + layout.space_for_all(records)
   claim @is_idle_at((old self).front())
 
-  size = blocks.total_footprint(records)
   if records is [NewRecord { tag, payload }] and blocks.is_large(payload.size) {
-    var chunk = blocks.large_chunk(tag, payload.size)
-    chunk[header_size..].copy_from(payload)
-    block = Block { start, end: start + size, chunk: @shelf.count(), from: 0, to: chunk.size }
-    @shelf.push(chunk)
-    proof marks_are_kept(@marks, (old self).state(), @state())
+    block = @store_large(start, tag, payload.size, (edit bytes) => bytes.copy_from(payload))
     prove @keeps(old self)
     prove @stores(block)
     prove layout.side_by_side(records, start) == [Stored { address: start, tag, payload }]
@@ -245,6 +236,7 @@ pub fn Writer.add_block(edit self, start: Address, records: [NewRecord]) -> Bloc
     return block
   }
 
+  size = blocks.total_footprint(records)
   block = @store(start, start + size, size)
   spec blank = self
   blocks.write_run(edit @chunk[block.from..block.to], records, proof_only(start))
@@ -281,6 +273,29 @@ fn Writer.store(edit self, start: Address, end: Address, size: Size) -> Block {
   (@position.from, @position.used, @position.base) = (to, to, front - to)
   proof marks_are_kept(@marks, (old self).state(), @state())
   Block { start, end, chunk: @position.chunk_number else 0, from, to }
+}
+
+// Stores a large record as a block of its own, in a chunk of its own, and has `fill` write it.
+inline fn Writer.store_large(
+  edit self,
+  start: Address,
+  tag: u16,
+  size: Size,
+  fill: fn(edit [u8]),
+) -> Block {
+  var chunk = blocks.large_chunk(tag, size)
+  fill(edit chunk[header_size..])
+  block = Block {
+    start,
+    end: start + footprint(size),
+    chunk: @shelf.count(),
+    from: 0,
+    to: chunk.size,
+  }
+
+  @shelf.push(chunk)
+  proof marks_are_kept(@marks, (old self).state(), @state())
+  block
 }
 
 // Moves on to a chunk with room for `needed` bytes. The block that's being written has to be empty.
