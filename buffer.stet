@@ -66,19 +66,26 @@ pub fn Buffer.remainder(self) -> Size { @stretch_end - @writer.front() }
 
 fn Buffer.record_count(self) -> Size { @tally.records + @writer.block_records() }
 
+fn Buffer.record_bytes(self) -> Size { @tally.record_bytes + @writer.block_size() }
+
+fn Buffer.forfeited_bytes(self) -> Size { @tally.filler_bytes - @history.abandoned_bytes }
+
+// Forfeited bytes count, so that a thread whose groups outgrow its stretch gets larger ones.
+fn Buffer.used_bytes(self) -> Size { @record_bytes() + @forfeited_bytes() }
+
 // Returns the figures that it would have if the batch ended now.
 fn Buffer.usage(self) -> Usage {
   claim is_usage_of(result, self)
 
   Usage {
     records: @record_count(),
-    record_bytes: @tally.record_bytes + @writer.block_size(),
+    record_bytes: @record_bytes(),
     refills: @history.refills,
     placed_separately: @history.placed_separately,
     abandoned_bytes: @history.abandoned_bytes,
     stranded_bytes: @remainder(),
     taken_back: @history.taken_back,
-    forfeited_bytes: @tally.filler_bytes - @history.abandoned_bytes,
+    forfeited_bytes: @forfeited_bytes(),
   }
 }
 
@@ -96,7 +103,7 @@ internal spec fn Buffer.has_gained(self, record: Stored, earlier: Buffer) -> Boo
 }
 
 // Gets it ready to go back to the arena, so that whoever has it next doesn't pay for this call.
-fn Buffer.pause(edit self) {
+inline fn Buffer.pause(edit self) {
   claim @writer.unfrozen_bytes() <= 48 << 10
   claim @stored() == (old self).stored()
   claim (@remainder(), @waste_limit) == ((old self).remainder(), old @waste_limit)
@@ -332,7 +339,7 @@ fn Buffer.refill(edit self, needed: Int, refusal: Full) fails Full {
   claim if succeeds { @stored() == (old self).stored() } else { identical(self, old self) }
   claim if succeeds { needed <= @remainder() }
 
-  room = @tuning.wanted_room(@demand, @usage().used_bytes())
+  room = @tuning.wanted_room(@demand, @used_bytes())
   span = @reserve(needed, room, refusal)
   @history.refills += 1
   @replace_stretch(span)
@@ -401,6 +408,7 @@ fn Buffer.end_batch(edit self, edit chunks: List<Chunk>, edit claimed: List<Bloc
 
   // The figures are taken first, since the last remainder is stranded and not abandoned.
   usage = @usage()
+  demand = @tuning.smoothed(@demand, @used_bytes())
   @replace_stretch(Span { start: 0, size: 0 })
   spec ended = self
   var moved = replace(edit @retired, Pile.new()).into_list()
@@ -413,7 +421,6 @@ fn Buffer.end_batch(edit self, edit chunks: List<Chunk>, edit claimed: List<Bloc
   claimed.append(moved)
   chunks.append(@writer.take_shelf().into_chunks())
 
-  demand = @tuning.smoothed(@demand, usage.used_bytes())
   (@demand, @writer, @waste_limit) = (demand, Writer.new(demand), alignment)
   (@tally, @history) = (Tally {}, History {})
 

@@ -19,8 +19,8 @@ pub type ChunkPlan {
   next_small_size: Int where 0 <= it <= largest_small_chunk = smallest_chunk,
   // What this call has written to the chunks that it has finished.
   written: Int = 0,
-  // What earlier calls wrote to the current chunk.
-  carried: Size = 0,
+  // What earlier calls wrote to the current chunk, which is then a small one.
+  carried: u16 = 0,
   is_first_call: Bool = true,
 }
 
@@ -32,7 +32,7 @@ pub fn ChunkPlan.new(demand: Size) -> ChunkPlan {
 pub fn is_small(chunk_limit: Size) -> Bool { chunk_limit <= largest_small_chunk }
 
 // Starts the next call of `work`, in a chunk that already has `carried` bytes.
-pub fn ChunkPlan.start_call(edit self, carried: Size) {
+pub fn ChunkPlan.start_call(edit self, carried: u16) {
   (@written, @carried, @is_first_call) = (0, carried, false)
 }
 

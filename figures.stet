@@ -19,9 +19,6 @@ pub data Usage {
   forfeited_bytes: Size = 0,
 }
 
-// Forfeited bytes count, so that a thread whose groups outgrow its stretch gets larger ones.
-internal fn Usage.used_bytes(self) -> Size { @record_bytes + @forfeited_bytes }
-
 pub fn Usage.wasted_bytes(self) -> Size { @abandoned_bytes + @stranded_bytes + @forfeited_bytes }
 
 pub fn Usage.claimed_bytes(self) -> Size {

@@ -189,7 +189,9 @@ pub fn work<R: Owned, E>(thread: Int, body: fn(edit Buffer) -> R fails E) -> ign
   outcome
 }
 
-fn give_back(take buffer: Buffer) {
+// This and both `pause` methods are inline, or else a short call of `work` takes up to half as long
+// again, mostly to move the buffer once more.
+inline fn give_back(take buffer: Buffer) {
   buffer.pause()
   Region.check_in(buffer) catch WrongArena(_) { panic("a buffer was swapped for another arena's") }
 }

@@ -142,7 +142,7 @@ pub fn Writer.has_room_for(self, size: Size) -> Bool {
 // Adds a record of zeros to the block, and clears some more after it, up to `remainder` bytes in
 // all.
 pub fn Writer.add_and_clear(edit self, tag: u16, size: Size, remainder: Size) -> Address {
-  require @has_room_for(size), footprint(size) <= remainder
+  require @has_room_for(size), footprint(size) <= remainder, @front() + remainder <= max_capacity
   claim @has_appended(result, tag, size, old self)
   claim @has_blank_record(size) and @ends_with(result, tag, size)
   claim @chunk.size <= max(old @chunk.size, old @position.used + remainder)
@@ -169,7 +169,7 @@ pub fn Writer.add_and_clear(edit self, tag: u16, size: Size, remainder: Size) ->
   proof marks_are_kept(@marks, (old self).state(), @state())
 
   // Without this step, the proof needs a long search.
-  proof if @position.base + @chunk.size <= max_capacity { ended_blocks_are_kept(old self, self) }
+  proof ended_blocks_are_kept(old self, self)
   @position.base + at
 }
 
@@ -353,7 +353,7 @@ pub fn Writer.has_small_chunk(self) -> Bool { chunk_plan.is_small(@chunk_limit) 
 
 // Goes back to small chunks as a call of `work` ends, and freezes the finished ones. If it has to
 // leave its chunk for that, the block that's being written has to be empty.
-pub fn Writer.pause(edit self) {
+pub inline fn Writer.pause(edit self) {
   require @has_small_chunk() or @position.from == @position.used
   claim @unfrozen_bytes() <= 48 << 10
   claim @follows(old self, [], []) and identical(@marks, old @marks)
@@ -362,7 +362,7 @@ pub fn Writer.pause(edit self) {
   claim @cleared_end() <= (old self).cleared_end()
 
   if @has_small_chunk() {
-    @plan.start_call(carried: @chunk.size)
+    @plan.start_call(carried: u16(@chunk.size))
   } else {
     @finish_chunk()
     @plan.start_call(carried: 0)
