@@ -295,15 +295,14 @@ fn Buffer.place_alone(edit self, row: Row, start: Address, tag: u16, size: Size)
   claim result == start and @writer.front() == (old @writer).front()
 
   spec before = @writer
+  spec first = if row == :separate { @separate.items } else { @separate.items + @retired.items }
+  spec rest = if row == :separate { @retired.items } else { [] }
+  prove first + rest == @separate.items + @retired.items
   block = @writer.add_alone(start, tag, size)
-  proof if row == :separate {
-    writer.lone_record_is_added(before, @writer, @separate.items, block, @retired.items, tag, size)
-  } else {
-    writer.lone_record_is_added(before, @writer, @ended(), block, [], tag, size)
-  }
-
+  proof writer.lone_record_is_added(before, @writer, first, block, rest, tag, size)
   edit ended = if row == :separate { @separate } else { @retired }
   @tally.add_block(edit ended, block, records: 1)
+  prove first + [block] + rest == @separate.items + @retired.items
   start
 }
 

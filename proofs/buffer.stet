@@ -21,6 +21,10 @@ proof fn placed_record_is_filled(
   claim now.records_with(placed.ended()).size == placed.stored().size
   claim layout.space_of(now.records_with(placed.ended())) == layout.space_of(placed.stored())
 
+  // This is the buffer's own claim, whose proof otherwise needs a long search.
+  claim placed.tally.record_bytes + now.block_size()
+    == layout.space_of(now.records_with(placed.separate.items + placed.retired.items))
+
   writer.latest_is_filled(placed.writer, now, placed.ended(), address, tag, size)
   layout.record_is_replaced(
     earlier.stored(),
