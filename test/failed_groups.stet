@@ -1,11 +1,9 @@
 // Takes back gigabytes of records, and checks that their memory is freed or used again.
 
 import stretches { Arena, Region, Tuning }
-import unix { Process }
+import ./support { BadOrder, peak_memory }
 
 const most_memory = 100_000_000
-
-data BadOrder {}
 
 // Each group writes `records` records of `size` bytes and fails, and a small record follows it.
 fn run_groups(tuning: Tuning, groups: Size, records: Size, size: Size) {
@@ -28,7 +26,7 @@ fn run_groups(tuning: Tuning, groups: Size, records: Size, size: Size) {
   sum = batch.walk().map(record => Int(record.payload.load_le64(0))).sum()
   if sum != groups * (groups - 1) / 2 { panic("a record has changed") }
 
-  :ok(_, _, peak) = Process.resource_usage() else panic("the peak memory isn't known")
+  peak = peak_memory()
   Console.print("{peak} bytes at most for {batch.figures.total()}")
   if peak > most_memory {
     panic("groups of {records} x {size} bytes took {peak} bytes of memory")

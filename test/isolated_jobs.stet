@@ -6,6 +6,7 @@ import cores
 import random
 import stretches { Address, Arena, Buffer, Record, Region, Tuning }
 import tasks
+import ./support { draw_up_to, work_on_blanks }
 
 const thread_numbers: List<Int> = [0, 1]
 
@@ -16,13 +17,10 @@ fn run_jobs(jobs: [Job]) {
   var arena = Arena.new(1 << 30, 1)
   with Region = edit arena {
     for job in jobs {
-      tasks.isolated(limits: tasks.Limits { memory: job.memory }, () => {
-        stretches.work(0, (edit buffer) => {
-          for _ in 0..job.records {
-            buffer.build(0, 1000, (edit _) => {})
-          }
-        })
-      })
+      tasks.isolated(
+        limits: tasks.Limits { memory: job.memory },
+        () => work_on_blanks(0, job.records, 1000),
+      )
     }
   }
 
@@ -42,16 +40,16 @@ fn add_record(edit buffer: Buffer, tag: u16, size: Size) -> Added {
   Added { address, tag, size }
 }
 
-// Returns a number below a power of two that's drawn too, so that every scale is as likely.
-fn draw_up_to(edit rng: random.Rng, most_bits: Size) -> Size {
-  rng.below(1 << rng.below(most_bits + 1))
+// Returns a number of up to this many bits, at any scale.
+fn draw_bits(edit rng: random.Rng, bits: Size) -> Size {
+  draw_up_to(edit rng, (1 << bits) - 1, bits)
 }
 
 // Runs jobs until they've added 40 MB. Each also reads back a record of an earlier one.
 fn run_drawn_jobs(thread: Int, seed: Int, size_bits: Size) -> List<Added> {
   var rng = random.new(u64(seed)), added = List<Added>(), bytes = 0
   while bytes < 40 << 20 {
-    sizes = List.filled_by(rng.below(1 << (21 - size_bits)), _ => draw_up_to(edit rng, size_bits))
+    sizes = List.filled_by(rng.below(1 << (21 - size_bits)), _ => draw_bits(edit rng, size_bits))
     tag = u16(rng.below(1 << 16))
     earlier = copy rng.choice(added)
 
@@ -73,10 +71,10 @@ fn run_drawn_jobs(thread: Int, seed: Int, size_bits: Size) -> List<Added> {
 
 fn draw_tuning(edit rng: random.Rng) -> Tuning {
   Tuning {
-    target_refills: 1 + draw_up_to(edit rng, 12),
-    min_stretch: draw_up_to(edit rng, 26),
-    waste_divisor: 1 + draw_up_to(edit rng, 10),
-    waste_step: draw_up_to(edit rng, 10),
+    target_refills: 1 + draw_bits(edit rng, 12),
+    min_stretch: draw_bits(edit rng, 26),
+    waste_divisor: 1 + draw_bits(edit rng, 10),
+    waste_step: draw_bits(edit rng, 10),
   }
 }
 

@@ -7,6 +7,7 @@
 import random
 import stretches { Arena, Buffer, Region, Tuning }
 import tasks
+import ./support { add_blanks, draw_up_to, work_on_blanks }
 
 const bytes_in_batch = 96 << 20
 
@@ -23,17 +24,11 @@ fn Job.memory(self, notes: Size) -> Size {
   (8 << 20) + @calls() * (@bytes_in_call() + @records * notes + (128 << 10)) + unfinished
 }
 
-fn Job.add_to(self, edit buffer: Buffer) {
-  for _ in 0..@records {
-    buffer.build(0, @size, (edit _) => {})
-  }
-}
-
 // allow(may-not-terminate): each call takes the next thread, until there are no more.
 fn Job.hold_buffers_from(self, thread: Size) {
   if thread == @threads { return }
   stretches.work(thread, (edit buffer) => {
-    @add_to(edit buffer)
+    add_blanks(edit buffer, @records, @size)
     @hold_buffers_from(thread + 1)
   })
 }
@@ -43,9 +38,7 @@ fn Job.run(self) {
     if @is_at_once {
       @hold_buffers_from(0)
     } else {
-      for thread in 0..@threads {
-        stretches.work(thread, (edit buffer) => @add_to(edit buffer))
-      }
+      for thread in 0..@threads { work_on_blanks(thread, @records, @size) }
     }
 
     // The other jobs have their turns here.
@@ -53,13 +46,10 @@ fn Job.run(self) {
   }
 }
 
-// Returns a number up to `most`, such that every scale is as likely.
-fn draw_up_to(edit rng: random.Rng, most: Size) -> Size { rng.below((most >> rng.below(12)) + 1) }
-
 fn draw_job(edit rng: random.Rng, threads: Size) -> Job {
-  rounds = 1 + draw_up_to(edit rng, 256 / threads)
-  bytes = draw_up_to(edit rng, bytes_in_batch / 2 / threads / rounds)
-  size = draw_up_to(edit rng, min(bytes, 100_000))
+  rounds = 1 + draw_up_to(edit rng, 256 / threads, halvings: 11)
+  bytes = draw_up_to(edit rng, bytes_in_batch / 2 / threads / rounds, halvings: 11)
+  size = draw_up_to(edit rng, min(bytes, 100_000), halvings: 11)
   Job { threads, is_at_once: rng.below(2) == 0, rounds, records: 1 + bytes / (size + 64), size }
 }
 

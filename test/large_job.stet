@@ -2,7 +2,7 @@
 
 import stretches { Arena, Region }
 import tasks
-import unix { Process }
+import ./support { peak_memory, work_on_blanks }
 
 const records = 800_000
 
@@ -19,7 +19,7 @@ fn check_peak() {
   if (total.refills, total.placed_separately) != (407, 668) { panic("the batch has {total}") }
   if batch.walk().count() != records { panic("records were lost") }
 
-  :ok(_, _, peak) = Process.resource_usage() else panic("the peak memory isn't known")
+  peak = peak_memory()
   Console.print("{peak} bytes at most")
   if peak >= 850_000_000 { panic("the job took too much memory") }
 }
@@ -29,11 +29,7 @@ fn check_limit() {
   var arena = Arena.new(1 << 40, 1)
   with Region = edit arena {
     tasks.isolated(limits: tasks.Limits { memory: 12_500 * 64_008 + (8 << 20) }, () => {
-      stretches.work(0, (edit buffer) => {
-        for _ in 0..12_500 {
-          buffer.build(0, 64_000, (edit _) => {})
-        }
-      })
+      work_on_blanks(0, 12_500, 64_000)
     })
   }
 

@@ -2,7 +2,7 @@
 // stranded takes no memory.
 
 import stretches { Arena, Region, Tuning }
-import unix { Process }
+import ./support { peak_memory }
 
 const most_memory = 64 << 20
 
@@ -25,7 +25,7 @@ fn main() {
   // The smallest comes first, so that a failure doesn't use up the machine's memory.
   for min_stretch in [1 << 36, 1 << 40, 1 << 47] {
     run_batch(min_stretch)
-    :ok(_, _, peak) = Process.resource_usage() else panic("the peak memory isn't known")
+    peak = peak_memory()
     if peak > most_memory { panic("four records took {peak} bytes of memory") }
   }
 }

@@ -3,24 +3,17 @@
 
 import stretches { Arena, Buffer, Region, Tuning, Usage }
 import tasks
+import ./support { BadOrder, add_blanks, median, work_on_blanks }
 
 // This is what README.md asks a job to have to spare.
 const limits = tasks.Limits { memory: 8 << 20 }
-
-data BadOrder {}
-
-fn add_records(edit buffer: Buffer, count: Size, size: Size) {
-  for _ in 0..count {
-    buffer.build(0, size, (edit _) => {})
-  }
-}
 
 // Runs groups that each add three records and fail, and returns the time that they take.
 fn time_groups(edit buffer: Buffer, groups: Size, size: Size) -> Duration {
   start = Clock.monotonic()
   for _ in 0..groups {
     buffer.group((edit group) => {
-      add_records(edit group, 3, size)
+      add_blanks(edit group, 3, size)
       fail BadOrder {}
     }) catch BadOrder(_) {}
   }
@@ -31,18 +24,18 @@ fn time_groups(edit buffer: Buffer, groups: Size, size: Size) -> Duration {
 // Returns the median time of 20 rounds of 100 groups, in a job that first adds `own` records.
 fn time_job(size: Size, own: Size = 0) -> Duration {
   times = tasks.isolated(limits: limits, () => stretches.work(0, (edit buffer) => {
-    add_records(edit buffer, own, size)
+    add_blanks(edit buffer, own, size)
     List.filled_by(20, _ => time_groups(edit buffer, 100, size))
   }))
 
-  times.sorted()[times.size / 2]
+  median(times)
 }
 
 // The same, after `earlier` records of `earlier_size` bytes.
 fn time_after(tuning: Tuning, earlier: Size, earlier_size: Size, size: Size) -> Duration {
   var arena = Arena.new(1 << 40, 1, tuning)
   time = with Region = edit arena {
-    stretches.work(0, (edit buffer) => add_records(edit buffer, earlier, earlier_size))
+    work_on_blanks(0, earlier, earlier_size)
     time_job(size)
   }
 
@@ -81,7 +74,7 @@ fn compare_at_large_chunk_end(tuning: Tuning) {
 fn time_many_groups(earlier: Size) -> (Duration, Usage) {
   var arena = Arena.new(1 << 40, 1, Tuning { min_stretch: 1 << 20 })
   (time, next) = with Region = edit arena {
-    stretches.work(0, (edit buffer) => add_records(edit buffer, earlier, 24))
+    work_on_blanks(0, earlier, 24)
     job_time = tasks.isolated(
       limits: limits,
       () => stretches.work(0, (edit buffer) => time_groups(edit buffer, 100_000, 24)),

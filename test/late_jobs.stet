@@ -3,17 +3,13 @@
 
 import stretches { Arena, Region, Tuning }
 import tasks
+import ./support { add_blanks, median, work_on_blanks }
 
 const large_jobs = 32_000
 
-fn add_large_record() {
-  stretches.work(0, (edit buffer) => buffer.build(0, 70_000, (edit _) => {}))
-}
+fn add_large_record() { work_on_blanks(0, 1, 70_000) }
 
-fn median(times: [Duration]) -> Duration { times.sorted()[times.size / 2] }
-
-// Returns the median time of the first quarter of the jobs, and that of the last. A median isn't
-// upset by whatever else the machine is doing.
+// Returns the median time of the first quarter of the jobs, and that of the last.
 fn time_large_jobs(is_isolated: Bool) -> (Duration, Duration) {
   var arena = Arena.new(1 << 40, 1)
   times = with Region = edit arena {
@@ -45,14 +41,11 @@ fn run_separate_jobs() {
   var arena = Arena.new(1 << 40, 1, Tuning { waste_step: 0 })
   with Region = edit arena {
     first = stretches.work(0, (edit buffer) => buffer.add(0, "8 bytes!"))
-    stretches.work(0, (edit buffer) => buffer.build(0, 2000, (edit _) => {}))
+    work_on_blanks(0, 1, 2000)
     for _ in 0..1000 {
       tasks.isolated(limits: tasks.Limits { memory: 16 << 20 }, () => {
         stretches.work(0, (edit buffer) => {
-          for _ in 0..1000 {
-            buffer.build(0, 64, (edit _) => {})
-          }
-
+          add_blanks(edit buffer, 1000, 64)
           if buffer.record_at(first)?.payload != "8 bytes!".bytes { panic("a record has changed") }
         })
       })
@@ -70,16 +63,9 @@ fn run_separate_jobs() {
 fn time_job_after_large_call() -> Duration {
   var arena = Arena.new(1 << 40, 1)
   time = with Region = edit arena {
-    stretches.work(0, (edit buffer) => {
-      for _ in 0..1_000_000 {
-        buffer.build(0, 1000, (edit _) => {})
-      }
-    })
-
+    work_on_blanks(0, 1_000_000, 1000)
     start = Clock.monotonic()
-    _ = tasks.isolated(
-      () => stretches.work(0, (edit buffer) => buffer.build(0, 24, (edit _) => {}))
-    )
+    tasks.isolated(() => work_on_blanks(0, 1, 24))
     Clock.monotonic() - start
   }
 

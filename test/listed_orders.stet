@@ -4,7 +4,7 @@
 import cores
 import stretches { Arena, Batch, Buffer, Full, NewRecord, Region, Tuning }
 import tasks
-import unix { Process }
+import ./support { insist, peak_memory }
 
 const thread_numbers: List<Int> = [0, 1, 2, 3]
 const capacity = 64 << 20
@@ -31,10 +31,6 @@ fn add_orders(thread: Int) -> List<Int> {
       kept.push(order)
     }
   })
-}
-
-fn insist(holds: Bool, what: Str) {
-  if not holds { panic("expected that {what}") }
 }
 
 // Returns the numbers of the orders, as a reader that never puts one back together finds them.
@@ -90,7 +86,7 @@ fn place_separately(length: Size) {
   insist(batch.figures.total().placed_separately == records, "they're all placed separately")
   insist(batch.walk().count() == 1 + records, "the walk has them all")
 
-  :ok(_, _, peak) = Process.resource_usage() else panic("the peak memory isn't known")
+  peak = peak_memory()
   Console.print("{peak} bytes at most for lists of {length}")
   insist(peak < 300_000_000, "a list takes little more memory than its records")
 }

@@ -3,12 +3,7 @@
 
 import stretches { Arena, Batch, Region }
 import tasks
-
-fn add_records(thread: Int, count: Size) {
-  stretches.work(thread, (edit buffer) => {
-    for _ in 0..count { buffer.add(1, "twenty-four bytes long..") }
-  })
-}
+import ./support { work_on_blanks }
 
 // Each job borrows every thread's buffer in turn.
 fn run_jobs_in_turn(threads: Size, memory: Size) -> Batch {
@@ -16,7 +11,7 @@ fn run_jobs_in_turn(threads: Size, memory: Size) -> Batch {
   with Region = edit arena {
     for _ in 0..2000 {
       tasks.isolated(limits: tasks.Limits { memory }, () => {
-        for thread in 0..threads { add_records(thread, 100) }
+        for thread in 0..threads { work_on_blanks(thread, 100, 24) }
       })
     }
   }
@@ -30,7 +25,7 @@ fn run_jobs_together() -> Batch {
   with Region = edit arena {
     tasks.each_index(16, _ => tasks.isolated(limits: tasks.Limits { memory: 16 << 20 }, () => {
       for _ in 0..20 {
-        add_records(0, 4096)
+        work_on_blanks(0, 4096, 24)
         _ = tasks.sleep(1ms)
       }
     }))

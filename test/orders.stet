@@ -3,11 +3,10 @@
 
 import cores
 import stretches { Arena, Batch, Buffer, Full, Region }
+import ./support { BadOrder, insist }
 
 const thread_numbers: List<Int> = [0, 1, 2, 3]
 const capacity = 64 << 20
-
-data BadOrder {}
 
 // From 5 to 200.
 fn records_in(order: Int) -> Size { 5 + order * 37 % 196 }
@@ -42,10 +41,6 @@ fn add_orders(thread: Int) -> List<Int> {
       kept.push(order)
     }
   })
-}
-
-fn insist(holds: Bool, what: Str) {
-  if not holds { panic("expected that {what}") }
 }
 
 fn check_batch(batch: Batch, kept: [Int]) {

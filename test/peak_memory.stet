@@ -4,7 +4,7 @@
 import exec
 import stretches { Arena, Buffer, NewRecord, Region, Tuning }
 import tasks
-import unix { Process }
+import ./support { peak_memory }
 
 const bytes_in_batch = 128 << 20
 
@@ -63,7 +63,7 @@ fn Load.run(self) {
     panic("records were lost")
   }
 
-  :ok(_, _, peak) = Process.resource_usage() else panic("the peak memory isn't known")
+  peak = peak_memory()
   if peak > @most_memory() {
     Log.line("{self} took {peak} bytes of memory")
     panic("a batch took too much memory")

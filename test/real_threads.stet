@@ -3,6 +3,7 @@
 
 import cores
 import stretches { Arena, Batch, Full, Region }
+import ./support { insist }
 
 const thread_numbers: List<Int> = [0, 1, 2, 3, 4, 5, 6, 7]
 
@@ -28,10 +29,6 @@ fn add_chain(thread: Int) -> Int {
 
     count
   })
-}
-
-fn insist(holds: Bool, what: Str) {
-  if not holds { panic("expected that {what}") }
 }
 
 fn check_batch(batch: Batch, counts: [Int]) {
