@@ -1,3 +1,6 @@
+import ./test/support { add_blanks, work_on_blanks }
+import ./tests/helpers { addresses_in }
+
 // A stretch has 64 bytes after its first record, and a quarter of it may be wasted.
 const small = Tuning { min_stretch: 64, waste_divisor: 4, waste_step: 8 }
 
@@ -5,8 +8,6 @@ const small = Tuning { min_stretch: 64, waste_divisor: 4, waste_step: 8 }
 fn Buffer.occupy(edit self, bytes: Size) -> ignorable Address {
   @build(0, bytes - blocks.header_size, (edit payload) => payload.fill(0xff))
 }
-
-fn Batch.addresses(self) -> List<Address> { @walk().map(record => record.address) }
 
 test "a walk returns each record's tag and bytes" {
   var arena = Arena.new(1 << 20, 1)
@@ -32,7 +33,7 @@ test "each thread bumps through its own stretch, and takes it up where it left o
     expect addresses == [0, 80, 16, 96]
   }
 
-  expect arena.end_batch().addresses() == [0, 16, 80, 96]
+  expect addresses_in(arena.end_batch()) == [0, 16, 80, 96]
 }
 
 test "records that fit in the stretch don't go to the lock" {
@@ -59,7 +60,7 @@ test "a remainder below the waste limit is abandoned" {
     })
   }
 
-  expect arena.end_batch().addresses() == [0, 32, 96, 128]
+  expect addresses_in(arena.end_batch()) == [0, 32, 96, 128]
 }
 
 test "a remainder at the waste limit is kept for smaller records" {
@@ -74,7 +75,7 @@ test "a remainder at the waste limit is kept for smaller records" {
     })
   }
 
-  expect arena.end_batch().addresses() == [0, 32, 72, 96]
+  expect addresses_in(arena.end_batch()) == [0, 32, 72, 96]
 }
 
 test "the waste limit rises until a useless remainder goes, and then starts again" {
@@ -179,7 +180,7 @@ test "a refusal keeps the remainder for a record that fits" {
     })
   }
 
-  expect arena.end_batch().addresses() == [0, 32, 48, 64]
+  expect addresses_in(arena.end_batch()) == [0, 32, 48, 64]
 }
 
 test "a record can take the whole region, and no more" {
@@ -207,7 +208,7 @@ test "a failure of the body keeps its records, and frees its thread" {
     expect work(0, (edit buffer) => buffer.remainder()) == 0
   }
 
-  expect arena.end_batch().addresses() == [0, 8]
+  expect addresses_in(arena.end_batch()) == [0, 8]
 }
 
 test "a thread's number has to exist, and can't be in use twice" {
@@ -320,14 +321,7 @@ test "a thread whose appetite jumps catches up within the batch" {
 test "a thread that outruns its demand moves on to chunks that double, and then to 2 MB" {
   set_time_limit(120s)
   var arena = Arena.new(1 << 40, 1)
-  with Region = edit arena {
-    work(0, (edit buffer) => {
-      for _ in 0..10_000_000 {
-        buffer.build(0, 24, (edit _) => {})
-      }
-    })
-  }
-
+  with Region = edit arena { work_on_blanks(0, 10_000_000, 24) }
   sizes = arena.end_batch().chunks.map(chunk => chunk.size)
   expect sizes.size < 200 and sizes.all(size => size <= 2 << 20)
 
@@ -345,7 +339,7 @@ test "3,547 records of 24 bytes leave room for one more in a small chunk, and 99
   var arena = Arena.new(1 << 40, 1, Tuning { min_stretch: 1 << 36 })
   with Region = edit arena {
     work(0, (edit buffer) => {
-      for _ in 0..count { buffer.occupy(32) }
+      add_blanks(edit buffer, count, 24)
       expect buffer.writer.has_small_chunk() == is_small
       expect buffer.writer.has_room_for(24) and not buffer.writer.has_room_for(25)
     })

@@ -1,35 +1,15 @@
 // A batch has all of a group's records, or none.
 
-import runtime
 import sim
-import stretches { Address, Arena, Batch, Buffer, Full, Record, Region, ThreadLost, Usage }
-import tasks
-
-data BadOrder { number: Int }
+import stretches { Address, Arena, Buffer, Full, Record, Region, ThreadLost, Usage }
+import ../test/support { BadOrder, add_blanks }
+import ./helpers { address_and_remainder, addresses_in, after_first, fail_after, panic_of }
 
 with Region = Arena.new(1 << 20, 1)
-
-// Has thread 0 add "first", and then run `body`.
-fn after_first<E>(body: fn(edit Buffer) fails E) {
-  stretches.work(0, (edit buffer) => {
-    expect buffer.add(0, "first") == 0
-    body(edit buffer)
-  })
-}
 
 fn add_each(edit buffer: Buffer, sizes: [Size]) -> ignorable List<Address> {
   sizes.map(size => buffer.add(0, List.filled(size, u8(0xff))))
 }
-
-// Runs `body` in a group, which then fails.
-fn fail_after<E>(edit buffer: Buffer, body: fn(edit Buffer) fails E) {
-  expect buffer.group((edit group) => {
-    body(edit group)
-    fail BadOrder { number: 7 }
-  }) fails BadOrder { number: 7 }
-}
-
-fn addresses_in(batch: Batch) -> List<Address> { batch.walk().map(record => record.address) }
 
 test "a group that succeeds returns its result, and keeps its records" {
   after_first((edit buffer) => {
@@ -192,16 +172,8 @@ test "a group that fills the region leaves none for other threads, until the nex
       + "(1592 bytes abandoned, 48 stranded, 1046912 forfeited), 32717 taken back"
 
   // What thread 0 forfeited counts toward its demand.
-  expect first_record_of(1, 24) == (0, 2048)
-  expect first_record_of(0, 24) == (2080, 20_936)
-}
-
-// Has a thread add a record, and returns its address and the remainder that it leaves.
-fn first_record_of(thread: Int, size: Size) -> (Address, Size) {
-  stretches.work(
-    thread,
-    (edit buffer) => (buffer.build(0, size, (edit _) => {}), buffer.remainder()),
-  )
+  expect address_and_remainder(1, 24) == (0, 2048)
+  expect address_and_remainder(0, 24) == (2080, 20_936)
 }
 
 test "a thread whose groups keep outgrowing its stretch gets larger ones" {
@@ -211,11 +183,7 @@ test "a thread whose groups keep outgrowing its stretch gets larger ones" {
     with Region = edit arena {
       stretches.work(0, (edit buffer) => {
         for _ in 0..2000 {
-          fail_after(edit buffer, (edit group) => {
-            for _ in 0..1000 {
-              group.build(0, 24, (edit _) => {})
-            }
-          })
+          fail_after(edit buffer, (edit group) => add_blanks(edit group, 1000, 24))
         }
       })
     }
@@ -230,12 +198,6 @@ test "a thread whose groups keep outgrowing its stretch gets larger ones" {
     Usage { ..settled, refills: 189, abandoned_bytes: 1672, forfeited_bytes: 1_610_720 },
     settled,
   ]
-}
-
-// Returns the message that `f` panics with, if it does.
-fn panic_of<E: Copy>(f: concurrent fn() fails E) -> Text? {
-  tasks.isolated(f) catch tasks.StopReport(_) { return runtime.last_stop()?.message }
-  none
 }
 
 test "a thread that's stopped inside a group is lost" {

@@ -1,18 +1,9 @@
 // A list's records are added side by side, or not at all.
 
-import stretches { Address, Arena, Batch, Buffer, Full, NewRecord, Record, Region, Tuning, Usage }
-
-data BadOrder {}
+import stretches { Address, Arena, Buffer, Full, NewRecord, Record, Region, Tuning, Usage }
+import ./helpers { addresses_in, after_first, fail_after }
 
 with Region = Arena.new(1 << 20, 1)
-
-// Has thread 0 add "first", and then run `body`.
-fn after_first<E>(body: fn(edit Buffer) fails E) {
-  stretches.work(0, (edit buffer) => {
-    expect buffer.add(0, "first") == 0
-    body(edit buffer)
-  })
-}
 
 // The payload of the record that has this position in its list, and also has it as its tag.
 fn payload_of(number: Int, size: Size) -> List<u8> { List.filled(size, u8.wrap(number + 1)) }
@@ -28,8 +19,6 @@ fn add_list(edit buffer: Buffer, sizes: [Size]) -> ignorable List<Address> {
 
   addresses
 }
-
-fn addresses_in(batch: Batch) -> List<Address> { batch.walk().map(record => record.address) }
 
 test "a list that fits goes at the front of the remainder, and an empty one adds nothing" {
   after_first((edit buffer) => {
@@ -81,10 +70,9 @@ test "a list isn't split around another thread's stretch" with Region = Arena.ne
 test "a group takes a list back" {
   after_first((edit buffer) => {
     expect buffer.add(0, payload_of(0, 2016)) == 16
-    expect buffer.group((edit group) => {
+    fail_after(edit buffer, (edit group) => {
       expect add_list(edit group, [8, 8, 8]) == [2064, 2080, 2096]
-      fail BadOrder {}
-    }) fails BadOrder {}
+    })
 
     expect buffer.add(0, payload_of(0, 8)) == 2064
   })
@@ -97,10 +85,9 @@ test "a group takes a list back" {
 
 test "a group forfeits a list that was placed separately, and the waste limit stays raised" {
   after_first((edit buffer) => {
-    expect buffer.group((edit group) => {
+    fail_after(edit buffer, (edit group) => {
       expect add_list(edit group, [24; 100]).first() == 2064
-      fail BadOrder {}
-    }) fails BadOrder {}
+    })
 
     expect buffer.waste_limit == 64
     expect buffer.add(0, payload_of(0, 8)) == 16

@@ -3,6 +3,8 @@
 import sim
 import stretches { Arena, Region, ThreadLost, Tuning }
 import tasks
+import ../test/support { work_on_blanks }
+import ./helpers { address_and_remainder }
 
 fn stop_during_work(thread: Int) {
   expect tasks.isolated(() => stretches.work(thread, (edit buffer) => {
@@ -37,37 +39,21 @@ test "whichever threads are stopped during their work, that costs one batch and 
     == addresses.map(address => (address, u16(2)))
 }
 
-fn add_records(thread: Int, count: Size) {
-  stretches.work(thread, (edit buffer) => {
-    for _ in 0..count {
-      buffer.build(0, 248, (edit _) => {})
-    }
-  })
-}
-
 test "a lost thread starts again with no demand, and the discarded batch counts for the others" {
   sim.allow_panics(1)
   var arena = Arena.new(1 << 30, 2)
   with Region = edit arena {
-    for thread in 0..2 { add_records(thread, 4000) }
+    for thread in 0..2 { work_on_blanks(thread, 4000, 248) }
   }
 
   _ = arena.end_batch()
   with Region = edit arena {
     stop_during_work(0)
-    add_records(1, 8000)
+    work_on_blanks(1, 8000, 248)
   }
 
   expect arena.end_batch() fails ThreadLost { thread: 0 }
-  firsts = with Region = edit arena {
-    [0, 1].map(
-      thread => stretches.work(
-        thread,
-        (edit buffer) => (buffer.add(0, "8 bytes!"), buffer.remainder()),
-      )
-    )
-  }
-
+  firsts = with Region = edit arena { [0, 1].map(thread => address_and_remainder(thread, 8)) }
   expect firsts == [(0, 2048), (2064, 27_648)]
 }
 

@@ -1,17 +1,10 @@
 // A buffer gets space only from the arena that lent it, and only that arena can refuse it.
 
-import runtime
 import sim
 import stretches { Address, Arena, Buffer, Full, NewRecord, Region, ThreadLost, Tuning }
-import tasks
+import ./helpers { panic_of }
 
 const wrong_with = "a buffer was used under another arena's `with`"
-
-// Returns the message that `f` panics with, if it does.
-fn panic_of<E: Copy>(f: concurrent fn() fails E) -> Text? {
-  tasks.isolated(f) catch tasks.StopReport(_) { return runtime.last_stop()?.message }
-  none
-}
 
 // What the other arena is doing when the buffer is used under its `with`.
 type Other = idle | working | full
