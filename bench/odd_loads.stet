@@ -1,39 +1,27 @@
 // Times loads that are unlike the usual one, so that tuning for that doesn't quietly slow them.
 
 import stretches { Arena, Region, Tuning }
+import ./laps
 
 // Runs batches of records on one thread, with the sizes in turn, and prints nanoseconds a record.
 fn time(name: Str, tuning: Tuning, sizes: [Size], records: Int, batches: Int) {
-  var arena = Arena.new(1 << 30, 1, tuning), addresses = List<Int>(), times = [0s; 3], bytes = 0
+  var arena = Arena.new(1 << 30, 1, tuning), addresses = List<Int>(), total = [0s; 3]
   source = List.filled(sizes.max() else 0, u8(7))
   for _ in 0..batches {
-    addresses.clear()
-    start = Clock.monotonic()
-    with Region = edit arena {
-      stretches.work(0, (edit buffer) => {
-        for _ in 0..records / sizes.size {
-          for size in sizes { addresses.push(buffer.add(0, source[..size])) }
-        }
-      })
-    }
+    times = laps.time_batch(edit arena, edit addresses, (edit lent, edit added) => {
+      with Region = edit lent {
+        stretches.work(0, (edit buffer) => {
+          for _ in 0..records / sizes.size {
+            for size in sizes { added.push(buffer.add(0, source[..size])) }
+          }
+        })
+      }
+    })
 
-    batch = arena.end_batch()
-    built = Clock.monotonic()
-    for record in batch.walk() { bytes += record.payload.size }
-    walked = Clock.monotonic()
-
-    // A large prime stride scatters the lookups.
-    for at in 0..addresses.size {
-      record = batch.record_at(addresses[at * 1_000_003 % addresses.size])
-      bytes -= record?.payload.size else panic("a record is missing")
-    }
-
-    for at, lap in [built - start, walked - built, Clock.monotonic() - walked] { times[at] += lap }
+    for at, lap in times { total[at] += lap }
   }
 
-  if bytes != 0 { panic("the walk and the lookups disagree") }
-  each = times.map(lap => (lap.float_seconds() * 1e9 / F64(records * batches)).to_fixed(1))
-  Console.print("{name}: add {each[0]}, walk {each[1]}, look up {each[2]}")
+  laps.print(name, total, records * batches, places: 1)
 }
 
 fn main() {
