@@ -333,7 +333,7 @@ test "a thread that outruns its demand moves on to chunks that double, and then 
   }
 }
 
-// A script in test/ times groups after these many records, and has to change if they do.
+// test/group_time_ignores_earlier_records.stet has these counts too, and has to change with them.
 test "3,547 records of 24 bytes leave room for one more in a small chunk, and 99,723 in a large one" {
   (count, is_small) = each((3547, true), (99_723, false))
   var arena = Arena.new(1 << 40, 1, Tuning { min_stretch: 1 << 36 })
