@@ -1,12 +1,12 @@
-// Has isolated jobs add 800 MB each, and checks that they take little more than that.
+// Has an isolated job add 800 MB, and checks that the process holds little more than that.
 
 import stretches { Arena, Region }
 import tasks
-import ./support { peak_memory, work_on_blanks }
+import ./support { peak_memory }
 
 const records = 800_000
 
-fn check_peak() {
+fn main() {
   var arena = Arena.new(1 << 40, 1)
   with Region = edit arena {
     tasks.isolated(() => stretches.work(0, (edit buffer) => {
@@ -22,21 +22,4 @@ fn check_peak() {
   peak = peak_memory()
   Console.print("{peak} bytes at most")
   if peak >= 850_000_000 { panic("the job took too much memory") }
-}
-
-// These records leave 2% of each chunk unused, which comes to more than the job has to spare.
-fn check_limit() {
-  var arena = Arena.new(1 << 40, 1)
-  with Region = edit arena {
-    tasks.isolated(limits: tasks.Limits { memory: 12_500 * 64_008 + (8 << 20) }, () => {
-      work_on_blanks(0, 12_500, 64_000)
-    })
-  }
-
-  if arena.end_batch().walk().count() != 12_500 { panic("records were lost") }
-}
-
-fn main() {
-  check_peak()
-  check_limit()
 }

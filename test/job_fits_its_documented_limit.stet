@@ -97,8 +97,21 @@ fn run_job_of_middling_records() {
   }
 }
 
+// These records leave 2% of each chunk unused, which comes to more than the job has to spare.
+fn run_job_of_64_kb_records() {
+  var arena = Arena.new(1 << 40, 1)
+  with Region = edit arena {
+    tasks.isolated(limits: tasks.Limits { memory: 12_500 * 64_008 + (8 << 20) }, () => {
+      work_on_blanks(0, 12_500, 64_000)
+    })
+  }
+
+  if arena.end_batch().walk().count() != 12_500 { panic("records were lost") }
+}
+
 fn main() {
   run_job_of_middling_records()
+  run_job_of_64_kb_records()
   run_all(1000)
   tasks.isolated(() => run_all(2000))
 }

@@ -4,9 +4,9 @@
 
 import cores
 import random
-import stretches { Address, Arena, Buffer, Record, Region, Tuning }
+import stretches { Address, Arena, Batch, Buffer, Record, Region, Tuning }
 import tasks
-import ./support { draw_up_to, work_on_blanks }
+import ./support { add_blanks, draw_up_to, work_on_blanks }
 
 const thread_numbers: List<Int> = [0, 1]
 
@@ -102,6 +102,72 @@ fn run_drawn_batches(edit rng: random.Rng, tuning: Tuning, size_bits: Size) {
   }
 }
 
+// Each job borrows every thread's buffer in turn.
+fn run_jobs_in_turn(threads: Size, memory: Size) -> Batch {
+  var arena = Arena.new(1 << 30, threads)
+  with Region = edit arena {
+    for _ in 0..2000 {
+      tasks.isolated(limits: tasks.Limits { memory }, () => {
+        for thread in 0..threads { work_on_blanks(thread, 100, 24) }
+      })
+    }
+  }
+
+  arena.end_batch()
+}
+
+// The jobs take turns at one thread's buffer.
+fn run_jobs_together() -> Batch {
+  var arena = Arena.new(1 << 30, 1)
+  with Region = edit arena {
+    tasks.each_index(16, _ => tasks.isolated(limits: tasks.Limits { memory: 16 << 20 }, () => {
+      for _ in 0..20 {
+        work_on_blanks(0, 4096, 24)
+        _ = tasks.sleep(1ms)
+      }
+    }))
+  }
+
+  arena.end_batch()
+}
+
+// Jobs that call `work` many times.
+fn run_borrowing_jobs() {
+  line = "{run_jobs_in_turn(4, 8 << 20).figures.total()}"
+  if line
+      != "800,000 records, 1,032 refills, 0 placed separately, 0.73% wasted "
+        + "(9952 bytes abandoned, 178528 stranded)" {
+    panic("four threads have {line}")
+  }
+
+  total = run_jobs_in_turn(32, 16 << 20).figures.total()
+  if (total.records, total.refills) != (6_400_000, 8256) { panic("32 threads have {total}") }
+  if run_jobs_together().walk().count() != 1_310_720 { panic("records were lost") }
+}
+
+// Each job's records are placed separately, so they leave a note each.
+fn run_separate_jobs() {
+  var arena = Arena.new(1 << 40, 1, Tuning { waste_step: 0 })
+  with Region = edit arena {
+    first = stretches.work(0, (edit buffer) => buffer.add(0, "8 bytes!"))
+    work_on_blanks(0, 1, 2000)
+    for _ in 0..1000 {
+      tasks.isolated(limits: tasks.Limits { memory: 16 << 20 }, () => {
+        stretches.work(0, (edit buffer) => {
+          add_blanks(edit buffer, 1000, 64)
+          if buffer.record_at(first)?.payload != "8 bytes!".bytes { panic("a record has changed") }
+        })
+      })
+    }
+  }
+
+  batch = arena.end_batch()
+  if batch.walk().count() != 1_000_002 { panic("records were lost") }
+  if batch.figures.total().placed_separately != 1_000_000 {
+    panic("too few were placed separately")
+  }
+}
+
 fn run_all() {
   for size_bits in 8..=20 {
     var rng = random.new(u64(size_bits))
@@ -115,6 +181,8 @@ fn run_all() {
 
   // Freezing a large job's chunks isn't charged to the job that comes next.
   run_jobs([Job { records: 100_000, memory: 1 << 30 }, Job { records: 1, memory: 8 << 20 }])
+  run_borrowing_jobs()
+  run_separate_jobs()
 }
 
 fn main() {

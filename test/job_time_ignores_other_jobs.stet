@@ -1,9 +1,9 @@
-// Runs long batches of isolated jobs whose records are large or placed separately, and checks that
-// the late jobs cost no more than the early ones.
+// Checks that an isolated job is no slower late in a long batch of large records, or just after a
+// large call.
 
-import stretches { Arena, Region, Tuning }
+import stretches { Arena, Region }
 import tasks
-import ./support { add_blanks, median, work_on_blanks }
+import ./support { median, work_on_blanks }
 
 const large_jobs = 32_000
 
@@ -37,28 +37,6 @@ fn run_large_jobs() {
   if late - plain_late > early - plain_early + 100us { panic("late jobs are slower") }
 }
 
-fn run_separate_jobs() {
-  var arena = Arena.new(1 << 40, 1, Tuning { waste_step: 0 })
-  with Region = edit arena {
-    first = stretches.work(0, (edit buffer) => buffer.add(0, "8 bytes!"))
-    work_on_blanks(0, 1, 2000)
-    for _ in 0..1000 {
-      tasks.isolated(limits: tasks.Limits { memory: 16 << 20 }, () => {
-        stretches.work(0, (edit buffer) => {
-          add_blanks(edit buffer, 1000, 64)
-          if buffer.record_at(first)?.payload != "8 bytes!".bytes { panic("a record has changed") }
-        })
-      })
-    }
-  }
-
-  batch = arena.end_batch()
-  if batch.walk().count() != 1_000_002 { panic("records were lost") }
-  if batch.figures.total().placed_separately != 1_000_000 {
-    panic("too few were placed separately")
-  }
-}
-
 // Returns the time of a job that adds one record, just after a call that added a gigabyte.
 fn time_job_after_large_call() -> Duration {
   var arena = Arena.new(1 << 40, 1)
@@ -87,5 +65,4 @@ fn run_job_after_large_call() {
 fn main() {
   run_job_after_large_call()
   run_large_jobs()
-  run_separate_jobs()
 }

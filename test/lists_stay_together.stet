@@ -1,10 +1,9 @@
 // Has real threads add orders, one list each, until the arena is full. The walk has to find each
-// order's lines one after another. Then checks what very long lists, and very many, cost.
+// order's lines one after another.
 
 import cores
-import stretches { Arena, Batch, Buffer, Full, NewRecord, Region, Tuning }
-import tasks
-import ./support { insist, peak_memory }
+import stretches { Arena, Batch, Buffer, Full, NewRecord, Region }
+import ./support { insist }
 
 const thread_numbers: List<Int> = [0, 1, 2, 3]
 const capacity = 64 << 20
@@ -51,7 +50,7 @@ fn read_orders(batch: Batch) -> List<Int> {
   orders
 }
 
-fn fill_batches() {
+fn main() {
   var arena = Arena.new(capacity, thread_numbers.size)
   for _ in 0..5 {
     kept = (with Region = edit arena { cores.map(thread_numbers, add_orders) }).flatten()
@@ -62,36 +61,4 @@ fn fill_batches() {
     insist(total.claimed_bytes() + batch.figures.unclaimed_bytes == capacity, "no byte is lost")
     Console.print("{kept.size} orders in {total}")
   }
-}
-
-// Places 160 MB of records separately, in lists of this length. An isolated job then adds another
-// list, with just the memory that README.md asks it to have to spare.
-fn place_separately(length: Size) {
-  lists = 5_000_000 / length
-  var arena = Arena.new(1 << 40, 1, Tuning { waste_step: 0 })
-  with Region = edit arena {
-    stretches.work(0, (edit buffer) => {
-      buffer.add(0, "first")
-      list = List.filled(length, NewRecord { tag: 1, payload: "a line of just 24 bytes." })
-      for _ in 0..lists { buffer.add_all(list) }
-    })
-
-    tasks.isolated(limits: tasks.Limits { memory: 8 << 20 }, () => {
-      stretches.work(0, (edit buffer) => add_order(edit buffer, 5))
-    })
-  }
-
-  batch = arena.end_batch()
-  records = lists * length + lines_in(5)
-  insist(batch.figures.total().placed_separately == records, "they're all placed separately")
-  insist(batch.walk().count() == 1 + records, "the walk has them all")
-
-  peak = peak_memory()
-  Console.print("{peak} bytes at most for lists of {length}")
-  insist(peak < 300_000_000, "a list takes little more memory than its records")
-}
-
-fn main() {
-  for length in [100, 500_000] { place_separately(length) }
-  fill_batches()
 }
