@@ -6,7 +6,7 @@ test "the line has forfeited bytes once a record was taken back, even if there a
   expect "{Usage { ..kept, taken_back: 2 }}" == "{start}, 0 forfeited), 2 taken back"
 }
 
-test "forfeited bytes are both claimed and wasted, and the total has both new figures" {
+test "the total adds up what was taken back, and forfeited bytes are both claimed and wasted" {
   threads: List<Usage> = [
     Usage { ..kept, taken_back: 2, forfeited_bytes: 32 },
     Usage { ..kept, taken_back: 1, forfeited_bytes: 8 },

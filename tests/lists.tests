@@ -253,7 +253,7 @@ test "no list is refused, or wastes space, where one record of its size wouldn't
     == place_lists(capacity, lengths, as_one_record: true)
 }
 
-test "a long list can't overflow the waste limit"
+test "however long a list is, and however large the step, the waste limit rises by just one"
     with Region = Arena.new(1 << 20, 1, Tuning { waste_step: 1 << 47 }) {
   set_time_limit(120s)
   count = each(512, 1 << 16)

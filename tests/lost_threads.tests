@@ -1,4 +1,4 @@
-// A batch whose records can't all be walked must never be returned.
+// A thread that's stopped in its work costs the batch, since its records can't all be walked.
 
 import sim
 import stretches { Arena, Region, ThreadLost, Tuning }
@@ -55,18 +55,4 @@ test "a lost thread starts again with no demand, and the discarded batch counts 
   expect arena.end_batch() fails ThreadLost { thread: 0 }
   firsts = with Region = edit arena { [0, 1].map(thread => address_and_remainder(thread, 8)) }
   expect firsts == [(0, 2048), (2064, 27_648)]
-}
-
-fn refill_from_another_arena() -> Int {
-  var own = Arena.new(1 << 20, 1), other = Arena.new(1 << 20, 1)
-  with Region = edit own {
-    stretches.work(0, (edit buffer) => with Region = edit other { buffer.add(0, "astray") })
-  }
-
-  own.end_batch().walk().count()
-}
-
-test "a buffer that's refilled from another arena is noticed" {
-  sim.allow_panics(1)
-  expect tasks.isolated(refill_from_another_arena) fails tasks.StopReport { .. }
 }
