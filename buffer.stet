@@ -52,6 +52,7 @@ pub unique type Buffer {
   claim every pub method { @lender == old @lender }
 
 // Which of a buffer's rows a block goes in: that of its stretches, or of its separate placements.
+// Each is in order of address, which a single row wouldn't be.
 type Row = retired | separate
 
 fn Buffer.new(lender: ArenaId, thread: Size, tuning: Tuning) -> Buffer {
@@ -270,14 +271,14 @@ fn Buffer.place(edit self, tag: u16, size: Size) -> Address fails Full {
     match sizing.on_overflow(@remainder(), @waste_limit) {
       :abandon_remainder => @refill(footprint(size), Full { size })
       :place_separately => {
-        start = @reserve_separately(footprint(size), 1, Full { size })
+        start = @reserve_separately(footprint(size), Full { size }, records: 1)
         return @place_alone(:separate, start, tag, size)
       }
     }
   }
 
   if blocks.is_large(size) {
-    start = @reserve_front(footprint(size))
+    start = @take_front(footprint(size))
     return @place_alone(:retired, start, tag, size)
   }
 
@@ -308,7 +309,7 @@ fn Buffer.place_alone(edit self, row: Row, start: Address, tag: u16, size: Size)
 
 // Takes the `needed` space from the front of the remainder, for a block of its own, and returns
 // its address.
-fn Buffer.reserve_front(edit self, needed: Int) -> Address {
+fn Buffer.take_front(edit self, needed: Int) -> Address {
   require 0 <= needed <= @remainder()
   claim @stored() == (old self).stored()
   claim result == (old @writer).front() and @writer.is_idle_at(result + needed)
@@ -321,7 +322,7 @@ fn Buffer.reserve_front(edit self, needed: Int) -> Address {
 
 // Claims the `needed` space outside the stretch, for a record or a list that's placed separately,
 // and returns its address. Or else it fails with `refusal`.
-fn Buffer.reserve_separately(edit self, needed: Int, records: Size, refusal: Full) -> Address
+fn Buffer.reserve_separately(edit self, needed: Int, refusal: Full, records: Size) -> Address
     fails Full {
   claim if succeeds { @stored() == (old self).stored() } else { identical(self, old self) }
   claim if succeeds { @writer.is_idle_at((old @writer).front()) }

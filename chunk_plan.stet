@@ -55,18 +55,18 @@ pub fn ChunkPlan.start_chunk(edit self, needed: Size) -> Size {
   size
 }
 
-// Whether a chunk of `size` bytes is the right one to follow a `finished` one under an earlier
-// plan, and this is the plan after it. The numbers are restated, so that a slip in the constants
-// can't change the claims too. 49,024 is the largest small chunk, which is 48 KB less 128 bytes.
-pub spec fn ChunkPlan.has_chosen(
-  self,
-  size: Int,
-  needed: Int,
-  finished: Int,
-  earlier: ChunkPlan,
-) -> Bool {
-  (@written, @carried) == (earlier.written + finished - earlier.carried, 0)
-    and size == (if @written < 1 << 20 { max(earlier.next_small_size, needed) } else { 2 << 20 })
+// Whether this is an earlier plan, once it has counted a chunk that was finished with `size` bytes.
+pub spec fn ChunkPlan.has_counted(self, size: Int, earlier: ChunkPlan) -> Bool {
+  @written == earlier.written + size - earlier.carried
+    and (@carried, @next_small_size) == (0, earlier.next_small_size)
+}
+
+// Whether `size` is what an earlier plan calls for, and this is the plan after it. The numbers are
+// restated, so that a slip in the constants can't change the claims too. 49,024 is the largest
+// small chunk, which is 48 KB less 128 bytes.
+pub spec fn ChunkPlan.has_chosen(self, size: Int, needed: Int, earlier: ChunkPlan) -> Bool {
+  size == (if @written < 1 << 20 { max(earlier.next_small_size, needed) } else { 2 << 20 })
     and size <= 2 << 20
     and @next_small_size == min(2 * size, 49_024)
+    and (@written, @carried) == (earlier.written, earlier.carried)
 }

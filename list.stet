@@ -84,7 +84,7 @@ pub fn Buffer.add_all(edit self, records: [NewRecord]) -> ignorable List<Address
     match sizing.on_overflow(@remainder(), @waste_limit) {
       :abandon_remainder => @refill(needed, refusal)
       :place_separately => {
-        start = @reserve_separately(needed, records.size, refusal)
+        start = @reserve_separately(needed, refusal, records.size)
         return @add_all_separately(start, records)
       }
     }

@@ -219,7 +219,8 @@ pub fn Writer.add_alone(edit self, start: Address, tag: u16, size: Size) -> Bloc
   block
 }
 
-// The same for records whose bytes are given, which are either small ones or one large one.
+// The same for a list's records, which are either small ones or one large one. This stays apart
+// from `add_alone`, since it copies their bytes in one pass, and that has no bytes yet.
 pub fn Writer.add_block(edit self, start: Address, records: [NewRecord]) -> Block {
   require @position.from == @position.used, records.size > 0
   claim @follows(old self, [result], layout.side_by_side(records, start))
@@ -305,9 +306,6 @@ pub fn Writer.start_chunk(edit self, needed: Size) {
 
   claim (old self).state().leads_to(@state()) and identical(@marks, old @marks)
 
-  // Chunks double until they reach nearly 48 KB, and have 2 MB once the call has written 1 MB.
-  claim @plan.has_chosen(@chunk_limit, needed, old @chunk.size, old @plan)
-
   @finish_chunk()
   @open_chunk(needed)
 }
@@ -316,6 +314,7 @@ pub fn Writer.start_chunk(edit self, needed: Size) {
 fn Writer.finish_chunk(edit self) {
   require @position.from == @position.used
   claim @memory() == (old self).memory() and @position.chunk_number is none
+  claim @plan.has_counted(old @chunk.size, old @plan)
 
   if @plan.should_trim(@chunk.size, @chunk_limit) { @chunk.shrink_to_fit() }
   @plan.finish_chunk(@chunk.size)
@@ -327,10 +326,14 @@ fn Writer.finish_chunk(edit self) {
   proof marks_are_kept(@marks, (old self).state(), @state())
 }
 
-// Takes a new chunk with room for `needed` bytes, once the last one has been finished.
+// Takes a new chunk with room for `needed` bytes, once the last one has been finished. An empty one
+// keeps its place on the shelf.
 fn Writer.open_chunk(edit self, needed: Size) {
   require @position.chunk_number is none
   claim @memory() == (old self).memory() + [[]]
+
+  // Chunks double until they reach nearly 48 KB, and have 2 MB once the call has written 1 MB.
+  claim @plan.has_chosen(@chunk_limit, needed, old @plan)
 
   @chunk_limit = @plan.start_chunk(needed)
   @chunk.reserve_exact(@chunk_limit)
