@@ -141,7 +141,7 @@ A group that succeeds leaves the addresses and figures just as they'd be without
 
 Any failure takes the group's records back, and is passed on to you. That includes `Full`, unless you catch it inside the group. Groups nest, and an outer failure also takes back the inner groups that succeeded. Don't keep a taken-back record's address, since a later record may get it, or it may read as a meaningless record.
 
-A taken-back record in the thread's current stretch gives its space back to the remainder. If that stretch was claimed during the group, the thread keeps it, and goes on from its start. One in an earlier stretch, or placed separately, is **forfeited**: a filler covers its space for the rest of the batch, and nothing goes back to the unclaimed space. The figures count these in `taken_back` and `forfeited_bytes`, and forfeited bytes are both claimed and wasted. The waste limit stays as it is, and so do the counts of refills, separate placements and abandoned bytes.
+A taken-back record in the thread's current stretch gives its space back to the remainder. If that stretch was claimed during the group, the thread keeps it, and goes on from its start. A taken-back record that's in an earlier stretch, or was placed separately, is **forfeited**: a filler covers its space for the rest of the batch, and nothing goes back to the unclaimed space. The figures count these in `taken_back` and `forfeited_bytes`, and forfeited bytes are both claimed and wasted. The waste limit stays as it is, and so do the counts of refills, separate placements and abandoned bytes.
 
 **A group that runs until the region is full forfeits that space,** so every thread may be refused until the batch ends. If outside input decides how much a group adds, limit it yourself, or add it as a list, which is refused without using any space.
 
