@@ -305,6 +305,7 @@ pub fn Writer.start_chunk(edit self, needed: Size) {
   claim @follows(old self, [], []) and @is_idle_at((old self).front())
 
   claim (old self).state().leads_to(@state()) and identical(@marks, old @marks)
+  claim @position.chunk_number == (old self).memory().size and @chunk.size == 0
 
   @finish_chunk()
   @open_chunk(needed)

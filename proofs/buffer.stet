@@ -21,7 +21,9 @@ proof fn placed_record_is_filled(
   claim now.records_with(placed.ended()).size == placed.stored().size
   claim layout.space_of(now.records_with(placed.ended())) == layout.space_of(placed.stored())
 
-  // This is the buffer's own claim, whose proof otherwise needs a long search.
+  // These are the buffer's own claims, whose proofs otherwise need a long search.
+  claim placed.tally.records + now.block_records()
+    == now.records_with(placed.separate.items + placed.retired.items).size
   claim placed.tally.record_bytes + now.block_size()
     == layout.space_of(now.records_with(placed.separate.items + placed.retired.items))
 
