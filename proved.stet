@@ -95,9 +95,10 @@ pub proof fn list_is_walked_in_order(
 
   if list.size > 0 {
     list_is_walked_in_order(walk, capacity, list[..list.size - 1], start, at)
+
+    // The walk has the last record, and no other fits between it and the one before.
     last = added[list.size - 1]
     prove walk.has(last)
-
     prove walk[at + list.size - 1] == last
   }
 }
