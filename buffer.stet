@@ -270,10 +270,7 @@ fn Buffer.place(edit self, tag: u16, size: Size) -> Address fails Full {
   if footprint(size) > @remainder() {
     match sizing.on_overflow(@remainder(), @waste_limit) {
       :abandon_remainder => @refill(footprint(size), Full { size })
-      :place_separately => {
-        start = @reserve_separately(footprint(size), Full { size }, records: 1)
-        return @place_alone(:separate, start, tag, size)
-      }
+      :place_separately => return @place_separately(tag, size)
     }
   }
 
@@ -288,6 +285,15 @@ fn Buffer.place(edit self, tag: u16, size: Size) -> Address fails Full {
   }
 
   @writer.add_and_clear(tag, size, @remainder())
+}
+
+// With these lines in `place`, that's too large to be inlined, and bench/load.stet adds 7% slower.
+fn Buffer.place_separately(edit self, tag: u16, size: Size) -> Address fails Full {
+  claim if succeeds { @has_placed(result, tag, size, old self) } else { identical(self, old self) }
+  claim if succeeds { @writer.has_blank_record(size) }
+
+  start = @reserve_separately(footprint(size), Full { size }, records: 1)
+  @place_alone(:separate, start, tag, size)
 }
 
 // Adds a record of zeros as a block of its own, in the space that was claimed for it at `start`.
