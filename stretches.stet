@@ -233,6 +233,22 @@ pub fn Arena.end_batch(edit self) -> Batch fails ThreadLost {
     )
     invariant layout.extent_of(claimed) == figures.claimed_by_all(threads)
 
+    // Without the rest of these invariants and steps, the proof needs a long search. An importer
+    // doesn't get proofs/found/, and its `stet prove deps` would then fail.
+    invariant layout.are_sound(chunks, claimed)
+    invariant identical(@buffers[thread..], (old @buffers)[thread..])
+    invariant if lost is none {
+      threads.size == thread and every earlier, usage in threads {
+        (old @buffers)[earlier] is some(buffer) and is_usage_of(usage, buffer)
+      }
+    }
+
+    prove identical(slot, (old @buffers)[thread])
+    prove if lost is none { slot is not none }
+    prove stored_in((old @buffers)[..thread + 1])
+      == stored_in((old @buffers)[..thread])
+        + if slot is some(buffer) { buffer.stored() } else { [] }
+
     if edit slot is some(buffer) {
       threads.push(buffer.end_batch(edit chunks, edit claimed))
     } else {
